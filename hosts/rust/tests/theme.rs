@@ -1,0 +1,39 @@
+//! Runs the built theme builder on small themes.
+
+use std::{fs, path::Path, process::Command};
+
+/// Saves `source` under `name`, and returns the builder's exit code, output and messages.
+fn run(name: &str, source: &str, from: &str, to: &str, options: &[&str]) -> (i32, String, String) {
+    let path = Path::new(env!("CARGO_TARGET_TMPDIR")).join(name);
+    fs::write(&path, source).unwrap();
+    let mut command = Command::new(env!("CARGO_BIN_EXE_theme"));
+    let output = command.args([from, to]).arg(&path).args(options).output();
+    let output = output.unwrap();
+    let text = |bytes| String::from_utf8(bytes).unwrap();
+    let code = output.status.code().unwrap();
+    (code, text(output.stdout), text(output.stderr))
+}
+
+#[test]
+fn names_are_kept_and_values_are_converted() {
+    let source = "ação = #32BCAD\n\nsombra = #00000040\n";
+    let theme = "ação = #32bcad\nsombra = #40000000\n";
+    let ran = run("names", source, "css", "android", &[]);
+    assert_eq!(ran, (0, theme.into(), "".into()));
+}
+
+#[test]
+fn every_refusal_is_reported_and_no_theme_is_written() {
+    let source = "a = #fff\nb = #12345\nc\n";
+    let messages = "b: refused: `#12345` isn't a color in this dialect\n\
+                    line 3: expected `name = value`\n";
+    let ran = run("refusals", source, "css", "xaml", &[]);
+    assert_eq!(ran, (1, "".into(), messages.into()));
+}
+
+#[test]
+fn an_unknown_dialect_shows_the_usage() {
+    let (code, _, messages) = run("usage", "", "css", "qt", &[]);
+    assert_eq!(code, 2);
+    assert!(messages.starts_with("usage:"));
+}

@@ -1,0 +1,28 @@
+// What a conversion gives back: the new text with its losses, or the reason for refusing.
+
+// The value in the target's notation. Each kind of loss is listed once.
+pub data Converted { text: Text, losses: List<Loss> }
+
+// A way in which a result differs from the value that it came from.
+pub type Loss = color_rounded | color_clamped
+
+pub Loss is Shown {
+  fn text(self) -> Text {
+    match self {
+      :color_rounded => "a color or an opacity was rounded to eight bits"
+      :color_clamped =>
+        "a color or an opacity was out of range, and became the nearest one in range"
+    }
+  }
+}
+
+// Why a value was refused. A case that holds text holds the part of the value that's at fault.
+pub type Problem = bad_color(Text)
+
+pub Problem is Shown {
+  fn text(self) -> Text {
+    match self {
+      :bad_color(text) => "`{text}` isn't a color in this dialect"
+    }
+  }
+}
