@@ -1,24 +1,122 @@
 // Reads and writes a color as a dialect spells it.
 
-import ../color/color { Color }
+import colors
+import ../color/color { Color, to_channel }
 import ../color/hex
-import ../outcome { Problem }
+import ../color/hue
+import ../outcome { Loss, Problem }
 import ./dialect { Dialect }
+import ./syntax
 
-pub fn read(text: Str, dialect: Dialect) -> Color fails Problem {
-  digits = hex_digits(text, dialect) else fail :bad_color(text)
-  hex.read(digits.bytes, dialect.order) else fail :bad_color(text)
-}
+// Functions such as `rgb` and `hsl` name their channels, so they're read in every dialect.
+pub fn read(text: Str, dialect: Dialect, edit losses: List<Loss>) -> Color fails Problem {
+  if dialect == :flutter {
+    if read_dart(text, edit losses) is some(color) { return color }
+  } else if text.strip_prefix("#") is some(digits) {
+    return hex.read(digits.bytes, dialect.order) else fail :bad_color(text)
+  }
 
-fn hex_digits(text: Str, dialect: Dialect) -> Str? {
-  if dialect != :flutter { return text.strip_prefix("#") }
-
-  // To Flutter, Color(0xff0000) is invisible, but whoever wrote it meant red. So it's refused.
-  digits = try (try text.strip_prefix("Color(0x")).strip_suffix(")")
-  if digits.size == 8 { digits } else { none }
+  lower = text.lower_ascii()
+  (read_name(lower, dialect) else read_function(lower, edit losses)) else fail :bad_color(text)
 }
 
 pub fn write(color: Color, dialect: Dialect) -> Text {
   if dialect == :flutter { return "Color(0x" + hex.write(color, dialect.order) + ")" }
   "#" + hex.write_shortest(color, dialect.order)
+}
+
+// The mobile platforms give names such as `green` to other colors than the web does.
+fn read_name(name: Str, dialect: Dialect) -> Color? {
+  if dialect is :android | :flutter or not name.bytes.all(byte => byte.is_letter()) { return none }
+  if dialect == :xaml and name == "transparent" {
+    return Color { red: 255, green: 255, blue: 255, alpha: 0 }
+  }
+
+  named = try colors.parse(name)
+  Color { red: named.red(), green: named.green(), blue: named.blue(), alpha: named.alpha() }
+}
+
+fn read_dart(text: Str, edit losses: List<Loss>) -> Color? {
+  if text == "Colors.white" { return Color { red: 255, green: 255, blue: 255 } }
+  if text == "Colors.black" { return Color { red: 0, green: 0, blue: 0 } }
+  if text == "Colors.transparent" { return Color { red: 0, green: 0, blue: 0, alpha: 0 } }
+
+  call = try syntax.dart_call(text)
+  match call.arguments {
+    [number] if call.name == "Color" => {
+      // To Flutter, Color(0xff0000) is invisible, but whoever wrote it meant red. So it's refused.
+      digits = try number.strip_prefix("0x")
+      if digits.size == 8 { hex.read(digits.bytes, Dialect.flutter.order) } else { none }
+    }
+    [alpha, red, green, blue] if call.name == "Color.fromARGB" => {
+      with_bytes(red, green, blue, try read_byte(alpha))
+    }
+    [red, green, blue, opacity] if call.name == "Color.fromRGBO" => {
+      share = in_range(try opacity.to_float(), edit losses)
+      with_bytes(red, green, blue, to_channel(share, edit losses))
+    }
+    else => none
+  }
+}
+
+fn with_bytes(red: Str, green: Str, blue: Str, alpha: u8) -> Color? {
+  Color { red: try read_byte(red), green: try read_byte(green), blue: try read_byte(blue), alpha }
+}
+
+fn read_byte(text: Str) -> u8? { u8.of(try text.to_int()) }
+
+// Reads `rgb(1, 2, 3, 0.5)`, `hsl(120 50% 50% / 50%)` and the like, in lower case.
+fn read_function(text: Str, edit losses: List<Loss>) -> Color? {
+  call = try syntax.call(text)
+  (parts, opacity) = try split_opacity(call.arguments)
+  [red, green, blue] = try read_shares(call.name, parts, edit losses)
+  Color {
+    red: to_channel(red, edit losses),
+    green: to_channel(green, edit losses),
+    blue: to_channel(blue, edit losses),
+    alpha: to_channel(try read_share(opacity, 1.0, edit losses), edit losses),
+  }
+}
+
+fn split_opacity(arguments: [Str]) -> (List<Str>, Str)? {
+  match arguments {
+    [only] => {
+      (parts, opacity) = only.cut('/')
+      (parts.words().list(), (opacity else "1").trim())
+    }
+    [_, _, _] => (copy arguments, "1")
+    [_, _, _, opacity] => (copy arguments[..3], opacity)
+    else => none
+  }
+}
+
+fn read_shares(function: Str, parts: [Str], edit losses: List<Loss>) -> [F64; 3]? {
+  [first, second, third] = parts else return none
+  if function is "rgb" | "rgba" {
+    red = try read_share(first, 255.0, edit losses)
+    green = try read_share(second, 255.0, edit losses)
+    return [red, green, try read_share(third, 255.0, edit losses)]
+  }
+
+  angle = syntax.degrees(first) else (try first.to_float()).floor_mod(360.0)
+  second_share = try read_share(second, 100.0, edit losses)
+  third_share = try read_share(third, 100.0, edit losses)
+  match function {
+    "hsl" | "hsla" => hue.from_hsl(angle, second_share, third_share)
+    "hsv" | "hsva" | "hsb" | "hsba" => hue.from_hsv(angle, second_share, third_share)
+    "hwb" => hue.from_hwb(angle, second_share, third_share)
+    else => none
+  }
+}
+
+// Reads a percentage, or a plain number that's out of `full`.
+fn read_share(text: Str, full: F64, edit losses: List<Loss>) -> F64? {
+  if syntax.quantity(text, "%") is some(percent) { return in_range(percent / 100.0, edit losses) }
+  in_range((try text.to_float()) / full, edit losses)
+}
+
+// CSS clamps a channel that's out of range, so this does too, but says so.
+fn in_range(share: F64, edit losses: List<Loss>) -> F64 {
+  if not 0.0 <= share <= 1.0 { losses.push_unique(:color_clamped) }
+  share.clamp(0.0, 1.0)
 }
