@@ -1,0 +1,66 @@
+// Color stops, and the positions that an author left implied.
+
+import ../color/color { Color }
+
+// The length of a gradient's line, which crosses the whole box. Positions are whole numbers so that
+// the two stops of a hard edge are exactly equal, whatever is done to them.
+pub const whole = 1_000_000
+
+// A place on the line, in millionths of its length. The range leaves room to add and subtract them.
+pub type Position = Int where -1_000_000_000_000_000 <= it <= 1_000_000_000_000_000
+
+pub data Stop { color: Color, at: Position }
+
+// A stop as its author wrote it, perhaps with no position or with one that runs backward.
+pub data Mark { color: Color, at: Position? }
+
+pub spec fn runs_forward(stops: [Stop]) -> Bool {
+  every i in 0..stops.size, j in i..stops.size { stops[i].at <= stops[j].at }
+}
+
+// The largest position that's written on a mark up to `index`.
+pub spec fn furthest(marks: [Mark], index: Int) -> Int {
+  written = marks.get(index)?.at
+  if index <= 0 { return written else 0 }
+  if written is some(at) { max(at, furthest(marks, index - 1)) } else { furthest(marks, index - 1) }
+}
+
+// Gives each stop a position by CSS's rules. The ends default to 0 and `whole`, a stop that's
+// behind an earlier one moves up to it, and the others are spaced evenly between their neighbors.
+pub fn place(marks: [Mark]) -> List<Stop> {
+  claim runs_forward(result)
+  claim result.size == marks.size
+  claim every i, mark in marks { result[i].color == mark.color }
+  claim every i in 0..marks.size {
+    if marks[i].at is not none { result[i].at == furthest(marks, i) }
+  }
+
+  first = marks.first() else return []
+  var stops: List<Stop> = [Stop { color: first.color, at: first.at else 0 }]
+  for index in 1..marks.size {
+    invariant 1 <= stops.size <= index
+    invariant stops[stops.size - 1].at == furthest(marks, index - 1) or index == marks.size
+    invariant every i in stops.size..index { marks[i].at is none }
+    invariant every i in 0..stops.size {
+      if marks[i].at is not none { stops[i].at == furthest(marks, i) }
+    }
+
+    if marks[index].at is none and index < marks.size - 1 { continue }
+
+    start = stops[stops.size - 1].at
+    end = max(start, marks[index].at else whole)
+    stops.append(spread(marks[stops.size..=index], start, end))
+  }
+
+  stops
+}
+
+// Spaces stops evenly after `start`, with the last of them at `end`.
+fn spread(marks: [Mark], start: Position, end: Position) -> List<Stop> {
+  require start <= end
+
+  List.filled_by(marks.size, index => {
+    offset = (end - start).mul_div(index + 1, marks.size, :half_up) else never
+    Stop { color: marks[index].color, at: start + offset }
+  })
+}
