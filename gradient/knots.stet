@@ -1,0 +1,76 @@
+// A gradient as one knot for each position, which holds the colors on both sides of it. A hard edge
+// is then a single value, so cropping or repeating a gradient can't pull its two stops apart.
+
+import ../color/color { Color }
+import ./stops { Stop, runs_forward }
+
+// It's a hard edge if the two colors differ.
+pub data Knot { at: Int, before: Color, after: Color }
+
+pub spec fn rises(knots: [Knot]) -> Bool {
+  every i in 0..knots.size, j in i + 1..knots.size { knots[i].at < knots[j].at }
+}
+
+// Whether the color jumps from `before` to `after` at this position.
+pub spec fn has_edge(stops: [Stop], at: Int, before: Color, after: Color) -> Bool {
+  before != after and any first in 0..stops.size, last in first..stops.size {
+    is_run(stops, first, last)
+      and stops[first].at == at
+      and stops[first].color == before
+      and stops[last].color == after
+  }
+}
+
+// Whether these are the first and the last of the stops at one position.
+pub spec fn is_run(stops: [Stop], first: Int, last: Int) -> Bool {
+  0 <= first <= last < stops.size
+    and stops[first].at == stops[last].at
+    and (first == 0 or stops[first - 1].at < stops[first].at)
+    and (last == stops.size - 1 or stops[last].at < stops[last + 1].at)
+}
+
+pub spec fn has_knot(knots: [Knot], at: Int, before: Color, after: Color) -> Bool {
+  any knot in knots {
+    knot.at == at and knot.before == before and knot.after == after
+  }
+}
+
+// Where three or more stops share a position, only the first and the last can be seen.
+pub fn from_stops(stops: [Stop]) -> List<Knot> {
+  proved require runs_forward(stops)
+  claim rises(result)
+  claim every at: Int, before: Color, after: Color {
+    if has_edge(stops, at, before, after) { has_knot(result, at, before, after) }
+  }
+
+  var knots = List<Knot>(), first = 0
+  for index, stop in stops {
+    invariant first == 0 or first == stops.size or stops[first - 1].at < stops[first].at
+    invariant first == index or (index < stops.size and stops[first].at == stops[index].at)
+    invariant every a in 0..first, b in a..stops.size {
+      if is_run(stops, a, b) { has_knot(knots, stops[a].at, stops[a].color, stops[b].color) }
+    }
+
+    if index + 1 < stops.size and stops[index + 1].at == stop.at { continue }
+    knots.push(Knot { at: stop.at, before: stops[first].color, after: stop.color })
+    first = index + 1
+  }
+
+  knots
+}
+
+pub fn to_stops(knots: [Knot]) -> List<Stop> {
+  proved require rises(knots)
+  claim runs_forward(result)
+  claim every knot in knots {
+    if knot.before != knot.after { has_edge(result, knot.at, knot.before, knot.after) }
+  }
+
+  var stops = List<Stop>()
+  for knot in knots {
+    stops.push(Stop { color: knot.before, at: knot.at })
+    if knot.after != knot.before { stops.push(Stop { color: knot.after, at: knot.at }) }
+  }
+
+  stops
+}
