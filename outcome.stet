@@ -4,7 +4,7 @@
 pub data Converted { text: Text, losses: List<Loss> }
 
 // A way in which a result differs from the value that it came from.
-pub type Loss = color_rounded | color_clamped
+pub type Loss = color_rounded | color_clamped | cropped | unrolled
 
 pub Loss is Shown {
   fn text(self) -> Text {
@@ -12,17 +12,21 @@ pub Loss is Shown {
       :color_rounded => "a color or an opacity was rounded to eight bits"
       :color_clamped =>
         "a color or an opacity was out of range, and became the nearest one in range"
+      :cropped => "stops outside the box were cut off"
+      :unrolled => "a repeating gradient was written out stop by stop"
     }
   }
 }
 
 // Why a value was refused. A case that holds text holds the part of the value that's at fault.
-pub type Problem = bad_color(Text)
+pub type Problem = bad_color(Text) | too_few_stops | empty_repeat
 
 pub Problem is Shown {
   fn text(self) -> Text {
     match self {
       :bad_color(text) => "`{text}` isn't a color in this dialect"
+      :too_few_stops => "a gradient needs at least two stops"
+      :empty_repeat => "a repeating gradient's first and last stops are at the same position"
     }
   }
 }

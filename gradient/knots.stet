@@ -39,9 +39,13 @@ pub spec fn has_knot(knots: [Knot], at: Int, before: Color, after: Color) -> Boo
 pub fn from_stops(stops: [Stop]) -> List<Knot> {
   proved require runs_forward(stops)
   claim rises(result)
-  claim every at: Int, before: Color, after: Color {
-    if has_edge(stops, at, before, after) { has_knot(result, at, before, after) }
+  claim every first in 0..stops.size, last in first..stops.size {
+    if is_run(stops, first, last) {
+      has_knot(result, stops[first].at, stops[first].color, stops[last].color)
+    }
   }
+
+  claim result.first()?.at == stops.first()?.at and result.last()?.at == stops.last()?.at
 
   var knots = List<Knot>(), first = 0
   for index, stop in stops {

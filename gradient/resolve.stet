@@ -1,0 +1,124 @@
+// Turns the stops that were read into those that any platform can draw.
+
+import ../color/blend { Blend }
+import ../color/color { Color }
+import ../outcome { Loss, Problem }
+import ./fit { crop, simplify }
+import ./knots { Knot, from_stops, has_edge, has_knot, is_run, rises, to_stops }
+import ./stops { Stop, runs_forward, whole }
+import ./unroll { repeats_at, unroll }
+
+// Returns stops from 0 to `whole` that look the same without repeating.
+pub fn resolve(
+  stops: [Stop],
+  is_repeating: Bool,
+  blend: Blend,
+  edit losses: List<Loss>,
+) -> List<Stop> fails Problem {
+  proved require runs_forward(stops)
+  claim fails == (stops.size < 2 or (is_repeating and stops[0].at == stops[stops.size - 1].at))
+  claim if succeeds {
+    runs_forward(result) and every stop in result { 0 <= stop.at <= whole }
+  }
+
+  claim if succeeds {
+    every at in 1..whole, before: Color, after: Color {
+      if shows_edge(stops, is_repeating, at, before, after) { has_edge(result, at, before, after) }
+    }
+  }
+
+  if stops.size < 2 { fail :too_few_stops }
+
+  var knots = from_stops(stops)
+  if is_repeating {
+    // CSS says to draw the average color, but browsers differ, so there's nothing to copy.
+    if knots.size < 2 { fail :empty_repeat }
+    prove every at: Int, before: Color, after: Color {
+      if shows_edge(stops, true, at, before, after) {
+        before != after and repeats_at(knots, at, before, after)
+      }
+    } by {
+      edge_repeats(stops, knots, at, before, after)
+    }
+
+    knots = unroll(knots)
+    losses.push_unique(:unrolled)
+  } else if stops.any(stop => not 0 <= stop.at <= whole) {
+    losses.push_unique(:cropped)
+  }
+
+  prove every at in 1..whole, before: Color, after: Color {
+    if shows_edge(stops, is_repeating, at, before, after) {
+      before != after and has_knot(knots, at, before, after)
+    }
+  }
+
+  stops_in_box(knots, blend, edit losses)
+}
+
+fn stops_in_box(knots: [Knot], blend: Blend, edit losses: List<Loss>) -> List<Stop> {
+  proved require rises(knots)
+  claim runs_forward(result) and every stop in result { 0 <= stop.at <= whole }
+  claim every at in 1..whole, before: Color, after: Color {
+    if before != after and has_knot(knots, at, before, after) {
+      has_edge(result, at, before, after)
+    }
+  }
+
+  to_stops(simplify(crop(knots, blend, edit losses)))
+}
+
+// Whether the gradient jumps from `before` to `after` here. A repeating one shows each of its inner
+// edges in every repeat, and also jumps where one repeat meets the next.
+spec fn shows_edge(
+  stops: [Stop],
+  is_repeating: Bool,
+  at: Int,
+  before: Color,
+  after: Color,
+) -> Bool {
+  if not is_repeating or stops.size == 0 { return has_edge(stops, at, before, after) }
+
+  start = stops[0].at
+  end = stops[stops.size - 1].at
+  any source in start..end, count: Int {
+    at == source + count * (end - start)
+      and if source == start {
+        has_seam(stops, before, after)
+      } else {
+        has_edge(stops, source, before, after)
+      }
+  }
+}
+
+spec fn has_seam(stops: [Stop], before: Color, after: Color) -> Bool {
+  before != after
+    and (any i in 0..stops.size {
+      is_run(stops, i, stops.size - 1) and stops[i].color == before
+    })
+    and (any i in 0..stops.size { is_run(stops, 0, i) and stops[i].color == after })
+}
+
+proof fn edge_repeats(stops: [Stop], knots: [Knot], at: Int, before: Color, after: Color) {
+  require stops.size >= 2, knots.size >= 2, rises(knots)
+  require knots[0].at == stops[0].at, knots[knots.size - 1].at == stops[stops.size - 1].at
+  require every first in 0..stops.size, last in first..stops.size {
+    if is_run(stops, first, last) {
+      has_knot(knots, stops[first].at, stops[first].color, stops[last].color)
+    }
+  }
+
+  claim if shows_edge(stops, true, at, before, after) {
+    before != after and repeats_at(knots, at, before, after)
+  }
+
+  prove if has_seam(stops, before, after) { knots[0].after == after }
+  prove if has_seam(stops, before, after) { knots[knots.size - 1].before == before }
+  prove every source in stops[0].at + 1..stops[stops.size - 1].at {
+    if has_edge(stops, source, before, after) {
+      any index in 1..knots.size - 1 {
+        knots[index].at == source and knots[index].before == before and knots[index].after == after
+      }
+    }
+  }
+}
