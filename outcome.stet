@@ -4,7 +4,7 @@
 pub data Converted { text: Text, losses: List<Loss> }
 
 // A way in which a result differs from the value that it came from.
-pub type Loss = color_rounded | color_clamped | cropped | unrolled
+pub type Loss = color_rounded | color_clamped | cropped | unrolled | slant_tied_to_box
 
 pub Loss is Shown {
   fn text(self) -> Text {
@@ -14,6 +14,7 @@ pub Loss is Shown {
         "a color or an opacity was out of range, and became the nearest one in range"
       :cropped => "stops outside the box were cut off"
       :unrolled => "a repeating gradient was written out stop by stop"
+      :slant_tied_to_box => "the slant only matches in a box of the given shape, or else a square"
     }
   }
 }
