@@ -4,7 +4,13 @@
 pub data Converted { text: Text, losses: List<Loss> }
 
 // A way in which a result differs from the value that it came from.
-pub type Loss = color_rounded | color_clamped | cropped | unrolled | slant_tied_to_box
+pub type Loss =
+  | color_rounded
+  | color_clamped
+  | cropped
+  | unrolled
+  | slant_tied_to_box
+  | pixels_tied_to_box
 
 pub Loss is Shown {
   fn text(self) -> Text {
@@ -15,17 +21,31 @@ pub Loss is Shown {
       :cropped => "stops outside the box were cut off"
       :unrolled => "a repeating gradient was written out stop by stop"
       :slant_tied_to_box => "the slant only matches in a box of the given shape, or else a square"
+      :pixels_tied_to_box => "positions in pixels only match in a box of the given size"
     }
   }
 }
 
 // Why a value was refused. A case that holds text holds the part of the value that's at fault.
-pub type Problem = bad_color(Text) | too_few_stops | empty_repeat
+pub type Problem =
+  | bad_color(Text)
+  | bad_position(Text)
+  | bad_direction(Text)
+  | bad_gradient(Text)
+  | unsupported(Text)
+  | needs_box(Text)
+  | too_few_stops
+  | empty_repeat
 
 pub Problem is Shown {
   fn text(self) -> Text {
     match self {
       :bad_color(text) => "`{text}` isn't a color in this dialect"
+      :bad_position(text) => "`{text}` isn't a position that can be converted"
+      :bad_direction(text) => "`{text}` isn't a direction"
+      :bad_gradient(text) => "`{text}` isn't a gradient, or a part of one, in this dialect"
+      :unsupported(text) => "`{text}` isn't supported"
+      :needs_box(text) => "`{text}` can't be converted without the size of the box"
       :too_few_stops => "a gradient needs at least two stops"
       :empty_repeat => "a repeating gradient's first and last stops are at the same position"
     }

@@ -49,3 +49,8 @@ pub fn degrees(text: Str) -> F64? {
 
   none
 }
+
+// Writes a number with at most this many decimal places, and never as `-0`.
+pub fn decimal(number: F64, places: Int) -> Text {
+  (number.round_to(places) + 0.0).to_fixed(places).without_trailing_zeros()
+}

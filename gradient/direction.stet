@@ -44,6 +44,11 @@ pub fn Direction.is_slanted(self) -> Bool { @degrees.floor_mod(90.0) != 0.0 }
 
 pub fn Direction.is_diagonal(self) -> Bool { @degrees.floor_mod(90.0) == 45.0 }
 
+// The nearest side or corner, from 0 for the top to 7 for the top left.
+pub fn Direction.nearest_eighth(self) -> Int {
+  ((@degrees / 45.0).round().to_int() else panic("an angle is from 0 to 360")).floor_mod(8)
+}
+
 pub fn BoxSize.ratio(self) -> F64 { F64(@width) / F64(@height) }
 
 // Returns the direction with another slant that looks the same in this box.

@@ -9,6 +9,9 @@ pub const whole = 1_000_000
 // A place on the line, in millionths of its length. The range leaves room to add and subtract them.
 pub type Position = Int where -1_000_000_000_000_000 <= it <= 1_000_000_000_000_000
 
+// Rounds a share of the line to the nearest position, or returns none if it's absurdly far away.
+pub fn position(share: F64) -> Position? { Position.of(try (share * F64(whole)).round().to_int()) }
+
 pub data Stop { color: Color, at: Position }
 
 // A stop as its author wrote it, perhaps with no position or with one that runs backward.

@@ -1,24 +1,41 @@
 //! A small theme builder. It keeps the file and the names, and the library converts each value.
 
 use std::{env, fs, process::ExitCode};
-use stet_tint::{convert, Dialect};
+use stet_tint::{convert, BoxSize, Dialect, Options};
 
-const USAGE: &str = "usage: theme FROM TO FILE
+const USAGE: &str = "usage: theme FROM TO FILE [--box WIDTHxHEIGHT]
 FROM and TO are css, xaml, android or flutter. Each line of FILE is `name = value`.";
 
 struct Job {
     from: Dialect,
     to: Dialect,
     path: String,
+    options: Options,
+}
+
+fn parse_box(text: &str) -> Option<BoxSize> {
+    let (width, height) = text.split_once('x')?;
+    Some(BoxSize {
+        width: width.parse().ok()?,
+        height: height.parse().ok()?,
+    })
 }
 
 fn parse_args(mut args: impl Iterator<Item = String>) -> Option<Job> {
-    let job = Job {
+    let mut job = Job {
         from: args.next()?.parse().ok()?,
         to: args.next()?.parse().ok()?,
         path: args.next()?,
+        options: Options::default(),
     };
-    args.next().is_none().then_some(job)
+    while let Some(flag) = args.next() {
+        let value = args.next()?;
+        match flag.as_str() {
+            "--box" => job.options.box_size = Some(parse_box(&value)?),
+            _ => return None,
+        }
+    }
+    Some(job)
 }
 
 /// Reports each loss and refusal, and returns the new theme only if nothing was refused.
@@ -35,7 +52,7 @@ fn build(source: &str, job: &Job) -> Option<String> {
             continue;
         };
         let name = name.trim();
-        match convert(value, job.from, job.to) {
+        match convert(value, job.from, job.to, &job.options) {
             Ok(converted) => {
                 for loss in &converted.losses {
                     eprintln!("{name}: {loss}");

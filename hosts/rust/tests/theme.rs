@@ -37,3 +37,12 @@ fn an_unknown_dialect_shows_the_usage() {
     assert_eq!(code, 2);
     assert!(messages.starts_with("usage:"));
 }
+
+#[test]
+fn losses_are_reported_by_name() {
+    let source = "faixa = linear-gradient(red 10px, blue)";
+    let theme = "faixa = linear-gradient(to bottom, #ff0000 25%, #0000ff 100%)\n";
+    let messages = "faixa: positions in pixels only match in a box of the given size\n";
+    let ran = run("losses", source, "css", "css", &["--box", "360x40"]);
+    assert_eq!(ran, (0, theme.into(), messages.into()));
+}

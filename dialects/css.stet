@@ -1,0 +1,95 @@
+// CSS's `linear-gradient` and `repeating-linear-gradient`.
+
+import ../gradient/direction { BoxSize, Direction, square }
+import ../gradient/draft { Draft }
+import ../gradient/stops { Mark, Position, Stop, place, position, runs_forward, whole }
+import ../outcome { Loss, Problem }
+import ./color_text
+import ./syntax
+
+// The names of the directions from 0 degrees, in steps of 45.
+const sides: List<Text> = [
+  "top", "top right", "right", "bottom right", "bottom", "bottom left", "left", "top left",
+]
+
+pub fn read(text: Str, box: BoxSize?, edit losses: List<Loss>) -> Draft fails Problem {
+  claim if succeeds { runs_forward(result.stops) }
+
+  lower = text.lower_ascii()
+  call = syntax.call(lower) else fail :bad_gradient(text)
+  is_repeating = call.name == "repeating-linear-gradient"
+  if call.name != "linear-gradient" and not is_repeating { fail :unsupported(call.name) }
+
+  written = read_direction(call.arguments[0])
+  direction = written else Direction(180.0, :fixed)
+  length = box.map(size => direction.length_in(size))
+  var marks = List<Mark>()
+  for argument in call.arguments[if written is none { 0 } else { 1 }..] {
+    marks.append(read_stop(argument, length, edit losses))
+  }
+
+  Draft { direction, stops: place(marks), is_repeating }
+}
+
+// Returns none if this argument is a stop.
+fn read_direction(text: Str) -> Direction? fails Problem {
+  words = text.words().list()
+
+  // This names a color space to blend in, and the other platforms only blend in sRGB.
+  if words.has("in") { fail :unsupported(text) }
+  if text == "0" { return Direction(0.0, :fixed) }
+  if syntax.degrees(text) is some(degrees) { return Direction(degrees, :fixed) }
+  if words.first() != "to" { return none }
+
+  names = words[1..]
+  index = (sides.find(names.join(" ")) else sides.find(names.reversed().join(" ")))
+    else fail :bad_direction(text)
+  Direction(45.0 * F64(index), :stretched)
+}
+
+// A color with two positions stands for two stops.
+fn read_stop(text: Str, length: F64?, edit losses: List<Loss>) -> List<Mark> fails Problem {
+  end = if text.bytes.find(')') is some(at) { at + 1 } else { text.cut_in(spaces).0.size }
+  color = color_text.read(text[..end], :css, edit losses)
+  positions = text[end..].words().list()
+  if positions.is_empty() { return [Mark { color, at: none }] }
+  if positions.size > 2 { fail :bad_position(text[end..].trim()) }
+
+  positions.map(written => Mark { color, at: read_position(written, length, edit losses) })
+}
+
+const spaces = ascii_set_where(byte => byte.is_space())
+
+// `length` is that of the gradient's line in pixels, if it's known.
+fn read_position(text: Str, length: F64?, edit losses: List<Loss>) -> Position fails Problem {
+  if text.to_float() == 0.0 or syntax.quantity(text, "px") == 0.0 { return 0 }
+  if syntax.quantity(text, "%") is some(percent) {
+    return position(percent / 100.0) else fail :bad_position(text)
+  }
+
+  pixels = syntax.quantity(text, "px") else fail :bad_position(text)
+  share = pixels / (length else fail :needs_box(text))
+  losses.push_unique(:pixels_tied_to_box)
+
+  // This rounds up. Three repeats that fill the box would otherwise leave a sliver of a fourth.
+  rounded = (share * F64(whole)).round_to(3).ceil()
+  position(rounded / F64(whole)) else fail :bad_position(text)
+}
+
+pub fn write(direction: Direction, stops: [Stop], box: BoxSize?, edit losses: List<Loss>) -> Text {
+  var text = "linear-gradient(" + write_direction(direction, box else square, edit losses)
+  for stop in stops {
+    percent = syntax.decimal(100.0 * F64(stop.at) / F64(whole), 4)
+    text.add(", {color_text.write(stop.color, :css)} {percent}%")
+  }
+
+  text + ")"
+}
+
+fn write_direction(direction: Direction, box: BoxSize, edit losses: List<Loss>) -> Text {
+  if not direction.is_slanted() or (direction.is_diagonal() and direction.slant == :stretched) {
+    return "to " + sides[direction.nearest_eighth()]
+  }
+
+  syntax.decimal(direction.with_slant(:fixed, box, edit losses).degrees, 3) + "deg"
+}

@@ -1,0 +1,68 @@
+import ../gradient/direction { BoxSize }
+import ../outcome { Loss }
+import ../tint { Options, convert }
+
+// Returns what's between the result's parentheses.
+fn rewritten(text: Str, options: Options = Options {}) -> (Text, List<Loss>) {
+  converted = convert(text, :css, :css, options)
+  (copy converted.text.trim_prefix("linear-gradient(").trim_suffix(")"), converted.losses)
+}
+
+test "implied positions are filled in" {
+  expect rewritten("linear-gradient(red, lime 40%, blue, #000)")
+    == ("to bottom, #ff0000 0%, #00ff00 40%, #0000ff 70%, #000000 100%", [])
+}
+
+test "each way of writing a hard edge gives two stops at one position" {
+  stops = each("red 50%, blue 50%", "red 50%,blue 0", "RED 0 50%, rgb(0,0,255)50% 100%")
+  expect rewritten("linear-gradient({stops})") == ("to bottom, #ff0000 50%, #0000ff 50%", [])
+}
+
+fn direction(text: Str) -> Text { rewritten("linear-gradient({text}, red, blue)").0.cut(',').0 }
+
+test direction {
+  "to left"        => "to left"
+  "TO Right\n Top" => "to top right"
+  "0"              => "to top"
+  "0.25turn"       => "to right"
+  "45deg"          => "45deg"
+  "-100.5deg"      => "259.5deg"
+}
+
+test "stops outside the box are cut off" {
+  expect rewritten("linear-gradient(#000 -100%, #fff 100%)")
+    == ("to bottom, #808080 0%, #ffffff 100%", [:cropped, :color_rounded])
+}
+
+test "a repeating gradient is unrolled" {
+  expect rewritten("repeating-linear-gradient(#000, #222 40%)")
+    == (
+      "to bottom, #000000 0%, #222222 40%, #000000 40%, #222222 80%, #000000 80%, #111111 100%",
+      [:unrolled],
+    )
+}
+
+test "pixels need a box, and repeats that fill it leave no sliver" {
+  text = "repeating-linear-gradient(90deg, #000 0px, #fff 100px)"
+  expect rewritten(text) fails :needs_box("100px")
+  expect rewritten(text, Options { box_size: BoxSize { width: 300, height: 20 } })
+    == (
+      "to right, #000000 0%, #ffffff 33.3334%, #000000 33.3334%, #ffffff 66.6668%, "
+        + "#000000 66.6668%, #ffffff 100%",
+      [:pixels_tied_to_box, :unrolled, :color_rounded],
+    )
+}
+
+test "what can't be converted is refused, with the part that's at fault" {
+  expect rewritten("radial-gradient(red, blue)") fails :unsupported("radial-gradient")
+  expect rewritten("linear-gradient(in oklab, red, blue)") fails :unsupported("in oklab")
+  expect rewritten("linear-gradient(to top bottom, red, blue)") fails :bad_direction(_)
+  expect rewritten("linear-gradient(red 12,5%, blue)") fails :bad_position("12")
+  expect rewritten("linear-gradient(red 2em, blue)") fails :bad_position("2em")
+  expect rewritten("linear-gradient(red 1e300%, blue)") fails :bad_position("1e300%")
+  expect rewritten("linear-gradient(red 1% 2% 3%, blue)") fails :bad_position("1% 2% 3%")
+  expect rewritten("linear-gradient(red, azul)") fails :bad_color("azul")
+  expect rewritten("linear-gradient(to top, red)") fails :too_few_stops
+  expect rewritten("repeating-linear-gradient(red 5%, blue 5%)") fails :empty_repeat
+  expect rewritten("linear-gradient(red, blue), linear-gradient(red, blue)") fails :bad_gradient(_)
+}
