@@ -7,6 +7,7 @@ pub data Converted { text: Text, losses: List<Loss> }
 pub type Loss =
   | color_rounded
   | color_clamped
+  | hint_approximated
   | cropped
   | unrolled
   | slant_tied_to_box
@@ -18,6 +19,7 @@ pub Loss is Shown {
       :color_rounded => "a color or an opacity was rounded to eight bits"
       :color_clamped =>
         "a color or an opacity was out of range, and became the nearest one in range"
+      :hint_approximated => "a hint's curved fade became two straight ones"
       :cropped => "stops outside the box were cut off"
       :unrolled => "a repeating gradient was written out stop by stop"
       :slant_tied_to_box => "the slant only matches in a box of the given shape, or else a square"

@@ -1,10 +1,12 @@
 // CSS's `linear-gradient` and `repeating-linear-gradient`.
 
+import ../color/color { Color }
 import ../gradient/direction { BoxSize, Direction, square }
 import ../gradient/draft { Draft }
 import ../gradient/stops { Mark, Position, Stop, place, position, runs_forward, whole }
 import ../outcome { Loss, Problem }
 import ./color_text
+import ./dialect { Dialect }
 import ./syntax
 
 // The names of the directions from 0 degrees, in steps of 45.
@@ -23,12 +25,8 @@ pub fn read(text: Str, box: BoxSize?, edit losses: List<Loss>) -> Draft fails Pr
   written = read_direction(call.arguments[0])
   direction = written else Direction(180.0, :fixed)
   length = box.map(size => direction.length_in(size))
-  var marks = List<Mark>()
-  for argument in call.arguments[if written is none { 0 } else { 1 }..] {
-    marks.append(read_stop(argument, length, edit losses))
-  }
-
-  Draft { direction, stops: place(marks), is_repeating }
+  arguments = call.arguments[if written is none { 0 } else { 1 }..]
+  Draft { direction, stops: read_stops(arguments, length, edit losses), is_repeating }
 }
 
 // Returns none if this argument is a stop.
@@ -45,6 +43,46 @@ fn read_direction(text: Str) -> Direction? fails Problem {
   index = (sides.find(names.join(" ")) else sides.find(names.reversed().join(" ")))
     else fail :bad_direction(text)
   Direction(45.0 * F64(index), :stretched)
+}
+
+fn read_stops(arguments: [Str], length: F64?, edit losses: List<Loss>) -> List<Stop> fails Problem {
+  claim if succeeds { runs_forward(result) }
+
+  var marks = List<Mark>(), hints = List<Int>()
+  for index, argument in arguments {
+    if not is_hint(argument) {
+      marks.append(read_stop(argument, length, edit losses))
+      continue
+    }
+
+    if index == 0 or index == arguments.size - 1 or is_hint(arguments[index - 1]) {
+      fail :bad_gradient(argument)
+    }
+
+    // A hint is placed like a stop. Its real color depends on where its neighbors end up.
+    hints.push(marks.size)
+    marks.push(Mark { ..marks[marks.size - 1], at: read_position(argument, length, edit losses) })
+  }
+
+  var stops = place(marks)
+  for index in hints {
+    stops[index].color =
+      hint_color(stops[index - 1], stops[index].at, stops[index + 1], edit losses)
+  }
+
+  stops
+}
+
+// A hint is a position with no color, which says where a fade is half done.
+fn is_hint(argument: Str) -> Bool { argument.get(0) is some('0'..='9' | '.' | '-' | '+') }
+
+fn hint_color(from: Stop, at: Position, to: Stop, edit losses: List<Loss>) -> Color {
+  // A hint that touches a neighbor makes a hard edge there.
+  if at == from.at or from.color == to.color { return to.color }
+  if at == to.at { return from.color }
+
+  if at - from.at != to.at - at { losses.push_unique(:hint_approximated) }
+  Dialect.css.blend.mix(from.color, to.color, 0.5, edit losses)
 }
 
 // A color with two positions stands for two stops.

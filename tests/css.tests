@@ -29,6 +29,22 @@ test direction {
   "-100.5deg"      => "259.5deg"
 }
 
+test "a hint becomes a stop of the halfway color" {
+  expect rewritten("linear-gradient(#000, 25%, #222)")
+    == ("to bottom, #000000 0%, #111111 25%, #222222 100%", [:hint_approximated])
+  expect rewritten("linear-gradient(#000, 50%, #222)").1.is_empty()
+}
+
+test "a hint that touches a stop is a hard edge" {
+  stops = each("red 30%, 0, blue", "red, 30%, blue 30%", "red 30%, 30%, blue 30%")
+  expect rewritten("linear-gradient({stops})") == ("to bottom, #ff0000 30%, #0000ff 30%", [])
+}
+
+test "a hint has to be between two stops" {
+  stops = each("5%, red, blue", "red, blue, 5%", "red, 5%, 6%, blue")
+  expect rewritten("linear-gradient({stops})") fails :bad_gradient(_)
+}
+
 test "stops outside the box are cut off" {
   expect rewritten("linear-gradient(#000 -100%, #fff 100%)")
     == ("to bottom, #808080 0%, #ffffff 100%", [:cropped, :color_rounded])
