@@ -38,6 +38,7 @@ pub type Problem =
   | needs_box(Text)
   | too_few_stops
   | empty_repeat
+  | too_many_stops(needed: Int, allowed: Int)
 
 pub Problem is Shown {
   fn text(self) -> Text {
@@ -50,6 +51,9 @@ pub Problem is Shown {
       :needs_box(text) => "`{text}` can't be converted without the size of the box"
       :too_few_stops => "a gradient needs at least two stops"
       :empty_repeat => "a repeating gradient's first and last stops are at the same position"
+      :too_many_stops(needed, allowed) => {
+        "the gradient needs {needed} stops, and the target allows {allowed}"
+      }
     }
   }
 }

@@ -1,31 +1,89 @@
 // Reads colors and linear gradients in one platform's notation, and writes them in another's.
 
+import ./color/color { Color }
 import ./dialects/color_text
 import ./dialects/css
 import ./dialects/dialect { Dialect }
-import ./gradient/direction { BoxSize }
+import ./gradient/direction { BoxSize, Direction, square }
 import ./gradient/resolve { resolve }
+import ./gradient/stops { Stop, runs_forward, whole }
 import ./outcome { Converted, Loss, Problem }
+
+pub type StopLimit = Int where it >= 2
 
 pub data Options {
   // The size of what a gradient fills. Positions in pixels need it, and without it a slanted
   // gradient is matched in a square.
   box_size: BoxSize? = none,
+  // The most stops that the target can take, if that's fewer than its notation allows.
+  max_stops: StopLimit? = none,
 }
 
 // Rewrites a color or a gradient from one dialect to another.
 export fn convert(text: Str, from: Dialect, to: Dialect, options: Options = Options {}) -> Converted
     fails Problem {
-  var losses = List<Loss>()
-  if not text.lower_ascii().contains("gradient") {
-    color = color_text.read(text.trim(), from, edit losses)
-    return Converted { text: color_text.write(color, to), losses }
+  if text.lower_ascii().contains("gradient") {
+    return Gradient.read(text, from, options.box_size).write(to, options.max_stops)
   }
 
-  if from != :css { fail :unsupported(from.name) }
-  draft = css.read(text.trim(), options.box_size, edit losses)
-  stops = resolve(draft.stops, draft.is_repeating, from.blend, edit losses)
-  if to != :css { fail :unsupported(to.name) }
-  written = css.write(draft.direction, stops, options.box_size, edit losses)
-  Converted { text: written, losses }
+  (color, losses) = read_color(text, from)
+  Converted { text: write_color(color, to), losses }
+}
+
+// Reads a color, along with what was lost in making it eight bits for each channel.
+export fn read_color(text: Str, dialect: Dialect) -> (Color, List<Loss>) fails Problem {
+  var losses = List<Loss>()
+  color = color_text.read(text.trim(), dialect, edit losses)
+  (color, losses)
+}
+
+// Writes a color in hexadecimal, which loses nothing.
+export fn write_color(color: Color, dialect: Dialect) -> Text { color_text.write(color, dialect) }
+
+// A linear gradient that doesn't repeat, with a position inside the box for every stop.
+pub type Gradient {
+  direction: Direction,
+  resolved: List<Stop>,
+  box_size: BoxSize,
+  reading_losses: List<Loss>,
+}
+  claim runs_forward(@resolved) and every stop in @resolved { 0 <= stop.at <= whole }
+
+// Reads a gradient, fills in its positions and unrolls it. `box_size` is as in `Options`.
+export fn Gradient.read(text: Str, dialect: Dialect, box_size: BoxSize? = none) -> Gradient
+    fails Problem {
+  if dialect != :css { fail :unsupported(dialect.name) }
+
+  var losses = List<Loss>()
+  draft = css.read(text.trim(), box_size, edit losses)
+  resolved = resolve(draft.stops, draft.is_repeating, dialect.blend, edit losses)
+  Gradient {
+    direction: draft.direction,
+    resolved,
+    box_size: box_size else square,
+    reading_losses: losses,
+  }
+}
+
+// The stops, at positions from 0 to 1,000,000. Two at the same position are a hard edge.
+export fn Gradient.stops(self) -> List<Stop> {
+  claim runs_forward(result) and every stop in result { 0 <= stop.at <= whole }
+
+  @resolved
+}
+
+// The direction on screen, in degrees clockwise from straight up.
+export fn Gradient.degrees(self) -> F64 { @direction.on_screen(@box_size).degrees }
+
+// Writes the gradient, and lists the losses of both reading and writing it.
+export fn Gradient.write(self, dialect: Dialect, max_stops: StopLimit? = none) -> Converted
+    fails Problem {
+  if dialect != :css { fail :unsupported(dialect.name) }
+  if max_stops is some(allowed) and @resolved.size > allowed {
+    fail :too_many_stops(@resolved.size, allowed)
+  }
+
+  var losses = copy @reading_losses
+  text = css.write(@direction, @resolved, @box_size, edit losses)
+  Converted { text, losses }
 }

@@ -11,3 +11,16 @@ test "the declared dialect decides which digits are the opacity" {
 test "a Flutter color without its opacity is refused" {
   expect convert("Color(0xff0000)", :flutter, :css) fails :bad_color(_)
 }
+
+test "a gradient can be read once and then looked at" {
+  box_size = BoxSize { width: 400, height: 300 }
+  gradient = Gradient.read("linear-gradient(to top right, red, lime, blue)", :css, box_size)
+  expect gradient.stops().map(stop => Int(stop.at)) == [0, 500_000, 1_000_000]
+  expect gradient.degrees().is_near(36.8699, 0.0001)
+}
+
+test "the limit is on the stops that are needed after unrolling" {
+  gradient = Gradient.read("repeating-linear-gradient(red 0 25%, blue 25% 50%)", :css)
+  expect gradient.write(:css, 6) succeeds
+  expect gradient.write(:css, 5) fails :too_many_stops(6, 5)
+}

@@ -114,8 +114,8 @@ fn read_position(text: Str, length: F64?, edit losses: List<Loss>) -> Position f
   position(rounded / F64(whole)) else fail :bad_position(text)
 }
 
-pub fn write(direction: Direction, stops: [Stop], box: BoxSize?, edit losses: List<Loss>) -> Text {
-  var text = "linear-gradient(" + write_direction(direction, box else square, edit losses)
+pub fn write(direction: Direction, stops: [Stop], box: BoxSize, edit losses: List<Loss>) -> Text {
+  var text = "linear-gradient(" + write_direction(direction, box, edit losses)
   for stop in stops {
     percent = syntax.decimal(100.0 * F64(stop.at) / F64(whole), 4)
     text.add(", {color_text.write(stop.color, :css)} {percent}%")

@@ -3,7 +3,7 @@
 use std::{env, fs, process::ExitCode};
 use stet_tint::{convert, BoxSize, Dialect, Options};
 
-const USAGE: &str = "usage: theme FROM TO FILE [--box WIDTHxHEIGHT]
+const USAGE: &str = "usage: theme FROM TO FILE [--box WIDTHxHEIGHT] [--max-stops COUNT]
 FROM and TO are css, xaml, android or flutter. Each line of FILE is `name = value`.";
 
 struct Job {
@@ -32,6 +32,7 @@ fn parse_args(mut args: impl Iterator<Item = String>) -> Option<Job> {
         let value = args.next()?;
         match flag.as_str() {
             "--box" => job.options.box_size = Some(parse_box(&value)?),
+            "--max-stops" => job.options.max_stops = Some(value.parse().ok()?),
             _ => return None,
         }
     }

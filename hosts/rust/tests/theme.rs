@@ -46,3 +46,11 @@ fn losses_are_reported_by_name() {
     let ran = run("losses", source, "css", "css", &["--box", "360x40"]);
     assert_eq!(ran, (0, theme.into(), messages.into()));
 }
+
+#[test]
+fn a_gradient_over_the_limit_is_refused() {
+    let source = "listras = repeating-linear-gradient(red, blue 25%)";
+    let messages = "listras: refused: the gradient needs 8 stops, and the target allows 7\n";
+    let ran = run("limit", source, "css", "css", &["--max-stops", "7"]);
+    assert_eq!(ran, (1, "".into(), messages.into()));
+}
