@@ -36,6 +36,7 @@ pub type Problem =
   | bad_gradient(Text)
   | unsupported(Text)
   | needs_box(Text)
+  | bad_line
   | too_few_stops
   | empty_repeat
   | too_many_stops(needed: Int, allowed: Int)
@@ -49,6 +50,7 @@ pub Problem is Shown {
       :bad_gradient(text) => "`{text}` isn't a gradient, or a part of one, in this dialect"
       :unsupported(text) => "`{text}` isn't supported"
       :needs_box(text) => "`{text}` can't be converted without the size of the box"
+      :bad_line => "the gradient's two end points are the same, or are too far from the box"
       :too_few_stops => "a gradient needs at least two stops"
       :empty_repeat => "a repeating gradient's first and last stops are at the same position"
       :too_many_stops(needed, allowed) => {

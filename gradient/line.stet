@@ -1,0 +1,93 @@
+// A gradient that runs between two points, as in XAML and Flutter. CSS's runs between two corners.
+
+import ../color/blend { Blend }
+import ../outcome { Loss, Problem }
+import ./direction { BoxSize, Direction, Slant }
+import ./draft { Draft }
+import ./fit { crop }
+import ./knots { from_stops, to_stops }
+import ./stops { Mark, Position, Stop, place, position, runs_forward, whole }
+
+// The box's center is at 0, 0, and its sides are at -1 and 1.
+pub data Point { x: F64, y: F64 }
+
+pub data Line { start: Point, end: Point, slant: Slant }
+
+// What's drawn beyond the ends of a line.
+pub type Spread = pad | repeat | mirror
+
+// Returns the line through the center that starts level with one corner and ends level with
+// another.
+pub fn Line.across(direction: Direction, box: BoxSize) -> Line {
+  (x, y) = direction.vector()
+  weight = horizontal_weight(direction.slant, box)
+  scale = (x.abs() * weight + y.abs()) / (x * x * weight + y * y)
+  Line {
+    start: Point { x: -x * scale, y: -y * scale },
+    end: Point { x: x * scale, y: y * scale },
+    slant: direction.slant,
+  }
+}
+
+// How much more a step across counts than a step down, in deciding which points share a color.
+fn horizontal_weight(slant: Slant, box: BoxSize) -> F64 { box.ratio().powi(slant.power + 1) }
+
+// Moves stops that were measured along this line onto the one from corner to corner.
+pub fn Line.draft(
+  self,
+  stops: [Stop],
+  spread: Spread,
+  blend: Blend,
+  box: BoxSize,
+  edit losses: List<Loss>,
+) -> Draft fails Problem {
+  proved require runs_forward(stops)
+  claim if succeeds { runs_forward(result.stops) }
+
+  if stops.size < 2 { fail :too_few_stops }
+
+  (start, end) = @span(box) else fail :bad_line
+  direction = Direction.toward(@end.x - @start.x, @end.y - @start.y, @slant)
+  if @slant == :anchored and direction.is_slanted() and not @is_on_a_diagonal() {
+    losses.push_unique(:slant_tied_to_box)
+  }
+
+  var marks = List<Mark>()
+  for stop in one_period(stops, spread, blend, edit losses) {
+    offset =
+      (end - start).mul_div(stop.at, whole, :half_up) else panic("a period is two lines at most")
+    marks.push(Mark { color: stop.color, at: Position.of(start + offset) else fail :bad_line })
+  }
+
+  Draft { direction, stops: place(marks), is_repeating: spread != :pad }
+}
+
+fn Line.is_on_a_diagonal(self) -> Bool {
+  [1.0, -1.0].any(slope => @start.y == slope * @start.x and @end.y == slope * @end.x)
+}
+
+// Where this line's ends fall on the one from corner to corner.
+fn Line.span(self, box: BoxSize) -> (Position, Position)? {
+  x = (@end.x - @start.x) * horizontal_weight(@slant, box)
+  y = @end.y - @start.y
+  reach = x.abs() + y.abs()
+  start = try position(0.5 + (@start.x * x + @start.y * y) / reach / 2.0)
+  end = try position(0.5 + (@end.x * x + @end.y * y) / reach / 2.0)
+
+  // Points are written with a few decimal places, so a line that fits the box misses it by a hair.
+  if start.abs() <= 10 and (end - whole).abs() <= 10 { (0, whole) } else { (start, end) }
+}
+
+// The stops that are drawn before the gradient starts again. It's the whole line that repeats, even
+// if the stops cover less of it or more.
+fn one_period(stops: [Stop], spread: Spread, blend: Blend, edit losses: List<Loss>) -> List<Stop> {
+  proved require runs_forward(stops)
+
+  overhangs = stops.any(stop => not 0 <= stop.at <= whole)
+  if overhangs { losses.push_unique(:cropped) }
+  if spread == :pad and not overhangs { return stops }
+
+  forward = to_stops(crop(from_stops(stops), blend, edit losses))
+  if spread != :mirror { return forward }
+  forward + forward.reversed().map(stop => Stop { ..stop, at: 2 * whole - stop.at })
+}
