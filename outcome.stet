@@ -12,6 +12,7 @@ pub type Loss =
   | unrolled
   | slant_tied_to_box
   | pixels_tied_to_box
+  | blend_differs
 
 pub Loss is Shown {
   fn text(self) -> Text {
@@ -24,6 +25,7 @@ pub Loss is Shown {
       :unrolled => "a repeating gradient was written out stop by stop"
       :slant_tied_to_box => "the slant only matches in a box of the given shape, or else a square"
       :pixels_tied_to_box => "positions in pixels only match in a box of the given size"
+      :blend_differs => "the target tints a fade differently where both color and opacity change"
     }
   }
 }

@@ -1,9 +1,11 @@
 // Reads colors and linear gradients in one platform's notation, and writes them in another's.
 
+import ./color/blend { Blend, blends_disagree }
 import ./color/color { Color }
 import ./dialects/color_text
 import ./dialects/css
 import ./dialects/dialect { Dialect }
+import ./dialects/flutter
 import ./gradient/direction { BoxSize, Direction, square }
 import ./gradient/resolve { resolve }
 import ./gradient/stops { Stop, runs_forward, whole }
@@ -44,6 +46,7 @@ export fn write_color(color: Color, dialect: Dialect) -> Text { color_text.write
 pub type Gradient {
   direction: Direction,
   resolved: List<Stop>,
+  blend: Blend,
   box_size: BoxSize,
   reading_losses: List<Loss>,
 }
@@ -52,15 +55,20 @@ pub type Gradient {
 // Reads a gradient, fills in its positions and unrolls it. `box_size` is as in `Options`.
 export fn Gradient.read(text: Str, dialect: Dialect, box_size: BoxSize? = none) -> Gradient
     fails Problem {
-  if dialect != :css { fail :unsupported(dialect.name) }
-
   var losses = List<Loss>()
-  draft = css.read(text.trim(), box_size, edit losses)
+  box = box_size else square
+  draft = match dialect {
+    :css => css.read(text.trim(), box_size, edit losses)
+    :flutter => flutter.read(text.trim(), box, edit losses)
+    :xaml | :android => fail :unsupported(dialect.name)
+  }
+
   resolved = resolve(draft.stops, draft.is_repeating, dialect.blend, edit losses)
   Gradient {
     direction: draft.direction,
     resolved,
-    box_size: box_size else square,
+    blend: dialect.blend,
+    box_size: box,
     reading_losses: losses,
   }
 }
@@ -78,12 +86,24 @@ export fn Gradient.degrees(self) -> F64 { @direction.on_screen(@box_size).degree
 // Writes the gradient, and lists the losses of both reading and writing it.
 export fn Gradient.write(self, dialect: Dialect, max_stops: StopLimit? = none) -> Converted
     fails Problem {
-  if dialect != :css { fail :unsupported(dialect.name) }
   if max_stops is some(allowed) and @resolved.size > allowed {
     fail :too_many_stops(@resolved.size, allowed)
   }
 
   var losses = copy @reading_losses
-  text = css.write(@direction, @resolved, @box_size, edit losses)
+  if dialect.blend != @blend and @depends_on_blend() { losses.push_unique(:blend_differs) }
+  text = match dialect {
+    :css => css.write(@direction, @resolved, @box_size, edit losses)
+    :flutter => flutter.write(@direction, @resolved, @box_size, edit losses)
+    :xaml | :android => fail :unsupported(dialect.name)
+  }
+
   Converted { text, losses }
+}
+
+fn Gradient.depends_on_blend(self) -> Bool {
+  (@resolved.size - 1).any_below(index => {
+    (from, to) = (@resolved[index], @resolved[index + 1])
+    from.at < to.at and blends_disagree(from.color, to.color)
+  })
 }

@@ -22,6 +22,11 @@ pub fn Blend.mix(self, from: Color, to: Color, share: F64, edit losses: List<Los
   }
 }
 
+// Whether the two blends give different fades between these colors.
+pub fn blends_disagree(from: Color, to: Color) -> Bool {
+  from.alpha != to.alpha and Color { ..from, alpha: to.alpha } != to
+}
+
 fn part_way(from: u8, to: u8, share: F64) -> F64 {
   (F64(from) * (1.0 - share) + F64(to) * share) / 255.0
 }

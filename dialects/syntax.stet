@@ -1,6 +1,8 @@
-// The pieces of syntax that the dialects share: calls, lists and numbers.
+// The pieces of syntax that the dialects share: calls, lists, named fields and numbers.
 
 import math { tau }
+import ../gradient/stops { Position, position, whole }
+import ../outcome { Problem }
 
 pub data Call { name: Str, arguments: List<Str> }
 
@@ -16,7 +18,7 @@ pub fn dart_call(text: Str) -> Call? {
   Call { name: found.name, arguments: without_trailing_comma(found.arguments) }
 }
 
-fn without_trailing_comma(parts: [Str]) -> List<Str> {
+pub fn without_trailing_comma(parts: [Str]) -> List<Str> {
   copy if parts.last() == "" { parts[..parts.size - 1] } else { parts }
 }
 
@@ -37,6 +39,39 @@ pub fn items(text: Str) -> List<Str>? {
   parts.push(text[start..].trim())
   parts
 }
+
+// A call's named arguments, or a tag's attributes.
+pub type Fields { values: Map<Text, Text> }
+
+pub fn Fields.new() -> Fields { Fields { values: Map() } }
+
+pub fn Fields.add(edit self, name: Str, value: Str) fails Problem {
+  if @values.has(name) { fail :bad_gradient(name) }
+  @values[name] = value
+}
+
+pub fn Fields.get(self, name: Str) -> Str? { (try @values.get(name))[..] }
+
+// Any other field might change how the gradient looks, so it can't just be passed over.
+pub fn Fields.allow_only(self, names: [Str]) fails Problem {
+  for name, _ in @values {
+    if not names.has(name) { fail :unsupported(name) }
+  }
+}
+
+// Reads a position that's written as a share of the line.
+pub fn offset(text: Str) -> Position fails Problem {
+  position(text.to_float() else fail :bad_position(text)) else fail :bad_position(text)
+}
+
+// The same, for a platform that doesn't say what a share outside 0 to 1 means.
+pub fn offset_in_line(text: Str) -> Position fails Problem {
+  at = offset(text)
+  if not 0 <= at <= whole { fail :bad_position(text) }
+  at
+}
+
+pub fn offset_text(at: Position) -> Text { decimal(F64(at) / F64(whole), 6) }
 
 // Reads a number that ends with `unit`, such as 50 from `50%`.
 pub fn quantity(text: Str, unit: Str) -> F64? { (try text.strip_suffix(unit)).to_float() }

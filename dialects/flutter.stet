@@ -1,0 +1,109 @@
+// Flutter's `LinearGradient`, with a literal for each argument.
+
+import ../gradient/direction { BoxSize, Direction }
+import ../gradient/draft { Draft }
+import ../gradient/line { Line, Point, Spread }
+import ../gradient/stops { Mark, Position, Stop, place, position, runs_forward, whole }
+import ../outcome { Loss, Problem }
+import ./color_text
+import ./dialect { Dialect }
+import ./syntax
+
+table Alignment | title: Str               | point: Point {
+  top_left      | "Alignment.topLeft"      | Point { x: -1.0, y: -1.0 }
+  top           | "Alignment.topCenter"    | Point { x: 0.0, y: -1.0 }
+  top_right     | "Alignment.topRight"     | Point { x: 1.0, y: -1.0 }
+  left          | "Alignment.centerLeft"   | Point { x: -1.0, y: 0.0 }
+  center        | "Alignment.center"       | Point { x: 0.0, y: 0.0 }
+  right         | "Alignment.centerRight"  | Point { x: 1.0, y: 0.0 }
+  bottom_left   | "Alignment.bottomLeft"   | Point { x: -1.0, y: 1.0 }
+  bottom        | "Alignment.bottomCenter" | Point { x: 0.0, y: 1.0 }
+  bottom_right  | "Alignment.bottomRight"  | Point { x: 1.0, y: 1.0 }
+}
+
+pub fn read(text: Str, box: BoxSize, edit losses: List<Loss>) -> Draft fails Problem {
+  claim if succeeds { runs_forward(result.stops) }
+
+  call = syntax.dart_call(text) else fail :bad_gradient(text)
+  if call.name != "LinearGradient" { fail :unsupported(call.name) }
+
+  var fields = syntax.Fields()
+  for argument in call.arguments {
+    (name, value) = argument.cut(':')
+    fields.add(name.trim(), (value else fail :bad_gradient(argument)).trim())
+  }
+
+  fields.allow_only(["begin", "end", "colors", "stops", "tileMode"])
+  line = Line {
+    start: read_alignment(fields.get("begin") else Alignment.left.title),
+    end: read_alignment(fields.get("end") else Alignment.right.title),
+    slant: :anchored,
+  }
+
+  colors = fields.get("colors") else fail :too_few_stops
+  stops = place(read_marks(colors, fields.get("stops"), edit losses))
+  spread = read_spread(fields.get("tileMode") else "TileMode.clamp")
+  line.draft(stops, spread, Dialect.flutter.blend, box, edit losses)
+}
+
+fn read_alignment(text: Str) -> Point fails Problem {
+  if Alignment.all.first_where(named => named.title == text) is some(named) { return named.point }
+
+  call = syntax.dart_call(text) else fail :bad_direction(text)
+  if call.name == "Alignment" and call.arguments is [first, second] {
+    if (first.to_float(), second.to_float()) is (some(x), some(y)) { return Point { x, y } }
+  }
+
+  fail :bad_direction(text)
+}
+
+fn read_marks(colors: Str, stops: Str?, edit losses: List<Loss>) -> List<Mark> fails Problem {
+  var marks = read_list(colors).map(color => {
+    Mark { color: color_text.read(color, :flutter, edit losses), at: none }
+  })
+
+  if stops is some(list) {
+    positions = read_list(list)
+    if positions.size != marks.size { fail :bad_gradient(list) }
+    for index, written in positions { marks[index].at = syntax.offset_in_line(written) }
+  }
+
+  marks
+}
+
+// Reads `[a, b]`, which may begin with `const` and the type of its items.
+fn read_list(text: Str) -> List<Str> fails Problem {
+  (prefix, rest) = text.cut('[')
+  if prefix.trim_prefix("const").trim() is not "" | "<Color>" | "<double>" {
+    fail :bad_gradient(text)
+  }
+
+  inside = rest?.strip_suffix("]") else fail :bad_gradient(text)
+  syntax.without_trailing_comma(syntax.items(inside) else fail :bad_gradient(text))
+}
+
+fn read_spread(text: Str) -> Spread fails Problem {
+  match text {
+    "TileMode.clamp" => :pad
+    "TileMode.repeated" => :repeat
+    "TileMode.mirror" => :mirror
+    else => fail :unsupported(text)
+  }
+}
+
+pub fn write(direction: Direction, stops: [Stop], box: BoxSize, edit losses: List<Loss>) -> Text {
+  line = Line.across(direction.with_slant(:anchored, box, edit losses), box)
+  colors = stops.map(stop => color_text.write(stop.color, :flutter)).join(", ")
+  positions = stops.map(stop => syntax.offset_text(stop.at)).join(", ")
+  "LinearGradient(begin: {write_alignment(line.start)}, end: {write_alignment(line.end)}, "
+    + "colors: [{colors}], stops: [{positions}])"
+}
+
+fn write_alignment(point: Point) -> Text {
+  rounded = Point { x: point.x.round_to(6), y: point.y.round_to(6) }
+  if Alignment.all.first_where(named => named.point == rounded) is some(named) {
+    return named.title
+  }
+
+  "Alignment({syntax.decimal(point.x, 6)}, {syntax.decimal(point.y, 6)})"
+}
