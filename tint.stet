@@ -6,6 +6,7 @@ import ./dialects/color_text
 import ./dialects/css
 import ./dialects/dialect { Dialect }
 import ./dialects/flutter
+import ./dialects/xaml
 import ./gradient/direction { BoxSize, Direction, square }
 import ./gradient/resolve { resolve }
 import ./gradient/stops { Stop, runs_forward, whole }
@@ -59,8 +60,9 @@ export fn Gradient.read(text: Str, dialect: Dialect, box_size: BoxSize? = none) 
   box = box_size else square
   draft = match dialect {
     :css => css.read(text.trim(), box_size, edit losses)
+    :xaml => xaml.read(text.trim(), box, edit losses)
     :flutter => flutter.read(text.trim(), box, edit losses)
-    :xaml | :android => fail :unsupported(dialect.name)
+    :android => fail :unsupported(dialect.name)
   }
 
   resolved = resolve(draft.stops, draft.is_repeating, dialect.blend, edit losses)
@@ -94,8 +96,9 @@ export fn Gradient.write(self, dialect: Dialect, max_stops: StopLimit? = none) -
   if dialect.blend != @blend and @depends_on_blend() { losses.push_unique(:blend_differs) }
   text = match dialect {
     :css => css.write(@direction, @resolved, @box_size, edit losses)
+    :xaml => xaml.write(@direction, @resolved, @box_size, edit losses)
     :flutter => flutter.write(@direction, @resolved, @box_size, edit losses)
-    :xaml | :android => fail :unsupported(dialect.name)
+    :android => fail :unsupported(dialect.name)
   }
 
   Converted { text, losses }

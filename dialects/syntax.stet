@@ -59,6 +59,15 @@ pub fn Fields.allow_only(self, names: [Str]) fails Problem {
   }
 }
 
+// Refuses a field that's set to anything but the one value that can be converted.
+pub fn Fields.allow_default(self, name: Str, usual: Str) fails Problem {
+  value = @get(name) else return
+  is_same_number = value.to_float() is some(number) and usual.to_float() == number
+  if not (is_same_number or value.bytes.equals_no_case_ascii(usual)) {
+    fail :unsupported("{name}=\"{value}\"")
+  }
+}
+
 // Reads a position that's written as a share of the line.
 pub fn offset(text: Str) -> Position fails Problem {
   position(text.to_float() else fail :bad_position(text)) else fail :bad_position(text)
