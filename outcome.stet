@@ -11,6 +11,7 @@ pub type Loss =
   | cropped
   | unrolled
   | slant_tied_to_box
+  | angle_rounded
   | pixels_tied_to_box
   | blend_differs
 
@@ -24,6 +25,7 @@ pub Loss is Shown {
       :cropped => "stops outside the box were cut off"
       :unrolled => "a repeating gradient was written out stop by stop"
       :slant_tied_to_box => "the slant only matches in a box of the given shape, or else a square"
+      :angle_rounded => "the angle was rounded to a multiple of 45 degrees"
       :pixels_tied_to_box => "positions in pixels only match in a box of the given size"
       :blend_differs => "the target tints a fade differently where both color and opacity change"
     }

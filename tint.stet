@@ -2,17 +2,17 @@
 
 import ./color/blend { Blend, blends_disagree }
 import ./color/color { Color }
+import ./dialects/android
 import ./dialects/color_text
 import ./dialects/css
 import ./dialects/dialect { Dialect }
 import ./dialects/flutter
+import ./dialects/limit { StopLimit, is_over_limit, stops_for }
 import ./dialects/xaml
 import ./gradient/direction { BoxSize, Direction, square }
 import ./gradient/resolve { resolve }
 import ./gradient/stops { Stop, runs_forward, whole }
 import ./outcome { Converted, Loss, Problem }
-
-pub type StopLimit = Int where it >= 2
 
 pub data Options {
   // The size of what a gradient fills. Positions in pixels need it, and without it a slanted
@@ -61,8 +61,8 @@ export fn Gradient.read(text: Str, dialect: Dialect, box_size: BoxSize? = none) 
   draft = match dialect {
     :css => css.read(text.trim(), box_size, edit losses)
     :xaml => xaml.read(text.trim(), box, edit losses)
+    :android => android.read(text.trim(), edit losses)
     :flutter => flutter.read(text.trim(), box, edit losses)
-    :android => fail :unsupported(dialect.name)
   }
 
   resolved = resolve(draft.stops, draft.is_repeating, dialect.blend, edit losses)
@@ -88,17 +88,16 @@ export fn Gradient.degrees(self) -> F64 { @direction.on_screen(@box_size).degree
 // Writes the gradient, and lists the losses of both reading and writing it.
 export fn Gradient.write(self, dialect: Dialect, max_stops: StopLimit? = none) -> Converted
     fails Problem {
-  if max_stops is some(allowed) and @resolved.size > allowed {
-    fail :too_many_stops(@resolved.size, allowed)
-  }
+  claim fails == is_over_limit(@resolved, dialect, max_stops)
 
+  stops = stops_for(@resolved, dialect, max_stops)
   var losses = copy @reading_losses
   if dialect.blend != @blend and @depends_on_blend() { losses.push_unique(:blend_differs) }
   text = match dialect {
-    :css => css.write(@direction, @resolved, @box_size, edit losses)
-    :xaml => xaml.write(@direction, @resolved, @box_size, edit losses)
-    :flutter => flutter.write(@direction, @resolved, @box_size, edit losses)
-    :android => fail :unsupported(dialect.name)
+    :css => css.write(@direction, stops, @box_size, edit losses)
+    :xaml => xaml.write(@direction, stops, @box_size, edit losses)
+    :android => android.write(@direction, stops, @box_size, edit losses)
+    :flutter => flutter.write(@direction, stops, @box_size, edit losses)
   }
 
   Converted { text, losses }

@@ -1,0 +1,98 @@
+// The `<gradient>` of an Android shape drawable. It has a color at each end, perhaps one between
+// them, and an angle that's a multiple of 45 degrees.
+
+import ../color/color { Color }
+import ../gradient/direction { BoxSize, Direction }
+import ../gradient/draft { Draft }
+import ../gradient/stops { Position, Stop, position, runs_forward, whole }
+import ../outcome { Loss, Problem }
+import ./color_text
+import ./syntax { Fields }
+import ./tags
+
+pub const max_stops = 3
+
+pub fn read(text: Str, edit losses: List<Loss>) -> Draft fails Problem {
+  claim if succeeds { runs_forward(result.stops) }
+
+  (gradient, inner) = tags.read(text)
+  if gradient.name != "gradient" { fail :unsupported(gradient.name) }
+  if inner.first() is some(element) { fail :unsupported(element.name) }
+
+  fields = gradient.attributes
+  fields.allow_default("android:type", "linear")
+  fields.allow_default("android:useLevel", "false")
+  fields.allow_only([
+    "android:type", "android:useLevel", "android:angle", "android:centerX", "android:centerY",
+    "android:startColor", "android:centerColor", "android:endColor",
+  ])
+
+  var stops: List<Stop> = [
+    Stop { color: read_end(fields.get("android:startColor"), edit losses), at: 0 },
+  ]
+  if fields.get("android:centerColor") is some(color) {
+    stops.push(Stop {
+      color: color_text.read(color, :android, edit losses),
+      at: read_center(fields),
+    })
+  }
+
+  stops.push(Stop { color: read_end(fields.get("android:endColor"), edit losses), at: whole })
+  Draft { direction: read_angle(fields.get("android:angle") else "0"), stops, is_repeating: false }
+}
+
+fn read_end(text: Str?, edit losses: List<Loss>) -> Color fails Problem {
+  color_text.read(text else "#00000000", :android, edit losses)
+}
+
+// Whatever the angle, Android uses centerX unless that's a half, and then centerY.
+fn read_center(fields: Fields) -> Position fails Problem {
+  claim if succeeds { 0 <= result <= whole }
+
+  x = read_fraction(fields.get("android:centerX") else "0.5")
+  if x != whole / 2 { x } else { read_fraction(fields.get("android:centerY") else "0.5") }
+}
+
+fn read_fraction(text: Str) -> Position fails Problem {
+  percent = syntax.quantity(text, "%") else return syntax.offset_in_line(text)
+  if position(percent / 100.0) is some(at) and 0 <= at <= whole { return at }
+  fail :bad_position(text)
+}
+
+// Android counts degrees counterclockwise from the right.
+fn read_angle(text: Str) -> Direction fails Problem {
+  degrees = text.to_float() else fail :bad_direction(text)
+  if degrees.floor_mod(45.0) != 0.0 { fail :bad_direction(text) }
+  Direction(90.0 - degrees.floor_mod(360.0), :anchored)
+}
+
+// Adds a stop at each end that lacks one, since a shape's first and last colors can't be moved.
+pub fn with_end_stops(stops: [Stop]) -> List<Stop> {
+  require not stops.is_empty()
+
+  var padded = copy stops
+  if stops[stops.size - 1].at < whole { padded.push(Stop { ..stops[stops.size - 1], at: whole }) }
+  if stops[0].at > 0 { padded.insert(0, Stop { ..stops[0], at: 0 }) }
+  padded
+}
+
+// The stops have to be those from `with_end_stops`.
+pub fn write(direction: Direction, stops: [Stop], box: BoxSize, edit losses: List<Loss>) -> Text {
+  proved require stops.size <= max_stops
+
+  anchored = direction.with_slant(:anchored, box, edit losses)
+  angle = (90 - 45 * anchored.nearest_eighth()).floor_mod(360)
+  if (anchored.degrees.round_to(3)).floor_mod(45.0) != 0.0 { losses.push_unique(:angle_rounded) }
+
+  var text = "<gradient android:angle=\"{angle}\"" + color_attribute("start", stops[0])
+  if stops is [_, center, _] {
+    text.add(color_attribute("center", center))
+    text.add(" android:centerX=\"{syntax.offset_text(center.at)}\"")
+  }
+
+  text + color_attribute("end", stops[stops.size - 1]) + "/>"
+}
+
+fn color_attribute(place: Str, stop: Stop) -> Text {
+  " android:{place}Color=\"{color_text.write(stop.color, :android)}\""
+}
