@@ -37,7 +37,8 @@ pub fn Direction.toward(x: F64, y: F64, slant: Slant) -> Direction {
 }
 
 pub fn Direction.vector(self) -> (F64, F64) {
-  (@degrees.to_radians().sin(), -@degrees.to_radians().cos())
+  // Along a side one part has to be exactly 0, or a very wide box would magnify it into a slant.
+  (@degrees.to_radians().sin().round_to(15), -@degrees.to_radians().cos().round_to(15))
 }
 
 pub fn Direction.is_slanted(self) -> Bool { @degrees.floor_mod(90.0) != 0.0 }
