@@ -11,7 +11,7 @@ import ./dialects/limit { StopLimit, is_over_limit, stops_for }
 import ./dialects/xaml
 import ./gradient/direction { BoxSize, Direction, square }
 import ./gradient/resolve { resolve }
-import ./gradient/stops { Stop, runs_forward, whole }
+import ./gradient/stops { Stop, is_resolved }
 import ./outcome { Converted, Loss, Problem }
 
 pub data Options {
@@ -51,7 +51,7 @@ pub type Gradient {
   box_size: BoxSize,
   reading_losses: List<Loss>,
 }
-  claim runs_forward(@resolved) and every stop in @resolved { 0 <= stop.at <= whole }
+  claim is_resolved(@resolved)
 
 // Reads a gradient, fills in its positions and unrolls it. `box_size` is as in `Options`.
 export fn Gradient.read(text: Str, dialect: Dialect, box_size: BoxSize? = none) -> Gradient
@@ -77,7 +77,7 @@ export fn Gradient.read(text: Str, dialect: Dialect, box_size: BoxSize? = none) 
 
 // The stops, at positions from 0 to 1,000,000. Two at the same position are a hard edge.
 export fn Gradient.stops(self) -> List<Stop> {
-  claim runs_forward(result) and every stop in result { 0 <= stop.at <= whole }
+  claim is_resolved(result)
 
   @resolved
 }

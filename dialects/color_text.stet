@@ -10,6 +10,10 @@ import ./syntax
 
 // Functions such as `rgb` and `hsl` name their channels, so they're read in every dialect.
 pub fn read(text: Str, dialect: Dialect, edit losses: List<Loss>) -> Color fails Problem {
+  claim if succeeds and dialect != :flutter and text.starts_with("#") {
+    hex.spells(text.bytes[1..], result, declared_order(dialect))
+  }
+
   if dialect == :flutter {
     if read_dart(text, edit losses) is some(color) { return color }
   } else if text.strip_prefix("#") is some(digits) {
@@ -21,8 +25,19 @@ pub fn read(text: Str, dialect: Dialect, edit losses: List<Loss>) -> Color fails
 }
 
 pub fn write(color: Color, dialect: Dialect) -> Text {
+  claim if dialect == :flutter {
+    result.size == 17 and hex.spells(result.bytes[8..16], color, declared_order(dialect))
+  } else {
+    result.starts_with("#") and hex.spells(result.bytes[1..], color, declared_order(dialect))
+  }
+
   if dialect == :flutter { return "Color(0x" + hex.write(color, dialect.order) + ")" }
   "#" + hex.write_shortest(color, dialect.order)
+}
+
+// Only the web puts the opacity last.
+spec fn declared_order(dialect: Dialect) -> hex.ChannelOrder {
+  if dialect == :css { :alpha_last } else { :alpha_first }
 }
 
 // The mobile platforms give names such as `green` to other colors than the web does.
@@ -119,4 +134,14 @@ fn read_share(text: Str, full: F64, edit losses: List<Loss>) -> F64? {
 fn in_range(share: F64, edit losses: List<Loss>) -> F64 {
   if not 0.0 <= share <= 1.0 { losses.push_unique(:color_clamped) }
   share.clamp(0.0, 1.0)
+}
+
+// This is only here for its claim: whatever is written with a `#` is accepted again, as the same
+// color and with no loss.
+pub fn reads_back(color: Color, dialect: Dialect) -> Bool fails Problem {
+  require dialect != :flutter
+  claim succeeds and result
+
+  var losses = List<Loss>()
+  read(write(color, dialect), dialect, edit losses) == color and losses.is_empty()
 }

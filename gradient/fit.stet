@@ -56,6 +56,7 @@ pub fn simplify(cropped: [Knot]) -> List<Knot> {
   proved require cropped.size >= 2 and cropped[0].at == 0 and cropped[cropped.size - 1].at == whole
   claim rises(result)
   claim every knot in result { 0 <= knot.at <= whole }
+  claim result.size >= 2 or (result.size == 1 and result[0].before != result[0].after)
   claim every knot in cropped {
     if 0 < knot.at < whole and knot.before != knot.after {
       has_knot(result, knot.at, knot.before, knot.after)
@@ -66,6 +67,12 @@ pub fn simplify(cropped: [Knot]) -> List<Knot> {
   var kept = List<Knot>()
   if cropped[0].after != cropped[1].before { kept.push(soft(0, cropped[0].after)) }
   for index in 1..last {
+    invariant if cropped[index - 1].after != cropped[index].before {
+      kept.size >= 1
+    } else {
+      kept.size != 1 or kept[0].before != kept[0].after
+    }
+
     knot = cropped[index]
     is_flat = cropped[index - 1].after == knot.before and knot.after == cropped[index + 1].before
     if knot.before != knot.after or not is_flat { kept.push(knot) }

@@ -65,7 +65,7 @@ pub fn from_stops(stops: [Stop]) -> List<Knot> {
 
 pub fn to_stops(knots: [Knot]) -> List<Stop> {
   proved require rises(knots)
-  claim runs_forward(result)
+  claim runs_forward(result) and result.size >= knots.size
   claim every knot in knots {
     if knot.before != knot.after { has_edge(result, knot.at, knot.before, knot.after) }
   }

@@ -5,7 +5,7 @@ import ../color/color { Color }
 import ../outcome { Loss, Problem }
 import ./fit { crop, simplify }
 import ./knots { Knot, from_stops, has_edge, has_knot, is_run, rises, to_stops }
-import ./stops { Stop, runs_forward, whole }
+import ./stops { Stop, is_resolved, runs_forward, whole }
 import ./unroll { repeats_at, unroll }
 
 // Returns stops from 0 to `whole` that look the same without repeating.
@@ -17,9 +17,7 @@ pub fn resolve(
 ) -> List<Stop> fails Problem {
   proved require runs_forward(stops)
   claim fails == (stops.size < 2 or (is_repeating and stops[0].at == stops[stops.size - 1].at))
-  claim if succeeds {
-    runs_forward(result) and every stop in result { 0 <= stop.at <= whole }
-  }
+  claim if succeeds { is_resolved(result) }
 
   claim if succeeds {
     every at in 1..whole, before: Color, after: Color {
@@ -58,7 +56,7 @@ pub fn resolve(
 
 fn stops_in_box(knots: [Knot], blend: Blend, edit losses: List<Loss>) -> List<Stop> {
   proved require rises(knots)
-  claim runs_forward(result) and every stop in result { 0 <= stop.at <= whole }
+  claim is_resolved(result)
   claim every at in 1..whole, before: Color, after: Color {
     if before != after and has_knot(knots, at, before, after) {
       has_edge(result, at, before, after)

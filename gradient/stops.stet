@@ -21,6 +21,11 @@ pub spec fn runs_forward(stops: [Stop]) -> Bool {
   every i in 0..stops.size, j in i..stops.size { stops[i].at <= stops[j].at }
 }
 
+// What every platform asks of a gradient's stops.
+pub spec fn is_resolved(stops: [Stop]) -> Bool {
+  stops.size >= 2 and runs_forward(stops) and every stop in stops { 0 <= stop.at <= whole }
+}
+
 // The largest position that's written on a mark up to `index`.
 pub spec fn furthest(marks: [Mark], index: Int) -> Int {
   written = marks.get(index)?.at
