@@ -30,7 +30,9 @@ test "formatted Dart is read" {
     == Converted { text: "linear-gradient(to top, #32bcad 25%, #000000 25%)", losses: [] }
 }
 
-test "a mirrored gradient is unrolled" {
+test "a gradient that repeats or mirrors is unrolled" {
+  expect to_css("{colors}, end: Alignment.center, tileMode: TileMode.repeated").text
+    == "linear-gradient(to right, #000000 0%, #ffffff 50%, #000000 50%, #ffffff 100%)"
   expect to_css("{colors}, end: Alignment.center, tileMode: TileMode.mirror") == Converted {
     text: "linear-gradient(to right, #000000 0%, #ffffff 50%, #000000 100%)",
     losses: [:unrolled],
@@ -70,5 +72,7 @@ test "what can't be converted is refused" {
   expect to_css("{colors}, stops: [0, 100]") fails :bad_position("100")
   expect to_css("{colors}, {colors}") fails :bad_gradient("colors")
   expect to_css("colors: palette[0]") fails :bad_gradient("palette[0]")
+  expect to_css(each("[]", "colors: [", "colors: [Colors.black] * 2")) fails :bad_gradient(_)
+  expect to_css("{colors}, begin: start") fails :bad_direction("start")
   expect to_css(each("", "colors: []")) fails :too_few_stops
 }

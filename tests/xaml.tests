@@ -63,5 +63,9 @@ test "what can't be converted is refused" {
   expect to_css(`EndPoint="0,5,1"`) fails :bad_direction("0,5,1")
   expect to_css("", `<GradientStop Offset="0,5"/>`) fails :bad_position("0,5")
   expect to_css("", `<GradientStop Color="{StaticResource Azul}"/>`) fails :bad_color(_)
+  expect to_css("", `<GradientStop Offset="1e30"/>`) fails :bad_position("1e30")
+  expect to_css(`EndPoint="1"`) fails :bad_direction("1")
+  expect to_css(`EndPoint="9e8,0" SpreadMethod="Reflect"`) fails :bad_line
+  expect to_css(`SpreadMethod="Wrap"`) fails :unsupported("Wrap")
   expect to_css("", "") fails :too_few_stops
 }

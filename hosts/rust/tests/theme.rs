@@ -39,6 +39,12 @@ fn an_unknown_dialect_shows_the_usage() {
 }
 
 #[test]
+fn an_empty_box_is_rejected() {
+    let (code, theme, _) = run("empty", "a = #fff", "css", "css", &["--box", "0x0"]);
+    assert_eq!((code, theme), (1, "".into()));
+}
+
+#[test]
 fn losses_are_reported_by_name() {
     let source = "faixa = linear-gradient(red 10px, blue)";
     let theme = "faixa = linear-gradient(to bottom, #ff0000 25%, #0000ff 100%)\n";
