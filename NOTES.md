@@ -15,3 +15,40 @@
 4. A hard edge stays hard, in the same place and between the same two colors.
 5. A gradient that needs more stops than the target allows is refused, and never thinned out.
 6. What couldn't be carried over is listed as a loss, or else the value is refused.
+
+## Other rules
+### Colors
+- Hexadecimal is written in lower case, and an opaque color has six digits except in Flutter.
+- Flutter's `Color(0x…)` needs all eight digits, since with six it's invisible by mistake.
+- A channel or an opacity that's out of range is clamped, as in CSS, and that's listed. Halves round
+  up, so an opacity of 0.5 is `80`. Flutter's whole-number channels are refused outside 0 to 255.
+- A saturation, lightness, value, whiteness or blackness without `%` is out of 100.
+- CSS's color names are read in CSS and XAML, where `Transparent` is an invisible white. Flutter has
+  `Colors.white`, `Colors.black` and `Colors.transparent`. Other names, variables, references to
+  resources, `none`, `calc`, and wider spaces such as `oklch` are refused.
+- Numbers have a decimal point, and never a decimal comma.
+
+### Stops
+- Positions are kept to 0.0001% of the line, points to six places and CSS's angles to 0.001°. That
+  rounding isn't listed as a loss. Stops that round to the same position count as being there.
+- Pixels round up to the next such position, so each repeat of a pattern in pixels can be up to
+  0.0001% of the line too long. Units other than `%` and `px` are refused.
+- A stop that's behind an earlier one moves up to it, except in XAML, where stops are sorted.
+- Stops that change nothing inside the box are left out, and don't count toward a limit. They're
+  those hidden inside a hard edge, those in a stretch of one color, and the outer side of an edge at
+  0% or 100%. A stop that happens to lie on a fade between its neighbors is kept.
+- A fade that leaves the box is cut there, for every target. Android's and Flutter's own positions
+  are refused outside 0 to 1.
+- A CSS hint becomes a stop of the halfway color, or a hard edge if it touches a stop.
+- A repeat of no length is refused, and so is a gradient of fewer than two stops.
+- A hard edge inside the box needs four stops on Android, so it's always refused there.
+
+### Platforms
+- An angle is rounded to a multiple of 45° for Android, and that's listed. Reading any other angle
+  from Android is refused.
+- CSS and Android are taken to premultiply opacity in a fade, and XAML and Flutter not to. A fade
+  that this changes, such as red to `transparent`, is listed, and its colors are left as they are.
+- A setting that could change the look and can't be carried over is refused, such as a brush's
+  opacity, a transform, absolute points or another color space for blending.
+- `xmlns`, `x:Key`, `x:Name` and XML's comments are passed over. A value is one gradient, with
+  nothing around it, and no comments in CSS or Dart.
