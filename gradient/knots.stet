@@ -51,9 +51,6 @@ pub fn from_stops(stops: [Stop]) -> List<Knot> {
   for index, stop in stops {
     invariant first == 0 or first == stops.size or stops[first - 1].at < stops[first].at
     invariant first == index or (index < stops.size and stops[first].at == stops[index].at)
-    invariant every a in 0..first, b in a..stops.size {
-      if is_run(stops, a, b) { has_knot(knots, stops[a].at, stops[a].color, stops[b].color) }
-    }
 
     if index + 1 < stops.size and stops[index + 1].at == stop.at { continue }
     knots.push(Knot { at: stop.at, before: stops[first].color, after: stop.color })

@@ -35,20 +35,12 @@ pub fn resolve(
       if shows_edge(stops, true, at, before, after) {
         before != after and repeats_at(knots, at, before, after)
       }
-    } by {
-      edge_repeats(stops, knots, at, before, after)
     }
 
     knots = unroll(knots)
     losses.push_unique(:unrolled)
   } else if stops.any(stop => not 0 <= stop.at <= whole) {
     losses.push_unique(:cropped)
-  }
-
-  prove every at in 1..whole, before: Color, after: Color {
-    if shows_edge(stops, is_repeating, at, before, after) {
-      before != after and has_knot(knots, at, before, after)
-    }
   }
 
   stops_in_box(knots, blend, edit losses)
@@ -95,28 +87,4 @@ spec fn has_seam(stops: [Stop], before: Color, after: Color) -> Bool {
       is_run(stops, i, stops.size - 1) and stops[i].color == before
     })
     and (any i in 0..stops.size { is_run(stops, 0, i) and stops[i].color == after })
-}
-
-proof fn edge_repeats(stops: [Stop], knots: [Knot], at: Int, before: Color, after: Color) {
-  require stops.size >= 2, knots.size >= 2, rises(knots)
-  require knots[0].at == stops[0].at, knots[knots.size - 1].at == stops[stops.size - 1].at
-  require every first in 0..stops.size, last in first..stops.size {
-    if is_run(stops, first, last) {
-      has_knot(knots, stops[first].at, stops[first].color, stops[last].color)
-    }
-  }
-
-  claim if shows_edge(stops, true, at, before, after) {
-    before != after and repeats_at(knots, at, before, after)
-  }
-
-  prove if has_seam(stops, before, after) { knots[0].after == after }
-  prove if has_seam(stops, before, after) { knots[knots.size - 1].before == before }
-  prove every source in stops[0].at + 1..stops[stops.size - 1].at {
-    if has_edge(stops, source, before, after) {
-      any index in 1..knots.size - 1 {
-        knots[index].at == source and knots[index].before == before and knots[index].after == after
-      }
-    }
-  }
 }

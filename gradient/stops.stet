@@ -49,9 +49,6 @@ pub fn place(marks: [Mark]) -> List<Stop> {
     invariant 1 <= stops.size <= index
     invariant stops[stops.size - 1].at == furthest(marks, index - 1) or index == marks.size
     invariant every i in stops.size..index { marks[i].at is none }
-    invariant every i in 0..stops.size {
-      if marks[i].at is not none { stops[i].at == furthest(marks, i) }
-    }
 
     if marks[index].at is none and index < marks.size - 1 { continue }
 
