@@ -1,3 +1,4 @@
+import ../dialects/dialect { Dialect }
 import ../gradient/direction { BoxSize }
 import ../outcome { Converted, Loss }
 import ../tint { Options, convert }
@@ -43,6 +44,50 @@ test angle {
   "100deg", 1      => ("0", [:slant_tied_to_box, :angle_rounded])
   "350deg", 1      => ("90", [:slant_tied_to_box, :angle_rounded])
   "63.435deg", 2   => ("45", [:slant_tied_to_box])
+}
+
+const button = BoxSize { width: 360, height: 48 }
+const both_losses: List<Loss> = [:slant_tied_to_box, :angle_rounded]
+
+fn in_box(source: Str, dialect: Dialect, box_size: BoxSize?) -> Converted {
+  convert(source, dialect, :android, Options { box_size })
+}
+
+fn fade(direction: Str, box_size: BoxSize?) -> Converted {
+  in_box("linear-gradient({direction}, #32bcad, #004d40)", :css, box_size)
+}
+
+fn shape(degrees: Int, losses: [Loss]) -> Converted {
+  colors = `android:startColor="#32bcad" android:endColor="#004d40"`
+  Converted { text: "<gradient android:angle=\"{degrees}\" {colors}/>", losses }
+}
+
+test fade {
+  "110deg", button                               => shape(315, both_losses)
+  "290deg", button                               => shape(135, both_losses)
+  "135deg", button                               => shape(315, both_losses)
+  "to bottom right", button                      => shape(315, both_losses)
+  "92deg", button                                => shape(0, both_losses)
+  "170deg", button                               => shape(315, both_losses)
+  "175deg", button                               => shape(270, both_losses)
+  "to bottom", button                            => shape(270, [])
+  "130deg", BoxSize { width: 360, height: 800 }  => shape(315, both_losses)
+  "160deg", BoxSize { width: 48, height: 360 }   => shape(315, both_losses)
+  "179.9deg", BoxSize { width: 1000, height: 1 } => shape(315, both_losses)
+  "110deg", none                                 => shape(0, both_losses)
+  "112.5deg", none                               => shape(315, both_losses)
+}
+
+test "XAML's diagonal is rounded to Android's in a wide box" {
+  brush = "<LinearGradientBrush StartPoint='0,0' EndPoint='1,1'><GradientStop Color='#32bcad'/>"
+    + "<GradientStop Color='#004d40' Offset='1'/></LinearGradientBrush>"
+  expect in_box(brush, :xaml, button) == shape(315, both_losses)
+}
+
+test "Flutter's diagonal is the same as Android's" {
+  source = "LinearGradient(begin: Alignment.topLeft, end: Alignment.bottomRight, "
+    + "colors: [Color(0xff32bcad), Color(0xff004d40)])"
+  expect in_box(source, :flutter, button) == shape(315, [])
 }
 
 test "what's left out has Android's default" {
