@@ -15,6 +15,9 @@
 4. A hard edge stays hard, in the same place and between the same two colors.
 5. A gradient that needs more stops than the target allows is refused, and never thinned out.
 6. What couldn't be carried over is listed as a loss, or else the value is refused.
+7. No other Android angle looks nearer to the gradient, in its box, than the one that's written.
+8. A direction that Android can draw exactly is kept exactly, and one that it can't is listed as
+   rounded.
 
 ## Other rules
 ### Colors
@@ -44,8 +47,14 @@
 - A hard edge inside the box needs four stops on Android, so it's always refused there.
 
 ### Platforms
-- An angle is rounded to a multiple of 45° for Android, and that's listed. Reading any other angle
-  from Android is refused.
+- Android has eight directions, the multiples of 45°, and reading any other angle is refused.
+- The one that looks nearest is found by drawing the source and all eight in the box, as their
+  platforms would, and squeezing each picture into a square. It's the one whose bands are turned
+  least from the source's, with the colors running the same way.
+- A tie goes to the clockwise one. A source counts as tied if its own angle, as it would be in a
+  square, is the midway one to nine decimal places.
+- The angle is listed as rounded when the turn between the source and what's written, on screen in
+  the box, doesn't round to 0.000°.
 - CSS and Android are taken to premultiply opacity in a fade, and XAML and Flutter not to. A fade
   that this changes, such as red to `transparent`, is listed, and its colors are left as they are.
 - A setting that could change the look and can't be carried over is refused, such as a brush's

@@ -80,10 +80,12 @@ pub fn with_end_stops(stops: [Stop]) -> List<Stop> {
 pub fn write(direction: Direction, stops: [Stop], box: BoxSize, edit losses: List<Loss>) -> Text {
   proved require stops.size <= max_stops
 
-  anchored = direction.with_slant(:anchored, box, edit losses)
-  angle = (90 - 45 * anchored.nearest_eighth()).floor_mod(360)
-  if (anchored.degrees.round_to(3)).floor_mod(45.0) != 0.0 { losses.push_unique(:angle_rounded) }
+  eighth = direction.nearest_eighth(box)
+  drawn = Direction(45.0 * F64(eighth), :anchored)
+  if direction.is_tied_to_box_by(:anchored) { losses.push_unique(:slant_tied_to_box) }
+  if not direction.looks_like(drawn, box) { losses.push_unique(:angle_rounded) }
 
+  angle = (90 - 45 * eighth).floor_mod(360)
   var text = "<gradient android:angle=\"{angle}\"" + color_attribute("start", stops[0])
   if stops is [_, center, _] {
     text.add(color_attribute("center", center))

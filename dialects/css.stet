@@ -126,7 +126,7 @@ pub fn write(direction: Direction, stops: [Stop], box: BoxSize, edit losses: Lis
 
 fn write_direction(direction: Direction, box: BoxSize, edit losses: List<Loss>) -> Text {
   if not direction.is_slanted() or (direction.is_diagonal() and direction.slant == :stretched) {
-    return "to " + sides[direction.nearest_eighth()]
+    return "to " + sides[direction.nearest_eighth(box)]
   }
 
   syntax.decimal(direction.with_slant(:fixed, box, edit losses).degrees, 3) + "deg"

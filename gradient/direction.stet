@@ -45,12 +45,47 @@ pub fn Direction.is_slanted(self) -> Bool { @degrees.floor_mod(90.0) != 0.0 }
 
 pub fn Direction.is_diagonal(self) -> Bool { @degrees.floor_mod(90.0) == 45.0 }
 
-// The nearest side or corner, from 0 for the top to 7 for the top left.
-pub fn Direction.nearest_eighth(self) -> Int {
-  ((@degrees / 45.0).round().to_int() else panic("an angle is from 0 to 360")).floor_mod(8)
+// The anchored side or corner that looks nearest in this box, from 0 for the top to 7 for the top
+// left. That's the one whose bands are turned least from these, once the box is squeezed into a
+// square. A tie goes clockwise.
+pub fn Direction.nearest_eighth(self, box: BoxSize) -> Int {
+  eighth = (@degrees / 45.0).floor().to_int() else panic("an angle is from 0 to 360")
+
+  // A diagonal of any slant is nearest to its own corner, though in a very lopsided box by less
+  // than a float can show.
+  if @is_diagonal() or not @is_slanted() { return eighth }
+
+  // Turn the box, so that the direction lies between its top and its right.
+  quarters = eighth / 2
+  turned = Direction(@degrees - 90.0 * F64(quarters), @slant)
+  turned_box = if quarters % 2 == 0 {
+    box
+  } else {
+    BoxSize { width: box.height, height: box.width }
+  }
+
+  passed = midways(@slant, turned_box).count(midway => turned.degrees >= midway.degrees)
+  (2 * quarters + passed) % 8
+}
+
+// The directions that look midway from the top to the anchored top right, and from there to the
+// right.
+fn midways(slant: Slant, box: BoxSize) -> [Direction; 2] {
+  // This is the corner's unit vector in the squeezed box. Adding a side's gives the one midway.
+  across = horizontal_weight(:anchored, box)
+  (x, y) = (across / across.hypot(1.0), -1.0 / across.hypot(1.0))
+
+  weight = horizontal_weight(slant, box)
+  [Direction.toward(x / weight, y - 1.0, slant), Direction.toward((x + 1.0) / weight, y, slant)]
 }
 
 pub fn BoxSize.ratio(self) -> F64 { F64(@width) / F64(@height) }
+
+// How much more a step across counts than a step down, in deciding which points share a color.
+pub fn horizontal_weight(slant: Slant, box: BoxSize) -> F64 { box.ratio().powi(slant.power + 1) }
+
+// Whether a change to this slant would keep the look in boxes of one shape only.
+pub fn Direction.is_tied_to_box_by(self, slant: Slant) -> Bool { slant != @slant and @is_slanted() }
 
 // Returns the direction with another slant that looks the same in this box.
 pub fn Direction.with_slant(
@@ -59,7 +94,7 @@ pub fn Direction.with_slant(
   box: BoxSize,
   edit losses: List<Loss>,
 ) -> Direction {
-  if slant == @slant or not @is_slanted() { return Direction { ..self, slant } }
+  if not @is_tied_to_box_by(slant) { return Direction { ..self, slant } }
 
   losses.push_unique(:slant_tied_to_box)
   (x, y) = @vector()
@@ -70,6 +105,14 @@ pub fn Direction.with_slant(
 pub fn Direction.on_screen(self, box: BoxSize) -> Direction {
   var ignored = List<Loss>()
   @with_slant(:fixed, box, edit ignored)
+}
+
+// Whether the two are the same on screen in this box, to the 0.001 degrees that angles are kept to.
+pub fn Direction.looks_like(self, other: Direction, box: BoxSize) -> Bool {
+  turn = @on_screen(box).degrees - other.on_screen(box).degrees
+
+  // Half a turn is added, so that a small turn either way doesn't wrap around.
+  Direction(180.0 + turn, :fixed).degrees.round_to(3) == 180.0
 }
 
 // How many pixels a gradient covers between the box's first corner and its last.

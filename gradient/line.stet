@@ -2,7 +2,7 @@
 
 import ../color/blend { Blend }
 import ../outcome { Loss, Problem }
-import ./direction { BoxSize, Direction, Slant }
+import ./direction { BoxSize, Direction, Slant, horizontal_weight }
 import ./draft { Draft }
 import ./fit { crop }
 import ./knots { from_stops, to_stops }
@@ -28,9 +28,6 @@ pub fn Line.across(direction: Direction, box: BoxSize) -> Line {
     slant: direction.slant,
   }
 }
-
-// How much more a step across counts than a step down, in deciding which points share a color.
-fn horizontal_weight(slant: Slant, box: BoxSize) -> F64 { box.ratio().powi(slant.power + 1) }
 
 // Moves stops that were measured along this line onto the one from corner to corner.
 pub fn Line.draft(

@@ -78,6 +78,13 @@ test fade {
   "112.5deg", none                               => shape(315, both_losses)
 }
 
+test "rounding is listed once an angle is off by half of 0.001 degrees on screen" {
+  box_size = each(button, BoxSize { width: 48, height: 360 }, BoxSize { width: 1, height: 1 })
+  side = each(0.0, 90.0, 180.0, 270.0)
+  expect fade("{side + each(-0.0005, 0.0004)}deg", box_size).losses == [:slant_tied_to_box]
+  expect fade("{side + each(-0.0006, 0.0005)}deg", box_size).losses == both_losses
+}
+
 test "XAML's diagonal is rounded to Android's in a wide box" {
   brush = "<LinearGradientBrush StartPoint='0,0' EndPoint='1,1'><GradientStop Color='#32bcad'/>"
     + "<GradientStop Color='#004d40' Offset='1'/></LinearGradientBrush>"
