@@ -1,12 +1,9 @@
 # Notes
 
 ## Open questions about the spec
-- **Which platforms?** The spec says web, desktop and mobile. I chose CSS, WPF's XAML, Android's
-  shape drawables and Flutter, and each is both read and written.
-- **Should a target that can repeat a gradient keep the repeat?** The spec says that repeating
-  gradients are unrolled, so they're unrolled for every target, even CSS.
-- **Are radial and conic gradients wanted?** The spec speaks of directions, so only linear
-  gradients are read, and the others are refused.
+- **Is the 0.001° for Android's rounded angle measured on screen?** I took it so, since that's where
+  CSS's angles are kept to it. So `179.9996deg` counts as `to bottom` and isn't listed as rounded,
+  though in a box thousands of times as wide as it's high, the two look different.
 
 ## Rules that must always hold
 1. A color and its opacity come through a hexadecimal conversion with all eight bits of each.
@@ -47,6 +44,8 @@
 - A hard edge inside the box needs four stops on Android, so it's always refused there.
 
 ### Platforms
+- A repeat is unrolled for every target, even one that could repeat it, such as CSS.
+- Radial and conic gradients are refused.
 - Android has eight directions, the multiples of 45°, and reading any other angle is refused.
 - The one that looks nearest is found by drawing the source and all eight in the box, as their
   platforms would, and squeezing each picture into a square. It's the one whose bands are turned
