@@ -4,6 +4,9 @@
 - **Is the 0.001° for Android's rounded angle measured on screen?** I took it so, since that's where
   CSS's angles are kept to it. So `179.9996deg` counts as `to bottom` and isn't listed as rounded,
   though in a box thousands of times as wide as it's high, the two look different.
+- **May a hard edge drift in a pattern that repeats many times?** A repeat's length is rounded to
+  0.0001% of the line before it's unrolled, so an edge in the hundredth repeat can be 0.01% from
+  where the source draws it. I took that as the same place, and only the unrolling is listed.
 
 ## Rules that must always hold
 1. A color and its opacity come through a hexadecimal conversion with all eight bits of each.
@@ -33,6 +36,8 @@
   rounding isn't listed as a loss. Stops that round to the same position count as being there.
 - Pixels round up to the next such position, so each repeat of a pattern in pixels can be up to
   0.0001% of the line too long. Units other than `%` and `px` are refused.
+- A line between two points whose ends are both within 0.001% of the box's corners is taken to end
+  there. One that doesn't repeat shows the colors at its ends beyond them.
 - A stop that's behind an earlier one moves up to it, except in XAML, where stops are sorted.
 - Stops that change nothing inside the box are left out, and don't count toward a limit. They're
   those hidden inside a hard edge, those in a stretch of one color, and the outer side of an edge at

@@ -1,0 +1,107 @@
+// Hard edges on a line between two points, against the model of what each platform draws.
+
+import ../dialects/dialect { Dialect }
+import ../gradient/direction { BoxSize }
+import ../gradient/stops { Stop }
+import ../tint { Gradient }
+import ./samples { Stroke }
+import ./screen { Beyond, Picture, Shade }
+
+type Side = Int where 40 <= it <= 400
+
+// It's at millionths of the way from the box's first corner to its last.
+data Edge { at: F64, before: Shade, after: Shade }
+
+fn is_near(shade: Shade, other: Shade, tolerance: F64) -> Bool {
+  (4).all_below(index => shade[index].is_near(other[index], tolerance))
+}
+
+fn drawn_edges(picture: Picture) -> List<Edge> {
+  (low, high) = picture.range()
+  edges = picture.breaks().map(share => Edge {
+    at: 1e6 * (share - low) / (high - low),
+    before: picture.shade_at(share - 1e-9),
+    after: picture.shade_at(share + 1e-9),
+  })
+
+  edges.filter(edge => not is_near(edge.before, edge.after, 0.001))
+}
+
+fn Stop.shade(self) -> Shade {
+  [F64(@color.red), F64(@color.green), F64(@color.blue), F64(@color.alpha)]
+}
+
+fn resolved_edges(stops: [Stop]) -> List<Edge> {
+  var edges = List<Edge>()
+  for index in 1..stops.size {
+    (from, to) = (stops[index - 1], stops[index])
+    if from.at == to.at {
+      edges.push(Edge { at: F64(to.at), before: from.shade(), after: to.shade() })
+    }
+  }
+
+  edges
+}
+
+// Every edge that's drawn has to be found, and no other. Returns how many there are.
+fn expect_same_edges(text: Str, dialect: Dialect, box: BoxSize) -> Int {
+  picture = Picture.of(text, dialect, box)
+  gradient = Gradient.read(text, dialect, box)
+  (drawn, resolved) = (drawn_edges(picture), resolved_edges(gradient.stops()))
+
+  // The line's ends and the stop are each rounded to a position, and each repeat adds one more.
+  (low, high) = picture.range()
+  drift = 1.0 + if picture.beyond == :padded { 0.0 } else { max(low.abs(), high.abs()) + 2.0 }
+
+  // Only a color where a fade is cut at the line's end can be between two levels.
+  overhangs = picture.pins.any(pin => not 0.0 <= pin.at <= 1.0)
+  tolerance = if overhangs and picture.beyond == :repeated { 0.501 } else { 0.001 }
+  for (edges, others) in [(drawn, resolved), (resolved, drawn)] {
+    for edge in edges.filter(edge => drift < edge.at < 1e6 - drift) {
+      expect others.any(other => {
+        other.at.is_near(edge.at, drift)
+          and is_near(other.before, edge.before, tolerance)
+          and is_near(other.after, edge.after, tolerance)
+      })
+    }
+  }
+
+  resolved.size
+}
+
+test "a line's hard edges are where its platform draws them" (
+  stroke: Stroke,
+  width: Side,
+  height: Side,
+) {
+  box = BoxSize { width, height }
+  for dialect in [Dialect.xaml, :flutter] {
+    if stroke.has_length() {
+      _ = expect_same_edges(stroke.text(dialect), dialect, box)
+    } else {
+      expect Gradient.read(stroke.text(dialect), dialect, box) fails :bad_line
+    }
+  }
+}
+
+test "an edge is kept before, on, inside and after a line's ends, however the line spreads" {
+  fifths = each(-1..=6)
+  beyond = each(Beyond.all)
+  stroke = Stroke {
+    ends: each([1, 0, 2, 0], [3, 3, 2, 1], [0, 4, 4, 0], [-1, 1, 6, 2]),
+    stops: [(:red, each(-2, 0)), (:teal, fifths), (:smoke, fifths), (:clear, each(5, 7))],
+    beyond,
+    is_spaced_evenly: false,
+  }
+
+  dialect = each(Dialect.xaml, :flutter)
+  count = expect_same_edges(stroke.text(dialect), dialect, BoxSize { width: 360, height: 48 })
+  if fifths is 2 | 3 { expect count >= 1 }
+}
+
+test "each repeat of a short line can add a position to an edge's error" {
+  brush = `<LinearGradientBrush StartPoint="0,0" EndPoint="0.0100004,0" SpreadMethod="Repeat">`
+    + `<GradientStop Color="#ff0000" Offset="0"/><GradientStop Color="#0000ff" Offset="1"/>`
+    + "</LinearGradientBrush>"
+  expect expect_same_edges(brush, :xaml, BoxSize { width: 1, height: 1 }) == 99
+}
