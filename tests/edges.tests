@@ -48,10 +48,7 @@ fn expect_same_edges(text: Str, dialect: Dialect, box: BoxSize) -> Int {
   picture = Picture.of(text, dialect, box)
   gradient = Gradient.read(text, dialect, box)
   (drawn, resolved) = (drawn_edges(picture), resolved_edges(gradient.stops()))
-
-  // The line's ends and the stop are each rounded to a position, and each repeat adds one more.
-  (low, high) = picture.range()
-  drift = 1.0 + if picture.beyond == :padded { 0.0 } else { max(low.abs(), high.abs()) + 2.0 }
+  drift = 1e6 * picture.drift()
 
   // Only a color where a fade is cut at the line's end can be between two levels.
   overhangs = picture.pins.any(pin => not 0.0 <= pin.at <= 1.0)

@@ -54,3 +54,49 @@ fn Stroke.in_flutter(self) -> Text {
   "LinearGradient(begin: Alignment({at[0]}, {at[1]}), end: Alignment({at[2]}, {at[3]}), "
     + "colors: [{colors}], {stops}tileMode: TileMode.{mode})"
 }
+
+pub type Degrees = Int where -360 <= it <= 360
+pub type Eighth = Int where 0 <= it <= 7
+pub type Heading = named(Eighth) | angle(Degrees)
+pub type Spot = implied | percent(Fifths) | two_percents(Fifths, Fifths) | pixels(Fifths)
+
+// A stop, and perhaps a hint before it.
+pub data CssStop { paint: Paint, spot: Spot, hint: Fifths? }
+
+pub type CssStops = List<CssStop> where 2 <= it.size <= 5
+pub data Css { heading: Heading, stops: CssStops, is_repeating: Bool }
+
+pub fn Css.text(self) -> Text {
+  sides = ["top", "top right", "right", "right bottom", "bottom", "bottom left", "left", "left top"]
+  var text = if @is_repeating { "repeating-linear-gradient(" } else { "linear-gradient(" }
+  text.add(match @heading {
+    :named(eighth) => "to {sides[eighth]}"
+    :angle(degrees) => "{degrees}deg"
+  })
+
+  for index, stop in @stops {
+    if index > 0 and stop.hint is some(fifths) { text.add(", {20 * fifths}%") }
+    text.add(", " + stop.paint.text(:css))
+    text.add(match stop.spot {
+      :implied => ""
+      :percent(fifths) => " {20 * fifths}%"
+      :two_percents(first, second) => " {20 * first}% {20 * second}%"
+      :pixels(fifths) => " {17 * fifths}px"
+    })
+  }
+
+  text + ")"
+}
+
+pub data Shape { eighth: Eighth, start: Paint, center: (Paint, Fifths)?, end: Paint }
+
+pub fn Shape.text(self) -> Text {
+  var text = "<gradient android:angle=\"{45 * @eighth}\""
+  text.add(" android:startColor=\"{@start.text(:android)}\"")
+  if @center is some((paint, fifths)) {
+    text.add(" android:centerColor=\"{paint.text(:android)}\"")
+    text.add(" android:centerX=\"{F64(fifths.clamp(0, 5)) / 5.0}\"")
+  }
+
+  text + " android:endColor=\"{@end.text(:android)}\"/>"
+}

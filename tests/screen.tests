@@ -8,22 +8,46 @@ import ../gradient/direction { BoxSize }
 // Red, green, blue and opacity, each from 0 to 255.
 pub type Shade = [F64; 4]
 
-// A stop, at a share of its line.
-pub data Pin { shade: Shade, at: F64 }
+// A stop, at a share of its line. The fade up to it is half done at its hint, if it has one.
+pub data Pin { shade: Shade, at: F64, hint: F64? = none }
 
 pub type Beyond = padded | repeated | reflected
 
 // A gradient in one box. The share of its line is `origin` at the box's top left, and grows by
 // `across` to the right side and by `down` to the bottom.
-pub data Picture { origin: F64, across: F64, down: F64, pins: List<Pin>, beyond: Beyond }
+pub data Picture {
+  origin: F64,
+  across: F64,
+  down: F64,
+  pins: List<Pin>,
+  beyond: Beyond,
+  is_premultiplied: Bool = false,
+}
 
 pub fn Picture.of(text: Str, dialect: Dialect, box: BoxSize) -> Picture {
-  if dialect == :xaml { from_xaml(text) } else { from_flutter(text, box) }
+  match dialect {
+    :css => Picture { ..from_css(text, box), is_premultiplied: true }
+    :xaml => from_xaml(text)
+    :android => Picture { ..from_android(text, box), is_premultiplied: true }
+    :flutter => from_flutter(text, box)
+  }
+}
+
+// A place is in shares of the box's width and height.
+pub fn Picture.share_at(self, place: (F64, F64)) -> F64 {
+  @origin + place.0 * @across + place.1 * @down
 }
 
 // The shares of the line at the box's first corner and at its last.
 pub fn Picture.range(self) -> (F64, F64) {
   (@origin + min(@across, 0.0) + min(@down, 0.0), @origin + max(@across, 0.0) + max(@down, 0.0))
+}
+
+// How far the library may move a stop, as a share of the way across the box. A repeat's length is
+// kept to a millionth of that, so each repeat between the line and the stop adds its own error.
+pub fn Picture.drift(self) -> F64 {
+  (low, high) = @range()
+  if @beyond == :padded { 1e-6 } else { 1e-6 * (max(low.abs(), high.abs()) + 3.0) }
 }
 
 // The shares of the line where the color may jump or turn, in order, from before the box to after.
@@ -56,7 +80,28 @@ pub fn Picture.shade_at(self, share: F64) -> Shade {
   if next == 0 { return @pins[0].shade }
 
   (from, to) = (@pins[next - 1], @pins[next])
-  fade(from.shade, to.shade, (at - from.at) / (to.at - from.at))
+  var done = (at - from.at) / (to.at - from.at)
+  if to.hint is some(hint) {
+    half = (hint - from.at) / (to.at - from.at)
+    done = if half <= 0.0 {
+      1.0
+    } else if half >= 1.0 {
+      0.0
+    } else {
+      done.pow(0.5.ln() / half.ln())
+    }
+  }
+
+  if not @is_premultiplied { return fade(from.shade, to.shade, done) }
+  [red, green, blue, alpha] = fade(light(from.shade), light(to.shade), done)
+  scale = if alpha > 0.0 { 255.0 / alpha } else { 0.0 }
+  [red * scale, green * scale, blue * scale, alpha]
+}
+
+// What a shade adds to the screen, and how much of the background it hides.
+pub fn light(shade: Shade) -> Shade {
+  [red, green, blue, alpha] = shade
+  [red * alpha / 255.0, green * alpha / 255.0, blue * alpha / 255.0, alpha]
 }
 
 fn fade(from: Shade, to: Shade, share: F64) -> Shade {
@@ -70,6 +115,97 @@ fn between(ends: [F64], size: (F64, F64), take pins: List<Pin>, beyond: Beyond) 
   (x, y) = ((ends[2] - ends[0]) * size.0, (ends[3] - ends[1]) * size.1)
   (across, down) = (x * size.0 / (x * x + y * y), y * size.1 / (x * x + y * y))
   Picture { origin: -ends[0] * across - ends[1] * down, across, down, pins, beyond }
+}
+
+// CSS's line goes through the center, and is just long enough to reach the corners. The model's
+// runs from the first stop to the last, since that's the part that repeats.
+fn from_css(text: Str, box: BoxSize) -> Picture {
+  arguments = text.cut('(').1?.trim_suffix(")").split_text(", ").list() else panic("not a call")
+  (width, height) = (F64(box.width), F64(box.height))
+  (x, y) = css_heading(arguments[0], width, height)
+  length = (x * width).abs() + (y * height).abs()
+  pins = css_pins(arguments[1..], length)
+
+  beyond = beyond_of(text)
+  start = pins[0].at
+  size = if beyond == :padded {
+    max(pins[pins.size - 1].at - start, 1.0)
+  } else {
+    pins[pins.size - 1].at - start
+  }
+
+  (across, down) = (x * width / length, y * height / length)
+  Picture {
+    origin: (0.5 - across / 2.0 - down / 2.0 - start) / size,
+    across: across / size,
+    down: down / size,
+    pins: pins.map(pin => Pin {
+      ..pin,
+      at: (pin.at - start) / size,
+      hint: pin.hint.map(at => (at - start) / size),
+    }),
+    beyond,
+  }
+}
+
+// A unit vector on screen. Toward a corner, it's at right angles to the other diagonal.
+fn css_heading(direction: Str, width: F64, height: F64) -> (F64, F64) {
+  if direction.strip_suffix("deg") is some(degrees) {
+    return (number(degrees).to_radians().sin(), -number(degrees).to_radians().cos())
+  }
+
+  x = height * F64(direction.count("right") - direction.count("left"))
+  y = width * F64(direction.count("bottom") - direction.count("top"))
+  (x / x.hypot(y), y / x.hypot(y))
+}
+
+// CSS's three steps: the ends get positions, none may be behind another, and the rest are spaced.
+fn css_pins(arguments: [Str], length: F64) -> List<Pin> {
+  var shades = List<Shade?>(), places = List<F64?>()
+  for argument in arguments {
+    shade = if argument.starts_with("#") { shade_of(argument.cut(' ').0, :css) } else { none }
+    words = argument.words().filter(word => not word.starts_with("#"))
+    for index in 0..max(words.size, 1) {
+      shades.push(shade)
+      places.push(words.get(index).map(word => css_share(word, length)))
+    }
+  }
+
+  places[0] = places[0] else 0.0
+  places[places.size - 1] = places[places.size - 1] else 1.0
+  var pins = List<Pin>(), hint: F64? = none, previous = places[0] else 0.0
+  for index, shade in shades {
+    gaps = places[index..].find_where(place => place is not none) else panic("the last has a place")
+    previous += max((places[index + gaps] else 0.0) - previous, 0.0) / F64(gaps + 1)
+    if shade is some(color) { pins.push(Pin { shade: color, at: previous, hint }) }
+    hint = if shade is none { previous } else { none }
+  }
+
+  pins
+}
+
+fn css_share(position: Str, length: F64) -> F64 {
+  if position.strip_suffix("px") is some(pixels) { return number(pixels) / length }
+  number(position.trim_suffix("%")) / 100.0
+}
+
+// Android draws in pixels, from a side or a corner to the opposite one. Its angles go
+// counterclockwise from the right.
+fn from_android(text: Str, box: BoxSize) -> Picture {
+  angle = number(attribute(text, "android:angle")).to_radians()
+  (x, y) = (angle.cos().round() / 2.0, -angle.sin().round() / 2.0)
+  var pins = List<Pin>()
+  for (name, at) in [("start", 0.0), ("center", android_center(text)), ("end", 1.0)] {
+    if text.contains("{name}Color") {
+      pins.push(Pin { shade: shade_of(attribute(text, "{name}Color"), :android), at })
+    }
+  }
+
+  between([0.5 - x, 0.5 - y, 0.5 + x, 0.5 + y], (F64(box.width), F64(box.height)), pins, :padded)
+}
+
+fn android_center(text: Str) -> F64 {
+  if text.contains("centerX") { number(attribute(text, "centerX")) } else { 0.5 }
 }
 
 // WPF draws in a unit square, and sorts its stops.
