@@ -14,6 +14,10 @@ pub fn read(text: Str, dialect: Dialect, edit losses: List<Loss>) -> Color fails
     hex.spells(text.bytes[1..], result, declared_order(dialect))
   }
 
+  claim every color: Color {
+    if is_hex_for(text, color, dialect) { succeeds and result == color and losses == old losses }
+  }
+
   if dialect == :flutter {
     if read_dart(text, edit losses) is some(color) { return color }
   } else if text.strip_prefix("#") is some(digits) {
@@ -25,14 +29,29 @@ pub fn read(text: Str, dialect: Dialect, edit losses: List<Loss>) -> Color fails
 }
 
 pub fn write(color: Color, dialect: Dialect) -> Text {
-  claim if dialect == :flutter {
-    result.size == 17 and hex.spells(result.bytes[8..16], color, declared_order(dialect))
-  } else {
-    result.starts_with("#") and hex.spells(result.bytes[1..], color, declared_order(dialect))
-  }
+  claim is_hex_for(result, color, dialect)
 
   if dialect == :flutter { return "Color(0x" + hex.write(color, dialect.order) + ")" }
   "#" + hex.write_shortest(color, dialect.order)
+}
+
+// Whether the text is this color in the dialect's hexadecimal form, in either case.
+pub spec fn is_hex_for(text: [u8], color: Color, dialect: Dialect) -> Bool {
+  if dialect != :flutter {
+    return text.starts_with("#") and hex.spells(text[1..], color, declared_order(dialect))
+  }
+
+  call = if text.starts_with("const ") { text[6..] } else { text }
+  call.size == 17
+    and call.starts_with("Color(")
+    and call[16] == ')'
+    and is_dart_number(call[6..16], color)
+}
+
+spec fn is_dart_number(number: [u8], color: Color) -> Bool {
+  number.size == 10
+    and number.starts_with("0x")
+    and hex.spells(number[2..], color, declared_order(:flutter))
 }
 
 // Only the web puts the opacity last.
@@ -52,6 +71,15 @@ fn read_name(name: Str, dialect: Dialect) -> Color? {
 }
 
 fn read_dart(text: Str, edit losses: List<Loss>) -> Color? {
+  claim every color: Color {
+    if is_hex_for(text, color, :flutter) { result == color and losses == old losses }
+  }
+
+  // However it's spaced, `Color(…)` is only accepted with eight digits, which spell the color.
+  claim if result is some(color) and syntax.dart_call(text) is some(call) and call.name == "Color" {
+    call.arguments is [number] and is_dart_number(number, color)
+  }
+
   if text == "Colors.white" { return Color { red: 255, green: 255, blue: 255 } }
   if text == "Colors.black" { return Color { red: 0, green: 0, blue: 0 } }
   if text == "Colors.transparent" { return Color { red: 0, green: 0, blue: 0, alpha: 0 } }
@@ -136,10 +164,9 @@ fn in_range(share: F64, edit losses: List<Loss>) -> F64 {
   share.clamp(0.0, 1.0)
 }
 
-// This is only here for its claim: whatever is written with a `#` is accepted again, as the same
-// color and with no loss.
+// This is only here for its claim: whatever is written is accepted again, as the same color and
+// with no loss.
 pub fn reads_back(color: Color, dialect: Dialect) -> Bool fails Problem {
-  require dialect != :flutter
   claim succeeds and result
 
   var losses = List<Loss>()

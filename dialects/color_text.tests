@@ -20,6 +20,8 @@ test as_css {
   "RebeccaPurple", :css                         => ("#663399", [])
   "transparent", :css                           => ("#00000000", [])
   "Transparent", :xaml                          => ("#ffffff00", [])
+  "Color(0x1122AAbb)", :flutter                 => ("#22aabb11", [])
+  "const Color (\n  0x11223344,\n)", :flutter   => ("#22334411", [])
   "Colors.white", :flutter                      => ("#ffffff", [])
   "Colors.black", :flutter                      => ("#000000", [])
   "Colors.transparent", :flutter                => ("#00000000", [])
@@ -48,6 +50,12 @@ test "what isn't a color in CSS is refused" {
 test "what isn't a color in Flutter is refused" {
   text = each("#fff", "green", "Colors.green", "Color(255)", "Color.fromARGB(256, 0, 0, 0)")
   expect as_css(text, :flutter) fails :bad_color(_)
+}
+
+test "hexadecimal with a wrong digit or a wrong length is refused" {
+  digits = each("ff00gg00", "ff000", "ff00000", "ff0000000")
+  expect as_css("#" + digits, each(Dialect.all)) fails :bad_color(_)
+  expect as_css("Color(0x{digits})", :flutter) fails :bad_color(_)
 }
 
 test "every color reads back in every dialect" (color: Color, dialect: Dialect) {

@@ -24,8 +24,14 @@ pub fn without_trailing_comma(parts: [Str]) -> List<Str> {
 
 // Splits at the commas that are outside all brackets, or returns none if those don't balance.
 pub fn items(text: Str) -> List<Str>? {
+  claim if is_plain(text) {
+    result is some(parts) and parts.size == 1 and parts[0] == text.trim()
+  }
+
   var parts = List<Str>(), start = 0, depth = 0
   for at, byte in text.bytes {
+    invariant if is_plain(text) { parts.is_empty() and start == 0 and depth == 0 }
+
     if byte is '(' | '[' { depth += 1 }
     if byte is ')' | ']' { depth -= 1 }
     if depth < 0 { return none }
@@ -38,6 +44,10 @@ pub fn items(text: Str) -> List<Str>? {
   if depth > 0 { return none }
   parts.push(text[start..].trim())
   parts
+}
+
+pub spec fn is_plain(text: [u8]) -> Bool {
+  every byte in text { byte is not '(' | ')' | '[' | ']' | ',' }
 }
 
 // A call's named arguments, or a tag's attributes.
