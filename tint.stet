@@ -3,7 +3,7 @@
 import ./color/blend { Blend, blends_disagree }
 import ./color/color { Color }
 import ./dialects/android
-import ./dialects/color_text
+import ./dialects/color_text { is_hex_for }
 import ./dialects/css
 import ./dialects/dialect { Dialect }
 import ./dialects/flutter
@@ -25,7 +25,18 @@ pub data Options {
 // Rewrites a color or a gradient from one dialect to another.
 export fn convert(text: Str, from: Dialect, to: Dialect, options: Options = Options {}) -> Converted
     fails Problem {
-  if text.lower_ascii().contains("gradient") {
+  // A hexadecimal color is always accepted, and keeps all its bits in the target's order.
+  claim every color: Color {
+    if is_hex_for(text.trim(), color, from) {
+      succeeds and is_hex_for(result.text, color, to) and result.losses.is_empty()
+    }
+  }
+
+  claim if not is_gradient(text) and read_color(text, from) returns (color, losses) {
+    succeeds and is_hex_for(result.text, color, to) and result.losses == losses
+  }
+
+  if is_gradient(text) {
     return Gradient.read(text, from, options.box_size).write(to, options.max_stops)
   }
 
@@ -33,15 +44,27 @@ export fn convert(text: Str, from: Dialect, to: Dialect, options: Options = Opti
   Converted { text: write_color(color, to), losses }
 }
 
+fn is_gradient(text: Str) -> Bool { text.lower_ascii().contains("gradient") }
+
 // Reads a color, along with what was lost in making it eight bits for each channel.
 export fn read_color(text: Str, dialect: Dialect) -> (Color, List<Loss>) fails Problem {
+  claim every color: Color {
+    if is_hex_for(text.trim(), color, dialect) {
+      succeeds and result.0 == color and result.1.is_empty()
+    }
+  }
+
   var losses = List<Loss>()
   color = color_text.read(text.trim(), dialect, edit losses)
   (color, losses)
 }
 
 // Writes a color in hexadecimal, which loses nothing.
-export fn write_color(color: Color, dialect: Dialect) -> Text { color_text.write(color, dialect) }
+export fn write_color(color: Color, dialect: Dialect) -> Text {
+  claim is_hex_for(result, color, dialect)
+
+  color_text.write(color, dialect)
+}
 
 // A linear gradient that doesn't repeat, with a position inside the box for every stop.
 pub type Gradient {
