@@ -7,6 +7,7 @@ import ../gradient/draft { Draft }
 import ../gradient/stops { Position, Stop, position, runs_forward, whole }
 import ../outcome { Loss, Problem }
 import ./color_text
+import ./position_text
 import ./syntax { Fields }
 import ./tags
 
@@ -89,7 +90,7 @@ pub fn write(direction: Direction, stops: [Stop], box: BoxSize, edit losses: Lis
   var text = "<gradient android:angle=\"{angle}\"" + color_attribute("start", stops[0])
   if stops is [_, center, _] {
     text.add(color_attribute("center", center))
-    text.add(" android:centerX=\"{syntax.offset_text(center.at)}\"")
+    text.add(" android:centerX=\"{position_text.offset(center.at)}\"")
   }
 
   text + color_attribute("end", stops[stops.size - 1]) + "/>"

@@ -7,6 +7,7 @@ import ../gradient/stops { Mark, Position, Stop, place, position, runs_forward, 
 import ../outcome { Loss, Problem }
 import ./color_text
 import ./dialect { Dialect }
+import ./position_text
 import ./syntax
 
 // The names of the directions from 0 degrees, in steps of 45.
@@ -117,8 +118,7 @@ fn read_position(text: Str, length: F64?, edit losses: List<Loss>) -> Position f
 pub fn write(direction: Direction, stops: [Stop], box: BoxSize, edit losses: List<Loss>) -> Text {
   var text = "linear-gradient(" + write_direction(direction, box, edit losses)
   for stop in stops {
-    percent = syntax.decimal(100.0 * F64(stop.at) / F64(whole), 4)
-    text.add(", {color_text.write(stop.color, :css)} {percent}%")
+    text.add(", {color_text.write(stop.color, :css)} {position_text.percent(stop.at)}%")
   }
 
   text + ")"

@@ -7,6 +7,7 @@ import ../gradient/stops { Mark, Position, Stop, place, position, runs_forward, 
 import ../outcome { Loss, Problem }
 import ./color_text
 import ./dialect { Dialect }
+import ./position_text
 import ./syntax
 
 table Alignment | title: Str               | point: Point {
@@ -94,7 +95,7 @@ fn read_spread(text: Str) -> Spread fails Problem {
 pub fn write(direction: Direction, stops: [Stop], box: BoxSize, edit losses: List<Loss>) -> Text {
   line = Line.across(direction.with_slant(:anchored, box, edit losses), box)
   colors = stops.map(stop => color_text.write(stop.color, :flutter)).join(", ")
-  positions = stops.map(stop => syntax.offset_text(stop.at)).join(", ")
+  positions = stops.map(stop => position_text.offset(stop.at)).join(", ")
   "LinearGradient(begin: {write_alignment(line.start)}, end: {write_alignment(line.end)}, "
     + "colors: [{colors}], stops: [{positions}])"
 }

@@ -90,8 +90,6 @@ pub fn offset_in_line(text: Str) -> Position fails Problem {
   at
 }
 
-pub fn offset_text(at: Position) -> Text { decimal(F64(at) / F64(whole), 6) }
-
 // Reads a number that ends with `unit`, such as 50 from `50%`.
 pub fn quantity(text: Str, unit: Str) -> F64? { (try text.strip_suffix(unit)).to_float() }
 

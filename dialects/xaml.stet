@@ -7,6 +7,7 @@ import ../gradient/stops { Mark, Stop, place, runs_forward }
 import ../outcome { Loss, Problem }
 import ./color_text
 import ./dialect { Dialect }
+import ./position_text
 import ./syntax { Fields }
 import ./tags { Element }
 
@@ -82,7 +83,7 @@ pub fn write(direction: Direction, stops: [Stop], box: BoxSize, edit losses: Lis
   text.add(" EndPoint=\"{write_point(line.end)}\">")
   for stop in stops {
     color = color_text.write(stop.color, :xaml)
-    text.add("<GradientStop Color=\"{color}\" Offset=\"{syntax.offset_text(stop.at)}\"/>")
+    text.add("<GradientStop Color=\"{color}\" Offset=\"{position_text.offset(stop.at)}\"/>")
   }
 
   text + "</LinearGradientBrush>"
