@@ -7,7 +7,7 @@ import ./dialects/color_text { is_hex_for }
 import ./dialects/css
 import ./dialects/dialect { Dialect }
 import ./dialects/flutter
-import ./dialects/limit { StopLimit, is_over_limit, stops_for }
+import ./dialects/limit { StopLimit, is_over_limit, stops_for, written_for }
 import ./dialects/xaml
 import ./gradient/direction { BoxSize, Direction, square }
 import ./gradient/resolve { resolve }
@@ -112,6 +112,9 @@ export fn Gradient.degrees(self) -> F64 { @direction.on_screen(@box_size).degree
 export fn Gradient.write(self, dialect: Dialect, max_stops: StopLimit? = none) -> Converted
     fails Problem {
   claim fails == is_over_limit(@resolved, dialect, max_stops)
+  claim if succeeds {
+    ends_with_stops(result.text, written_for(@resolved, dialect), dialect)
+  }
 
   stops = stops_for(@resolved, dialect, max_stops)
   var losses = copy @reading_losses
@@ -124,6 +127,16 @@ export fn Gradient.write(self, dialect: Dialect, max_stops: StopLimit? = none) -
   }
 
   Converted { text, losses }
+}
+
+// Whether the text ends with just these stops, in order, each with its exact color and position.
+spec fn ends_with_stops(text: [u8], stops: [Stop], dialect: Dialect) -> Bool {
+  match dialect {
+    :css => css.ends_with_stops(text, stops)
+    :xaml => xaml.ends_with_stops(text, stops)
+    :android => android.ends_with_stops(text, stops)
+    :flutter => flutter.ends_with_stops(text, stops)
+  }
 }
 
 fn Gradient.depends_on_blend(self) -> Bool {

@@ -52,10 +52,17 @@ pub fn write(color: Color, order: ChannelOrder) -> Text {
 }
 
 fn pair(channel: u8) -> Text {
+  claim result == spelled(channel)
+
   var text = ""
   text.push(Int(channel / 16).base36_digit())
   text.push(Int(channel % 16).base36_digit())
   text
+}
+
+pub spec fn spelled(channel: u8) -> [u8] {
+  digits = "0123456789abcdef".bytes
+  [digits[channel / 16], digits[channel % 16]]
 }
 
 // What the digits mean, written apart from the code that reads and writes them.

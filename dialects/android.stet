@@ -7,7 +7,7 @@ import ../gradient/draft { Draft }
 import ../gradient/stops { Position, Stop, position, runs_forward, whole }
 import ../outcome { Loss, Problem }
 import ./color_text
-import ./position_text
+import ./position_text { spelled_offset }
 import ./syntax { Fields }
 import ./tags
 
@@ -79,7 +79,9 @@ pub fn with_end_stops(stops: [Stop]) -> List<Stop> {
 
 // The stops have to be those from `with_end_stops`.
 pub fn write(direction: Direction, stops: [Stop], box: BoxSize, edit losses: List<Loss>) -> Text {
-  proved require stops.size <= max_stops
+  proved require 2 <= stops.size <= max_stops
+  proved require stops[0].at == 0 and stops[stops.size - 1].at == whole
+  claim ends_with_stops(result, stops)
 
   eighth = direction.nearest_eighth(box)
   drawn = Direction(45.0 * F64(eighth), :anchored)
@@ -98,4 +100,32 @@ pub fn write(direction: Direction, stops: [Stop], box: BoxSize, edit losses: Lis
 
 fn color_attribute(place: Str, stop: Stop) -> Text {
   " android:{place}Color=\"{color_text.write(stop.color, :android)}\""
+}
+
+// The first and the last stop have no position in the text, so they have to be at the ends.
+pub spec fn ends_with_stops(text: [u8], stops: [Stop]) -> Bool {
+  if stops.size is not 2 | 3 { return false }
+
+  (start, center, end) = (stops[0], stops[1], stops[stops.size - 1])
+  middle = if stops.size == 2 {
+    "".bytes
+  } else {
+    spelled_color(" android:centerColor", center)
+      + " android:centerX=\""
+      + spelled_offset(center.at)
+      + "\""
+  }
+
+  start.at == 0
+    and end.at == whole
+    and text.ends_with(
+      spelled_color(" android:startColor", start)
+        + middle
+        + spelled_color(" android:endColor", end)
+        + "/>"
+    )
+}
+
+spec fn spelled_color(name: [u8], stop: Stop) -> [u8] {
+  name + "=\"" + color_text.spelled(stop.color, :android) + "\""
 }

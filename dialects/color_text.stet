@@ -29,10 +29,21 @@ pub fn read(text: Str, dialect: Dialect, edit losses: List<Loss>) -> Color fails
 }
 
 pub fn write(color: Color, dialect: Dialect) -> Text {
-  claim is_hex_for(result, color, dialect)
+  claim result == spelled(color, dialect)
 
   if dialect == :flutter { return "Color(0x" + hex.write(color, dialect.order) + ")" }
   "#" + hex.write_shortest(color, dialect.order)
+}
+
+// The one spelling that's written, in lower case.
+pub spec fn spelled(color: Color, dialect: Dialect) -> [u8] {
+  claim is_hex_for(result, color, dialect)
+
+  rgb = hex.spelled(color.red) + hex.spelled(color.green) + hex.spelled(color.blue)
+  alpha = hex.spelled(color.alpha)
+  if dialect == :flutter { return "Color(0x" + alpha + rgb + ")" }
+  if color.alpha == 255 { return "#" + rgb }
+  if dialect == :css { "#" + rgb + alpha } else { "#" + alpha + rgb }
 }
 
 // Whether the text is this color in the dialect's hexadecimal form, in either case.

@@ -7,7 +7,7 @@ import ../gradient/stops { Mark, Position, Stop, place, position, runs_forward, 
 import ../outcome { Loss, Problem }
 import ./color_text
 import ./dialect { Dialect }
-import ./position_text
+import ./position_text { spelled_percent }
 import ./syntax
 
 // The names of the directions from 0 degrees, in steps of 45.
@@ -116,12 +116,27 @@ fn read_position(text: Str, length: F64?, edit losses: List<Loss>) -> Position f
 }
 
 pub fn write(direction: Direction, stops: [Stop], box: BoxSize, edit losses: List<Loss>) -> Text {
+  claim ends_with_stops(result, stops)
+
   var text = "linear-gradient(" + write_direction(direction, box, edit losses)
-  for stop in stops {
+  spec start = text
+  for index, stop in stops {
+    invariant text == start + spelled_stops(stops[..index])
+
     text.add(", {color_text.write(stop.color, :css)} {position_text.percent(stop.at)}%")
   }
 
   text + ")"
+}
+
+pub spec fn ends_with_stops(text: [u8], stops: [Stop]) -> Bool {
+  text.ends_with(spelled_stops(stops) + ")")
+}
+
+spec fn spelled_stops(stops: [Stop]) -> [u8] {
+  stops.flat_map(
+    stop => ", " + color_text.spelled(stop.color, :css) + " " + spelled_percent(stop.at) + "%"
+  )
 }
 
 fn write_direction(direction: Direction, box: BoxSize, edit losses: List<Loss>) -> Text {

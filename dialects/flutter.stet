@@ -7,7 +7,7 @@ import ../gradient/stops { Mark, Position, Stop, place, position, runs_forward, 
 import ../outcome { Loss, Problem }
 import ./color_text
 import ./dialect { Dialect }
-import ./position_text
+import ./position_text { spelled_offset }
 import ./syntax
 
 table Alignment | title: Str               | point: Point {
@@ -93,11 +93,19 @@ fn read_spread(text: Str) -> Spread fails Problem {
 }
 
 pub fn write(direction: Direction, stops: [Stop], box: BoxSize, edit losses: List<Loss>) -> Text {
+  claim ends_with_stops(result, stops)
+
   line = Line.across(direction.with_slant(:anchored, box, edit losses), box)
   colors = stops.map(stop => color_text.write(stop.color, :flutter)).join(", ")
   positions = stops.map(stop => position_text.offset(stop.at)).join(", ")
   "LinearGradient(begin: {write_alignment(line.start)}, end: {write_alignment(line.end)}, "
     + "colors: [{colors}], stops: [{positions}])"
+}
+
+pub spec fn ends_with_stops(text: [u8], stops: [Stop]) -> Bool {
+  colors = stops.map(stop => color_text.spelled(stop.color, :flutter)).join(", ")
+  offsets = stops.map(stop => spelled_offset(stop.at)).join(", ")
+  text.ends_with("colors: [" + colors + "], stops: [" + offsets + "])")
 }
 
 fn write_alignment(point: Point) -> Text {

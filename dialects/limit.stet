@@ -20,6 +20,7 @@ pub fn stops_for(stops: [Stop], dialect: Dialect, max_stops: StopLimit?) -> List
     result.size == needed_by(stops, dialect) and runs_forward(result)
   }
 
+  claim if succeeds { result == written_for(stops, dialect) }
   claim if succeeds {
     every stop in stops { result.has(stop) }
   }
@@ -44,6 +45,15 @@ pub fn stops_for(stops: [Stop], dialect: Dialect, max_stops: StopLimit?) -> List
 pub spec fn is_over_limit(stops: [Stop], dialect: Dialect, max_stops: StopLimit?) -> Bool {
   needed = needed_by(stops, dialect)
   (dialect == :android and needed > 3) or (max_stops is some(allowed) and needed > allowed)
+}
+
+// The stops themselves, and on Android a copy of the first or the last at an end that has none.
+pub spec fn written_for(stops: [Stop], dialect: Dialect) -> [Stop] {
+  if dialect != :android or stops.size == 0 { return stops }
+
+  (first, last) = (stops[0], stops[stops.size - 1])
+  padded = if first.at > 0 { [Stop { color: first.color, at: 0 }] + stops } else { stops }
+  if last.at < whole { padded + [Stop { color: last.color, at: whole }] } else { padded }
 }
 
 pub spec fn needed_by(stops: [Stop], dialect: Dialect) -> Int {

@@ -7,7 +7,7 @@ import ../gradient/stops { Mark, Stop, place, runs_forward }
 import ../outcome { Loss, Problem }
 import ./color_text
 import ./dialect { Dialect }
-import ./position_text
+import ./position_text { spelled_offset }
 import ./syntax { Fields }
 import ./tags { Element }
 
@@ -78,15 +78,34 @@ fn read_spread(text: Str) -> Spread fails Problem {
 }
 
 pub fn write(direction: Direction, stops: [Stop], box: BoxSize, edit losses: List<Loss>) -> Text {
+  claim ends_with_stops(result, stops)
+
   line = Line.across(direction.with_slant(:stretched, box, edit losses), box)
   var text = "<LinearGradientBrush StartPoint=\"{write_point(line.start)}\""
   text.add(" EndPoint=\"{write_point(line.end)}\">")
-  for stop in stops {
+  spec start = text
+  for index, stop in stops {
+    invariant text == start + spelled_stops(stops[..index])
+
     color = color_text.write(stop.color, :xaml)
     text.add("<GradientStop Color=\"{color}\" Offset=\"{position_text.offset(stop.at)}\"/>")
   }
 
   text + "</LinearGradientBrush>"
+}
+
+pub spec fn ends_with_stops(text: [u8], stops: [Stop]) -> Bool {
+  text.ends_with(spelled_stops(stops) + "</LinearGradientBrush>")
+}
+
+spec fn spelled_stops(stops: [Stop]) -> [u8] {
+  stops.flat_map(stop => {
+    "<GradientStop Color=\""
+      + color_text.spelled(stop.color, :xaml)
+      + "\" Offset=\""
+      + spelled_offset(stop.at)
+      + "\"/>"
+  })
 }
 
 fn write_point(point: Point) -> Text {
