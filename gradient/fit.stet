@@ -13,7 +13,13 @@ pub fn crop(knots: [Knot], blend: Blend, edit losses: List<Loss>) -> List<Knot> 
   claim rises(result)
   claim result.size >= 2 and result[0].at == 0 and result[result.size - 1].at == whole
   claim every knot in knots {
-    if 0 < knot.at < whole { has_knot(result, knot.at, knot.before, knot.after) }
+    if 0 <= knot.at <= whole { has_knot(result, knot.at, knot.before, knot.after) }
+  }
+
+  claim every knot in result { knot.at == 0 or knot.at == whole or knots.has(knot) }
+  claim if knots[0].at > 0 { result[0].after == knots[0].before }
+  claim if knots[knots.size - 1].at < whole {
+    result[result.size - 1].before == knots[knots.size - 1].after
   }
 
   var cropped: List<Knot> = [knot_at(knots, 0, blend, edit losses)]
@@ -34,7 +40,14 @@ pub fn crop(knots: [Knot], blend: Blend, edit losses: List<Loss>) -> List<Knot> 
 
 // Returns the knot at this position, or else one that could be added there and change nothing.
 fn knot_at(knots: [Knot], at: Int, blend: Blend, edit losses: List<Loss>) -> Knot {
+  proved require not knots.is_empty() and rises(knots)
   claim result.at == at
+  claim every knot in knots {
+    if knot.at == at { result == knot }
+  }
+
+  claim if at < knots[0].at { result.after == knots[0].before }
+  claim if at > knots[knots.size - 1].at { result.before == knots[knots.size - 1].after }
 
   index = knots.find_where(knot => knot.at >= at) else return soft(at, knots[knots.size - 1].after)
   next = knots[index]

@@ -13,7 +13,12 @@ pub spec fn rises(knots: [Knot]) -> Bool {
 
 // Whether the color jumps from `before` to `after` at this position.
 pub spec fn has_edge(stops: [Stop], at: Int, before: Color, after: Color) -> Bool {
-  before != after and any first in 0..stops.size, last in first..stops.size {
+  before != after and has_run(stops, at, before, after)
+}
+
+// Whether there are stops at this position, which begin with `before` and end with `after`.
+pub spec fn has_run(stops: [Stop], at: Int, before: Color, after: Color) -> Bool {
+  any first in 0..stops.size, last in first..stops.size {
     is_run(stops, first, last)
       and stops[first].at == at
       and stops[first].color == before
@@ -45,7 +50,13 @@ pub fn from_stops(stops: [Stop]) -> List<Knot> {
     }
   }
 
+  claim every knot in result {
+    any stop in stops { stop.at == knot.at }
+  }
+
   claim result.first()?.at == stops.first()?.at and result.last()?.at == stops.last()?.at
+  claim result.first()?.before == stops.first()?.color
+    and result.last()?.after == stops.last()?.color
 
   var knots = List<Knot>(), first = 0
   for index, stop in stops {
@@ -63,8 +74,9 @@ pub fn from_stops(stops: [Stop]) -> List<Knot> {
 pub fn to_stops(knots: [Knot]) -> List<Stop> {
   proved require rises(knots)
   claim runs_forward(result) and result.size >= knots.size
-  claim every knot in knots {
-    if knot.before != knot.after { has_edge(result, knot.at, knot.before, knot.after) }
+  claim every knot in knots { has_run(result, knot.at, knot.before, knot.after) }
+  claim every stop in result {
+    any knot in knots { knot.at == stop.at }
   }
 
   var stops = List<Stop>()

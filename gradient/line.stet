@@ -1,11 +1,13 @@
 // A gradient that runs between two points, as in XAML and Flutter. CSS's runs between two corners.
 
 import ../color/blend { Blend }
+import ../color/color { Color }
 import ../outcome { Loss, Problem }
 import ./direction { BoxSize, Direction, Slant, horizontal_weight }
 import ./draft { Draft }
 import ./fit { crop }
-import ./knots { from_stops, to_stops }
+import ./knots { from_stops, has_edge, has_run, to_stops }
+import ./resolve { has_seam, shows_edge }
 import ./stops { Mark, Position, Stop, place, position, runs_forward, whole }
 
 // The box's center is at 0, 0, and its sides are at -1 and 1.
@@ -78,13 +80,93 @@ fn Line.span(self, box: BoxSize) -> (Position, Position)? {
 // The stops that are drawn before the gradient starts again. It's the whole line that repeats, even
 // if the stops cover less of it or more.
 fn one_period(stops: [Stop], spread: Spread, blend: Blend, edit losses: List<Loss>) -> List<Stop> {
-  proved require runs_forward(stops)
+  proved require runs_forward(stops) and not stops.is_empty()
+  claim runs_forward(result) and not result.is_empty()
+  claim every stop in result {
+    is_break(stops, stop.at) or (spread == :mirror and is_break(stops, 2 * whole - stop.at))
+  }
+
+  claim if spread != :pad {
+    result[0].at == 0
+      and result[result.size - 1].at == if spread == :mirror { 2 * whole } else { whole }
+  }
+
+  claim every at in 0..=whole, before: Color, after: Color {
+    if spread != :mirror and has_run(stops, at, before, after) {
+      has_run(result, at, before, after)
+    }
+  }
+
+  claim every at in 1..whole, before: Color, after: Color {
+    if spread == :mirror and has_run(stops, at, before, after) {
+      has_run(result, at, before, after) and has_run(result, 2 * whole - at, after, before)
+    }
+  }
+
+  claim every before: Color, after: Color {
+    if spread == :repeat and has_line_seam(stops, before, after) { has_seam(result, before, after) }
+  }
 
   overhangs = stops.any(stop => not 0 <= stop.at <= whole)
   if overhangs { losses.push_unique(:cropped) }
   if spread == :pad and not overhangs { return stops }
 
-  forward = to_stops(crop(from_stops(stops), blend, edit losses))
-  if spread != :mirror { return forward }
-  forward + forward.reversed().map(stop => Stop { ..stop, at: 2 * whole - stop.at })
+  forward = on_the_line(stops, blend, edit losses)
+  if spread == :mirror { there_and_back(forward) } else { forward }
+}
+
+// Returns the stops from 0 to `whole`, with one at each of those ends.
+fn on_the_line(stops: [Stop], blend: Blend, edit losses: List<Loss>) -> List<Stop> {
+  proved require runs_forward(stops) and not stops.is_empty()
+  claim runs_forward(result) and not result.is_empty()
+  claim result[0].at == 0 and result[result.size - 1].at == whole
+  claim every stop in result { is_break(stops, stop.at) }
+  claim every at in 0..=whole, before: Color, after: Color {
+    if has_run(stops, at, before, after) { has_run(result, at, before, after) }
+  }
+
+  claim every before: Color, after: Color {
+    if has_line_seam(stops, before, after) { has_seam(result, before, after) }
+  }
+
+  to_stops(crop(from_stops(stops), blend, edit losses))
+}
+
+fn there_and_back(stops: [Stop]) -> List<Stop> {
+  proved require runs_forward(stops) and every stop in stops { 0 <= stop.at <= whole }
+  claim runs_forward(result) and result.size == 2 * stops.size
+  claim every i, stop in stops {
+    result[i] == stop
+      and result[result.size - 1 - i].color == stop.color
+      and result[result.size - 1 - i].at == 2 * whole - stop.at
+  }
+
+  claim every stop in result {
+    any source in stops { stop.at == source.at or stop.at == 2 * whole - source.at }
+  }
+
+  claim every at in 1..whole, before: Color, after: Color {
+    if has_run(stops, at, before, after) {
+      has_run(result, at, before, after) and has_run(result, 2 * whole - at, after, before)
+    }
+  }
+
+  stops + stops.reversed().map(stop => Stop { ..stop, at: 2 * whole - stop.at })
+}
+
+// Whether this is one of the line's ends, or a stop between them.
+spec fn is_break(stops: [Stop], at: Int) -> Bool {
+  at == 0 or at == whole or (0 < at < whole and any stop in stops { stop.at == at })
+}
+
+// Whether the line ends in `before` and starts in another color, `after`. That leaves out a fade
+// that's cut at an end, since the color there isn't a stop's.
+spec fn has_line_seam(stops: [Stop], before: Color, after: Color) -> Bool {
+  if stops.size == 0 or before == after { return false }
+
+  (first, last) = (stops[0], stops[stops.size - 1])
+  ((last.at < whole and last.color == before)
+      or any outer: Color { has_run(stops, whole, before, outer) })
+    and ((first.at > 0 and first.color == after)
+      or any outer: Color { has_run(stops, 0, outer, after) })
 }

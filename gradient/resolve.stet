@@ -60,7 +60,7 @@ fn stops_in_box(knots: [Knot], blend: Blend, edit losses: List<Loss>) -> List<St
 
 // Whether the gradient jumps from `before` to `after` here. A repeating one shows each of its inner
 // edges in every repeat, and also jumps where one repeat meets the next.
-spec fn shows_edge(
+pub spec fn shows_edge(
   stops: [Stop],
   is_repeating: Bool,
   at: Int,
@@ -81,7 +81,7 @@ spec fn shows_edge(
   }
 }
 
-spec fn has_seam(stops: [Stop], before: Color, after: Color) -> Bool {
+pub spec fn has_seam(stops: [Stop], before: Color, after: Color) -> Bool {
   before != after
     and (any i in 0..stops.size {
       is_run(stops, i, stops.size - 1) and stops[i].color == before
