@@ -1,14 +1,17 @@
 // A gradient that runs between two points, as in XAML and Flutter. CSS's runs between two corners.
 
+part proofs/line
+
 import ../color/blend { Blend }
 import ../color/color { Color }
 import ../outcome { Loss, Problem }
 import ./direction { BoxSize, Direction, Slant, horizontal_weight }
 import ./draft { Draft }
 import ./fit { crop }
-import ./knots { from_stops, has_edge, has_run, to_stops }
+import ./knots { from_stops, has_edge, has_run, is_run, to_stops }
 import ./resolve { has_seam, shows_edge }
-import ./stops { Mark, Position, Stop, place, position, runs_forward, whole }
+import ./span { Span, keeps_run, stays_apart_in_a_mirror }
+import ./stops { Stop, position, runs_forward, whole }
 
 // The box's center is at 0, 0, and its sides are at -1 and 1.
 pub data Point { x: F64, y: F64 }
@@ -41,24 +44,35 @@ pub fn Line.draft(
   edit losses: List<Loss>,
 ) -> Draft fails Problem {
   proved require runs_forward(stops)
+  claim if stops.size >= 2 and @span(box) is some(span) and span.has_room() { succeeds }
   claim if succeeds { runs_forward(result.stops) }
+  claim if succeeds and @span(box) is some(span) {
+    every at: Int, before: Color, after: Color {
+      if draws_edge(stops, spread, span, at, before, after) {
+        shows_edge(result.stops, result.is_repeating, at, before, after)
+      }
+    }
+  }
 
   if stops.size < 2 { fail :too_few_stops }
 
-  (start, end) = @span(box) else fail :bad_line
+  span = @span(box) else fail :bad_line
   direction = Direction.toward(@end.x - @start.x, @end.y - @start.y, @slant)
   if @slant == :anchored and direction.is_slanted() and not @is_on_a_diagonal() {
     losses.push_unique(:slant_tied_to_box)
   }
 
-  var marks = List<Mark>()
-  for stop in one_period(stops, spread, blend, edit losses) {
-    offset =
-      (end - start).mul_div(stop.at, whole, :half_up) else panic("a period is two lines at most")
-    marks.push(Mark { color: stop.color, at: Position.of(start + offset) else fail :bad_line })
+  period = one_period(stops, spread, blend, edit losses)
+  laid = span.lay(period)
+  prove every at: Int, before: Color, after: Color {
+    if draws_edge(stops, spread, span, at, before, after) {
+      shows_edge(laid, spread != :pad, at, before, after)
+    }
+  } by {
+    edge_is_shown(stops, spread, span, period, laid, at, before, after)
   }
 
-  Draft { direction, stops: place(marks), is_repeating: spread != :pad }
+  Draft { direction, stops: laid, is_repeating: spread != :pad }
 }
 
 fn Line.is_on_a_diagonal(self) -> Bool {
@@ -66,7 +80,7 @@ fn Line.is_on_a_diagonal(self) -> Bool {
 }
 
 // Where this line's ends fall on the one from corner to corner.
-fn Line.span(self, box: BoxSize) -> (Position, Position)? {
+pub fn Line.span(self, box: BoxSize) -> Span? {
   x = (@end.x - @start.x) * horizontal_weight(@slant, box)
   y = @end.y - @start.y
   reach = x.abs() + y.abs()
@@ -74,38 +88,18 @@ fn Line.span(self, box: BoxSize) -> (Position, Position)? {
   end = try position(0.5 + (@end.x * x + @end.y * y) / reach / 2.0)
 
   // Points are written with a few decimal places, so a line that fits the box misses it by a hair.
-  if start.abs() <= 10 and (end - whole).abs() <= 10 { (0, whole) } else { (start, end) }
+  if start.abs() <= 10 and (end - whole).abs() <= 10 {
+    Span { start: 0, end: whole }
+  } else {
+    Span { start, end }
+  }
 }
 
 // The stops that are drawn before the gradient starts again. It's the whole line that repeats, even
 // if the stops cover less of it or more.
 fn one_period(stops: [Stop], spread: Spread, blend: Blend, edit losses: List<Loss>) -> List<Stop> {
   proved require runs_forward(stops) and not stops.is_empty()
-  claim runs_forward(result) and not result.is_empty()
-  claim every stop in result {
-    is_break(stops, stop.at) or (spread == :mirror and is_break(stops, 2 * whole - stop.at))
-  }
-
-  claim if spread != :pad {
-    result[0].at == 0
-      and result[result.size - 1].at == if spread == :mirror { 2 * whole } else { whole }
-  }
-
-  claim every at in 0..=whole, before: Color, after: Color {
-    if spread != :mirror and has_run(stops, at, before, after) {
-      has_run(result, at, before, after)
-    }
-  }
-
-  claim every at in 1..whole, before: Color, after: Color {
-    if spread == :mirror and has_run(stops, at, before, after) {
-      has_run(result, at, before, after) and has_run(result, 2 * whole - at, after, before)
-    }
-  }
-
-  claim every before: Color, after: Color {
-    if spread == :repeat and has_line_seam(stops, before, after) { has_seam(result, before, after) }
-  }
+  claim is_period_of(result, stops, spread)
 
   overhangs = stops.any(stop => not 0 <= stop.at <= whole)
   if overhangs { losses.push_unique(:cropped) }
@@ -154,6 +148,58 @@ fn there_and_back(stops: [Stop]) -> List<Stop> {
   stops + stops.reversed().map(stop => Stop { ..stop, at: 2 * whole - stop.at })
 }
 
+// Whether a line's stops make the color jump from `before` to `after` at this position in the box.
+// An edge that's less than one position from another stop or an end is left out, since the two may
+// round to the same place.
+pub spec fn draws_edge(
+  stops: [Stop],
+  spread: Spread,
+  span: Span,
+  at: Int,
+  before: Color,
+  after: Color,
+) -> Bool {
+  any source in 0..=whole, count: Int {
+    stands_alone(stops, span, source)
+      and is_edge_from(stops, spread, span, source, count, at, before, after)
+  }
+}
+
+// Whether this edge comes from `source` on the line, `count` periods along.
+spec fn is_edge_from(
+  stops: [Stop],
+  spread: Spread,
+  span: Span,
+  source: Int,
+  count: Int,
+  at: Int,
+  before: Color,
+  after: Color,
+) -> Bool {
+  length = span.end - span.start
+  if spread == :pad {
+    return at == span.landing(source) and has_edge(stops, source, before, after)
+  }
+
+  if spread == :repeat and source == 0 {
+    return at == span.start + count * length
+      and has_line_seam(stops, before, after)
+      and stands_alone(stops, span, whole)
+  }
+
+  shift = count * if spread == :mirror { 2 * length } else { length }
+  is_forward = at == span.landing(source) + shift and has_edge(stops, source, before, after)
+  is_reflected =
+    at == span.landing(2 * whole - source) + shift and has_edge(stops, source, after, before)
+  0 < source < whole and (is_forward or (spread == :mirror and is_reflected))
+}
+
+spec fn stands_alone(stops: [Stop], span: Span, at: Int) -> Bool {
+  every other in 0..=whole {
+    if is_break(stops, other) { span.keeps_apart(other, at) }
+  }
+}
+
 // Whether this is one of the line's ends, or a stop between them.
 spec fn is_break(stops: [Stop], at: Int) -> Bool {
   at == 0 or at == whole or (0 < at < whole and any stop in stops { stop.at == at })
@@ -169,4 +215,21 @@ spec fn has_line_seam(stops: [Stop], before: Color, after: Color) -> Bool {
       or any outer: Color { has_run(stops, whole, before, outer) })
     and ((first.at > 0 and first.color == after)
       or any outer: Color { has_run(stops, 0, outer, after) })
+}
+
+// The rule above isn't empty. On a line that fits the box it covers every edge, where it's written.
+pub proof fn draws_every_edge_in_place(
+  stops: [Stop],
+  spread: Spread,
+  at: Int,
+  before: Color,
+  after: Color,
+) {
+  require 0 < at < whole, has_edge(stops, at, before, after)
+  claim draws_edge(stops, spread, Span { start: 0, end: whole }, at, before, after)
+
+  spec span = Span { start: 0, end: whole }
+  prove span.landing(at) == at
+  prove stands_alone(stops, span, at)
+  prove is_edge_from(stops, spread, span, at, 0, at, before, after)
 }

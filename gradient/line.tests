@@ -38,5 +38,5 @@ test "a line that's made to cross a box does so" (
   height: u8,
 ) {
   box = BoxSize { width: Int(width) + 1, height: Int(height) + 1 }
-  expect Line.across(Direction(F64(degrees), slant), box).span(box) == (0, whole)
+  expect Line.across(Direction(F64(degrees), slant), box).span(box) == Span { start: 0, end: whole }
 }

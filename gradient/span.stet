@@ -1,0 +1,76 @@
+// Where a line between two points lies on the one that runs from corner to corner.
+
+import ../outcome { Problem }
+import ./knots { has_run, is_run }
+import ./stops { Position, Stop, runs_forward, whole }
+
+pub data Span { start: Position, end: Position } where start <= end
+
+// Moves stops from the line onto this span. Those of a reflected line go on for a second length.
+pub fn Span.lay(self, stops: [Stop]) -> List<Stop> fails Problem {
+  proved require runs_forward(stops) and every stop in stops { 0 <= stop.at <= 2 * whole }
+  claim if @has_room() { succeeds }
+  claim if succeeds { @lays(stops, result) and runs_forward(result) }
+
+  var laid = List<Stop>()
+  for index, stop in stops {
+    invariant @lays(stops[..index], laid)
+
+    offset =
+      (@end - @start).mul_div(stop.at, whole, :half_up) else panic("a period is two lines at most")
+    laid.push(Stop { color: stop.color, at: Position.of(@start + offset) else fail :bad_line })
+  }
+
+  laid
+}
+
+pub spec fn Span.lays(self, stops: [Stop], laid: [Stop]) -> Bool {
+  laid.size == stops.size and every i in 0..stops.size {
+    laid[i].color == stops[i].color and laid[i].at == @landing(stops[i].at)
+  }
+}
+
+// The nearest position in the box to this one on the line.
+pub spec fn Span.landing(self, at: Int) -> Int {
+  opaque
+
+  claim if at == 0 { result == @start }
+  claim if at == whole { result == @end }
+  claim if at == 2 * whole { result == 2 * @end - @start }
+
+  @start + ((@end - @start) * at + whole / 2).floor_div(whole)
+}
+
+// Whether two places on the line are the same, or else are at least one position apart in the box.
+pub spec fn Span.keeps_apart(self, at: Int, other: Int) -> Bool {
+  opaque
+
+  at == other or (@end - @start) * (at - other).abs() >= whole
+}
+
+// Whether even a reflection of the line ends at a position.
+pub spec fn Span.has_room(self) -> Bool { 2 * @end - @start <= 1_000_000_000_000_000 }
+
+proof fn keeps_order(span: Span, at: Int, other: Int) {
+  about span.landing(at), span.landing(other)
+  claim if at <= other { span.landing(at) <= span.landing(other) }
+  claim if at < other and span.keeps_apart(at, other) { span.landing(at) < span.landing(other) }
+}
+
+pub proof fn stays_apart_in_a_mirror(span: Span, at: Int, other: Int) {
+  claim span.keeps_apart(2 * whole - at, 2 * whole - other) == span.keeps_apart(at, other)
+  claim span.keeps_apart(at, other) == span.keeps_apart(other, at)
+  claim if at < whole <= other and span.keeps_apart(whole, at) { span.keeps_apart(other, at) }
+}
+
+pub proof fn keeps_run(span: Span, stops: [Stop], laid: [Stop], first: Int, last: Int) {
+  require runs_forward(stops), span.lays(stops, laid), is_run(stops, first, last)
+  require every stop in stops { span.keeps_apart(stop.at, stops[first].at) }
+  claim is_run(laid, first, last)
+
+  if first > 0 { keeps_order(span, stops[first - 1].at, stops[first].at) }
+  if last < stops.size - 1 {
+    stays_apart_in_a_mirror(span, stops[last + 1].at, stops[first].at)
+    keeps_order(span, stops[first].at, stops[last + 1].at)
+  }
+}
