@@ -8,6 +8,7 @@ import ./dialects/css
 import ./dialects/dialect { Dialect }
 import ./dialects/flutter
 import ./dialects/limit { StopLimit, is_over_limit, stops_for, written_for }
+import ./dialects/source { Source }
 import ./dialects/xaml
 import ./gradient/direction { BoxSize, Direction, square }
 import ./gradient/resolve { resolve }
@@ -79,13 +80,21 @@ pub type Gradient {
 // Reads a gradient, fills in its positions and unrolls it. `box_size` is as in `Options`.
 export fn Gradient.read(text: Str, dialect: Dialect, box_size: BoxSize? = none) -> Gradient
     fails Problem {
-  var losses = List<Loss>()
+  claim if Source.read(text.trim(), dialect, box_size) returns (source, _) {
+    if source.can_be_drawn(box_size else square) { succeeds }
+  }
+
+  claim if succeeds {
+    Source.read(text.trim(), dialect, box_size).0
+      .has_its_edges_in(result.resolved, box_size else square)
+  }
+
   box = box_size else square
-  draft = match dialect {
-    :css => css.read(text.trim(), box_size, edit losses)
-    :xaml => xaml.read(text.trim(), box, edit losses)
-    :android => android.read(text.trim(), edit losses)
-    :flutter => flutter.read(text.trim(), box, edit losses)
+  (source, found_losses) = Source.read(text.trim(), dialect, box_size)
+  var losses = found_losses
+  draft = match take source {
+    :across(found) => found
+    :between(line, stops, spread) => line.draft(stops, spread, dialect.blend, box, edit losses)
   }
 
   resolved = resolve(draft.stops, draft.is_repeating, dialect.blend, edit losses)
@@ -100,7 +109,7 @@ export fn Gradient.read(text: Str, dialect: Dialect, box_size: BoxSize? = none) 
 
 // The stops, at positions from 0 to 1,000,000. Two at the same position are a hard edge.
 export fn Gradient.stops(self) -> List<Stop> {
-  claim is_resolved(result)
+  claim result == @resolved and is_resolved(result)
 
   @resolved
 }

@@ -1,13 +1,12 @@
 // Flutter's `LinearGradient`, with a literal for each argument.
 
 import ../gradient/direction { BoxSize, Direction }
-import ../gradient/draft { Draft }
 import ../gradient/line { Line, Point, Spread }
 import ../gradient/stops { Mark, Position, Stop, place, position, runs_forward, whole }
 import ../outcome { Loss, Problem }
 import ./color_text
-import ./dialect { Dialect }
 import ./position_text { spelled_offset }
+import ./source { Source }
 import ./syntax
 
 table Alignment | title: Str               | point: Point {
@@ -22,8 +21,8 @@ table Alignment | title: Str               | point: Point {
   bottom_right  | "Alignment.bottomRight"  | Point { x: 1.0, y: 1.0 }
 }
 
-pub fn read(text: Str, box: BoxSize, edit losses: List<Loss>) -> Draft fails Problem {
-  claim if succeeds { runs_forward(result.stops) }
+pub fn read(text: Str, edit losses: List<Loss>) -> Source fails Problem {
+  claim if succeeds { result.is_in_order() }
 
   call = syntax.dart_call(text) else fail :bad_gradient(text)
   if call.name != "LinearGradient" { fail :unsupported(call.name) }
@@ -44,7 +43,7 @@ pub fn read(text: Str, box: BoxSize, edit losses: List<Loss>) -> Draft fails Pro
   colors = fields.get("colors") else fail :too_few_stops
   stops = place(read_marks(colors, fields.get("stops"), edit losses))
   spread = read_spread(fields.get("tileMode") else "TileMode.clamp")
-  line.draft(stops, spread, Dialect.flutter.blend, box, edit losses)
+  :between(line, stops, spread)
 }
 
 fn read_alignment(text: Str) -> Point fails Problem {

@@ -1,18 +1,17 @@
 // WPF's `LinearGradientBrush`, with points that are relative to the box.
 
 import ../gradient/direction { BoxSize, Direction }
-import ../gradient/draft { Draft }
 import ../gradient/line { Line, Point, Spread }
 import ../gradient/stops { Mark, Stop, place, runs_forward }
 import ../outcome { Loss, Problem }
 import ./color_text
-import ./dialect { Dialect }
 import ./position_text { spelled_offset }
+import ./source { Source }
 import ./syntax { Fields }
 import ./tags { Element }
 
-pub fn read(text: Str, box: BoxSize, edit losses: List<Loss>) -> Draft fails Problem {
-  claim if succeeds { runs_forward(result.stops) }
+pub fn read(text: Str, edit losses: List<Loss>) -> Source fails Problem {
+  claim if succeeds { result.is_in_order() }
 
   (brush, inner) = tags.read(text)
   if brush.name != "LinearGradientBrush" { fail :unsupported(brush.name) }
@@ -31,7 +30,7 @@ pub fn read(text: Str, box: BoxSize, edit losses: List<Loss>) -> Draft fails Pro
   }
 
   spread = read_spread(fields.get("SpreadMethod") else "Pad")
-  line.draft(read_stops(inner, edit losses), spread, Dialect.xaml.blend, box, edit losses)
+  :between(line, read_stops(inner, edit losses), spread)
 }
 
 fn read_stops(elements: [Element], edit losses: List<Loss>) -> List<Stop> fails Problem {

@@ -45,7 +45,16 @@ pub fn Line.draft(
 ) -> Draft fails Problem {
   proved require runs_forward(stops)
   claim if stops.size >= 2 and @span(box) is some(span) and span.has_room() { succeeds }
-  claim if succeeds { runs_forward(result.stops) }
+  claim if succeeds {
+    runs_forward(result.stops)
+      and result.stops.size >= 2
+      and result.is_repeating == (spread != :pad)
+  }
+
+  claim if succeeds and spread != :pad and @span(box) is some(span) and span.start < span.end {
+    result.stops[0].at < result.stops[result.stops.size - 1].at
+  }
+
   claim if succeeds and @span(box) is some(span) {
     every at: Int, before: Color, after: Color {
       if draws_edge(stops, spread, span, at, before, after) {
@@ -98,7 +107,7 @@ pub fn Line.span(self, box: BoxSize) -> Span? {
 // The stops that are drawn before the gradient starts again. It's the whole line that repeats, even
 // if the stops cover less of it or more.
 fn one_period(stops: [Stop], spread: Spread, blend: Blend, edit losses: List<Loss>) -> List<Stop> {
-  proved require runs_forward(stops) and not stops.is_empty()
+  proved require runs_forward(stops) and stops.size >= 2
   claim is_period_of(result, stops, spread)
 
   overhangs = stops.any(stop => not 0 <= stop.at <= whole)

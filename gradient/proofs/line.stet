@@ -5,7 +5,7 @@ part of line
 // What `one_period` keeps of a line's stops.
 spec fn is_period_of(period: [Stop], stops: [Stop], spread: Spread) -> Bool {
   end = if spread == :mirror { 2 * whole } else { whole }
-  period.size > 0
+  period.size >= 2
     and runs_forward(period)
     and (spread == :pad or (period[0].at == 0 and period[period.size - 1].at == end))
     and (every stop in period {
