@@ -37,6 +37,20 @@ export fn convert(text: Str, from: Dialect, to: Dialect, options: Options = Opti
     succeeds and is_hex_for(result.text, color, to) and result.losses == losses
   }
 
+  // A gradient that can be read is refused just when it's over the target's limit.
+  claim if is_gradient(text) and Gradient.read(text, from, options.box_size) returns gradient {
+    fails == is_over_limit(gradient.resolved, to, options.max_stops)
+  }
+
+  // Otherwise the text has all of its stops, and among them each hard edge that the source draws.
+  claim if is_gradient(text) and succeeds {
+    written = written_for(Gradient.read(text, from, options.box_size).resolved, to)
+    (source, _) = Source.read(text.trim(), from, options.box_size)
+    ends_with_stops(result.text, written, to)
+      and is_resolved(written)
+      and source.has_its_edges_in(written, options.box_size else square)
+  }
+
   if is_gradient(text) {
     return Gradient.read(text, from, options.box_size).write(to, options.max_stops)
   }
