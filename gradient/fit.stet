@@ -76,6 +76,11 @@ pub fn simplify(cropped: [Knot]) -> List<Knot> {
     }
   }
 
+  // A gradient is never thinned out, and never refused for a knot that changes nothing.
+  claim every index in 1..cropped.size - 1 {
+    result.has(cropped[index]) == not is_in_one_color(cropped, index)
+  }
+
   last = cropped.size - 1
   var kept = List<Knot>()
   if cropped[0].after != cropped[1].before { kept.push(soft(0, cropped[0].after)) }
@@ -97,4 +102,11 @@ pub fn simplify(cropped: [Knot]) -> List<Knot> {
 
   // Even a gradient of one color has to be written with two stops.
   if kept.is_empty() { [soft(0, cropped[0].after), soft(whole, cropped[0].after)] } else { kept }
+}
+
+spec fn is_in_one_color(knots: [Knot], index: Int) -> Bool {
+  require 0 < index < knots.size - 1
+
+  color = knots[index - 1].after
+  knots[index].before == color and knots[index].after == color and knots[index + 1].before == color
 }
