@@ -51,6 +51,12 @@ export fn convert(text: Str, from: Dialect, to: Dialect, options: Options = Opti
       and source.has_its_edges_in(written, options.box_size else square)
   }
 
+  claim if is_gradient(text) and succeeds {
+    every loss in Gradient.read(text, from, options.box_size).reading_losses {
+      result.losses.has(loss)
+    }
+  }
+
   if is_gradient(text) {
     return Gradient.read(text, from, options.box_size).write(to, options.max_stops)
   }
@@ -103,6 +109,10 @@ export fn Gradient.read(text: Str, dialect: Dialect, box_size: BoxSize? = none) 
       .has_its_edges_in(result.resolved, box_size else square)
   }
 
+  claim if succeeds {
+    every loss in Source.read(text.trim(), dialect, box_size).1 { result.reading_losses.has(loss) }
+  }
+
   box = box_size else square
   (source, found_losses) = Source.read(text.trim(), dialect, box_size)
   var losses = found_losses
@@ -137,6 +147,10 @@ export fn Gradient.write(self, dialect: Dialect, max_stops: StopLimit? = none) -
   claim fails == is_over_limit(@resolved, dialect, max_stops)
   claim if succeeds {
     ends_with_stops(result.text, written_for(@resolved, dialect), dialect)
+  }
+
+  claim if succeeds {
+    every loss in @reading_losses { result.losses.has(loss) }
   }
 
   stops = stops_for(@resolved, dialect, max_stops)
