@@ -104,13 +104,19 @@ test "what's left out has Android's default" {
 
 test "the center can be given either way" {
   colors = `android:startColor="#000" android:centerColor="#8f00" android:endColor="#fff"`
-  center = each(`android:centerX="0.2"`, `android:centerY="20%"`)
+  center = each(
+    `android:centerX="0.2"`,
+    `android:centerY="20%"`,
+    `android:centerX="0.2" android:centerY="0.9"`,
+    `android:centerX="0.5" android:centerY="0.2"`,
+  )
   expect to_css(`android:type="linear" android:angle="-90" ` + colors + " " + center)
     == "linear-gradient(to bottom, #000000 0%, #ff000088 20%, #ffffff 100%)"
 }
 
 test "what can't be converted is refused" {
   expect to_css(`android:type="radial"`) fails :unsupported(`android:type="radial"`)
+  expect to_css(`android:useLevel="true"`) fails :unsupported(`android:useLevel="true"`)
   expect to_css(`android:startX="4"`) fails :unsupported("android:startX")
   expect to_css(`android:angle="30"`) fails :bad_direction("30")
   expect to_css(`android:startColor="@color/azul"`) fails :bad_color("@color/azul")

@@ -33,6 +33,7 @@ test "a hint becomes a stop of the halfway color" {
   expect rewritten("linear-gradient(#000, 25%, #222)")
     == ("to bottom, #000000 0%, #111111 25%, #222222 100%", [:hint_approximated])
   expect rewritten("linear-gradient(#000, 50%, #222)").1.is_empty()
+  expect rewritten("linear-gradient(#222, 25%, #222)").1.is_empty()
 }
 
 test "a hint that touches a stop is a hard edge" {

@@ -54,10 +54,29 @@ test "a brush that repeats is unrolled" {
     == "linear-gradient(to bottom, #000000 0%, #ffffff 50%, #000000 100%)"
 }
 
+test "a stop with no color is an invisible white" {
+  expect to_css("", `<GradientStop/><GradientStop Color="White" Offset="1"/>`).text
+    == "linear-gradient(to bottom right, #ffffff00 0%, #ffffff 100%)"
+}
+
+test "a stop beyond the line's end is listed as cut off" {
+  stops = `<GradientStop Color="#000"/><GradientStop Color="#222" Offset="2"/>`
+  expect to_css(`EndPoint="0.5,0"`, stops)
+    == Converted { text: "linear-gradient(to right, #000000 0%, #111111 50%)", losses: [:cropped] }
+}
+
+test "a line is taken to fit the box if both ends are within 0.001% of it" {
+  expect to_css(`StartPoint="0.00001,0" EndPoint="0.99999,0"`).text
+    == "linear-gradient(to right, #000000 0%, #ffffff 100%)"
+  expect to_css(`StartPoint="0.000011,0" EndPoint="0.99999,0"`).text
+    == "linear-gradient(to right, #000000 0.0011%, #ffffff 99.999%)"
+}
+
 test "what can't be converted is refused" {
   expect convert("<RadialGradientBrush/>", :xaml, :css) fails :unsupported("RadialGradientBrush")
   expect to_css(`Opacity="0.5"`) fails :unsupported(`Opacity="0.5"`)
   expect to_css(`MappingMode="Absolute"`) fails :unsupported(`MappingMode="Absolute"`)
+  expect to_css(`ColorInterpolationMode="ScRgbLinearInterpolation"`) fails :unsupported(_)
   expect to_css(`Transform="1,0,0,1,5,5"`) fails :unsupported("Transform")
   expect to_css("", "<Brush.RelativeTransform/>") fails :unsupported("Brush.RelativeTransform")
   expect to_css(`EndPoint="0,5,1"`) fails :bad_direction("0,5,1")
