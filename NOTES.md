@@ -4,6 +4,8 @@
 - **Is the 0.001° for Android's rounded angle measured on screen?** I took it so, since that's where
   CSS's angles are kept to it. So `179.9996deg` counts as `to bottom` and isn't listed as rounded,
   though in a box thousands of times as wide as it's high, the two look different.
+- **Should CSS's angles get more places in a very thin box, as Flutter's points do?** I kept them to
+  0.001°. In a box of 2560×1 that can move a slanted hard edge by about 1%, and it isn't listed.
 - **May a hard edge drift in a pattern that repeats many times?** A repeat's length is rounded to
   0.0001% of the line before it's unrolled, so an edge in the hundredth repeat can be 0.01% from
   where the source draws it. I took that as the same place, and only the unrolling is listed.
@@ -34,6 +36,8 @@
 ### Stops
 - Positions are kept to 0.0001% of the line, points to six places and CSS's angles to 0.001°. That
   rounding isn't listed as a loss. Stops that round to the same position count as being there.
+- Flutter's points get more places, up to 15, where the box is so thin that with six their line
+  would miss its corners by over 0.001%.
 - Pixels round up to the next such position, so each repeat of a pattern in pixels can be up to
   0.0001% of the line too long. Units other than `%` and `px` are refused.
 - A line between two points whose ends are both within 0.001% of the box's corners is taken to end

@@ -97,8 +97,9 @@ pub fn write(direction: Direction, stops: [Stop], box: BoxSize, edit losses: Lis
   line = Line.across(direction.with_slant(:anchored, box, edit losses), box)
   colors = stops.map(stop => color_text.write(stop.color, :flutter)).join(", ")
   positions = stops.map(stop => position_text.offset(stop.at)).join(", ")
-  "LinearGradient(begin: {write_alignment(line.start)}, end: {write_alignment(line.end)}, "
-    + "colors: [{colors}], stops: [{positions}])"
+  places = line.places_needed(box)
+  (begin, end) = (write_alignment(line.start, places), write_alignment(line.end, places))
+  "LinearGradient(begin: {begin}, end: {end}, colors: [{colors}], stops: [{positions}])"
 }
 
 pub spec fn ends_with_stops(text: [u8], stops: [Stop]) -> Bool {
@@ -107,11 +108,11 @@ pub spec fn ends_with_stops(text: [u8], stops: [Stop]) -> Bool {
   text.ends_with("colors: [" + colors + "], stops: [" + offsets + "])")
 }
 
-fn write_alignment(point: Point) -> Text {
-  rounded = Point { x: point.x.round_to(6), y: point.y.round_to(6) }
+fn write_alignment(point: Point, places: Int) -> Text {
+  rounded = point.round_to(places)
   if Alignment.all.first_where(named => named.point == rounded) is some(named) {
     return named.title
   }
 
-  "Alignment({syntax.decimal(point.x, 6)}, {syntax.decimal(point.y, 6)})"
+  "Alignment({syntax.decimal(point.x, places)}, {syntax.decimal(point.y, places)})"
 }

@@ -34,6 +34,21 @@ pub fn Line.across(direction: Direction, box: BoxSize) -> Line {
   }
 }
 
+// How many decimal places the points of a line from `Line.across` need to still reach the corners.
+// In a long, thin box, the whole slant of an anchored line can be less than the sixth place.
+pub fn Line.places_needed(self, box: BoxSize) -> Int {
+  for places in 6..15 {
+    rounded = Line { ..self, start: @start.round_to(places), end: @end.round_to(places) }
+    if rounded.span(box) == (Span { start: 0, end: whole }) { return places }
+  }
+
+  15  // A float holds no more.
+}
+
+pub fn Point.round_to(self, places: Int) -> Point {
+  Point { x: @x.round_to(places), y: @y.round_to(places) }
+}
+
 // Moves stops that were measured along this line onto the one from corner to corner.
 pub fn Line.draft(
   self,

@@ -102,3 +102,30 @@ test "each repeat of a short line can add a position to an edge's error" {
     + "</LinearGradientBrush>"
   expect expect_same_edges(brush, :xaml, BoxSize { width: 1, height: 1 }) == 99
 }
+
+// That a line's start never falls after its end rests on floats, so it's tested and not proved.
+test "a line between any two numbers is read or refused, in any box" (
+  ends: [F64; 4],
+  box: BoxSize,
+  is_nudged: Bool,
+) {
+  [x, y, far_x, far_y] = ends
+  (end_x, end_y) = if is_nudged {
+    (x + x * F64.epsilon(), y - y * F64.epsilon())
+  } else {
+    (far_x, far_y)
+  }
+
+  if [x, y, end_x, end_y].any(number => not number.is_finite()) { return }
+
+  brush = "<LinearGradientBrush StartPoint='{x},{y}' EndPoint='{end_x},{end_y}'>"
+    + "<GradientStop Color='Red'/><GradientStop Color='Blue' Offset='1'/></LinearGradientBrush>"
+  call = "LinearGradient(begin: Alignment({x}, {y}), end: Alignment({end_x}, {end_y}), "
+    + "colors: [Colors.black, Colors.white])"
+  for (text, from) in [(brush, Dialect.xaml), (call, Dialect.flutter)] {
+    gradient = Gradient.read(text, from, box) catch :bad_line { continue }
+    for to in [Dialect.css, :xaml, :flutter] {
+      expect Gradient.read(gradient.write(to).text, to, box).stops() == gradient.stops()
+    }
+  }
+}

@@ -1,6 +1,6 @@
 import ../gradient/direction { BoxSize }
 import ../outcome { Converted }
-import ../tint { Options, convert }
+import ../tint { Gradient, Options, convert }
 
 const colors = "colors: [Colors.black, Colors.white]"
 
@@ -47,6 +47,18 @@ test "a diagonal is matched in the box that's given" {
     text: "linear-gradient(53.13deg, #000000 0%, #ffffff 100%)",
     losses: [:slant_tied_to_box],
   }
+}
+
+test "points get more than six places only in a box that's too thin for those" {
+  source = "linear-gradient(to bottom right, red 25%, blue 25%)"
+  button = Options { box_size: BoxSize { width: 360, height: 48 } }
+  expect convert(source, :css, :flutter, button).text.contains("end: Alignment(0.034934, 1.965066)")
+
+  // With six, the first two moved the edge, and the last lost it and was all blue.
+  (width, height) = each((1, 26), (1920, 4), (2560, 1))
+  box_size = BoxSize { width, height }
+  written = convert(source, :css, :flutter, Options { box_size }).text
+  expect Gradient.read(written, :flutter, box_size).stops() == Gradient.read(source, :css).stops()
 }
 
 test "a slanted line that's off the diagonals is only kept for one shape of box" {

@@ -5,15 +5,20 @@ import ../dialects/dialect { Dialect }
 import ../gradient/direction { BoxSize }
 import ../outcome { Converted, Loss }
 import ../tint { Gradient, Options, convert, read_color, write_color }
-import ./samples { Css, Paint, Shape, Stroke }
+import ./samples { Css, CssStop, Heading, Paint, Shape, Stroke }
 import ./screen { Picture, light, shade_of }
 
 type Side = Int where 40 <= it <= 400
 
 // The size that's given to the library, and another that the result might be drawn at.
-data Boxes { given: (Side, Side), other: (Side, Side) }
+data Boxes { given: BoxSize, other: BoxSize }
 
-fn box_of(sides: (Side, Side)) -> BoxSize { BoxSize { width: sides.0, height: sides.1 } }
+fn Boxes.new(sides: [Side; 4]) -> Boxes {
+  Boxes {
+    given: BoxSize { width: sides[0], height: sides[1] },
+    other: BoxSize { width: sides[2], height: sides[3] },
+  }
+}
 
 // How far a color may move, as a share of the way across the box. An angle that's kept to 0.001
 // degrees moves one by up to 0.00009 in a box that's ten times as wide as it's high.
@@ -59,17 +64,16 @@ fn expect_same_picture(source: Picture, written: Picture, tolerance: F64) {
 
 // Each loss excuses only its own kind of difference. Cropping and unrolling excuse none.
 fn expect_only_listed_losses(text: Str, from: Dialect, to: Dialect, boxes: Boxes) -> List<Loss> {
-  Converted { text: written, losses } =
-    convert(text, from, to, Options { box_size: box_of(boxes.given) })
+  Converted { text: written, losses } = convert(text, from, to, Options { box_size: boxes.given })
   if losses.has(:hint_approximated) or losses.has(:angle_rounded) { return losses }
 
   // A color can be rounded twice, at a hint or a line's end and then at the box's, and each time
   // both its channels and its opacity move by up to half a level.
   tolerance = if losses.has(:color_rounded) { 2.0 } else { 0.001 }
   is_tied = losses.has(:slant_tied_to_box) or losses.has(:pixels_tied_to_box)
-  for sides in [boxes.given, if is_tied { boxes.given } else { boxes.other }] {
-    source = Picture.of(text, from, box_of(sides))
-    var picture = Picture.of(written, to, box_of(sides))
+  for box in [boxes.given, if is_tied { boxes.given } else { boxes.other }] {
+    source = Picture.of(text, from, box)
+    var picture = Picture.of(written, to, box)
     if losses.has(:blend_differs) { picture.is_premultiplied = source.is_premultiplied }
     expect_same_picture(source, picture, tolerance)
   }
@@ -79,7 +83,7 @@ fn expect_only_listed_losses(text: Str, from: Dialect, to: Dialect, boxes: Boxes
 
 // Only Android may refuse, and only for want of room.
 fn expect_faithful_everywhere(text: Str, from: Dialect, boxes: Boxes) {
-  stops = Gradient.read(text, from, box_of(boxes.given)).stops()
+  stops = Gradient.read(text, from, boxes.given).stops()
   for to in Dialect.all {
     if to == :android and stops.count(stop => 0 < stop.at < 1_000_000) > 1 {
       expect expect_only_listed_losses(text, from, to, boxes) fails :too_many_stops(_, 3)
@@ -89,8 +93,9 @@ fn expect_faithful_everywhere(text: Str, from: Dialect, boxes: Boxes) {
   }
 }
 
-test "a gradient from CSS draws the same, apart from its losses" (css: Css, boxes: Boxes) {
-  box = box_of(boxes.given)
+test "a gradient from CSS draws the same, apart from its losses" (css: Css, sides: [Side; 4]) {
+  boxes = Boxes(sides)
+  box = boxes.given
   pins = Picture.of(Css { ..css, is_repeating: false }.text(), :css, box).pins
   if css.is_repeating and pins[pins.size - 1].at < 1e-9 {
     expect Gradient.read(css.text(), :css, box) fails :empty_repeat
@@ -101,21 +106,45 @@ test "a gradient from CSS draws the same, apart from its losses" (css: Css, boxe
 
 test "a line between two points draws the same, apart from its losses" (
   stroke: Stroke,
-  boxes: Boxes,
+  sides: [Side; 4],
 ) {
+  boxes = Boxes(sides)
   if not stroke.has_length() { return }
   for dialect in [Dialect.xaml, :flutter] {
     expect_faithful_everywhere(stroke.text(dialect), dialect, boxes)
   }
 }
 
-test "a shape from Android draws the same, apart from its losses" (shape: Shape, boxes: Boxes) {
+test "a shape from Android draws the same, apart from its losses" (shape: Shape, sides: [Side; 4]) {
+  boxes = Boxes(sides)
   expect_faithful_everywhere(shape.text(), :android, boxes)
+}
+
+type Long = Int where 1 <= it <= 2000
+type Thin = Int where 1 <= it <= 8
+
+// CSS is left out as a target, since its 0.001 degrees is more than the slack in such a box.
+test "a slant is drawn the same from its points in a long, thin box" (
+  heading: Heading,
+  stroke: Stroke,
+  long: Long,
+  thin: Thin,
+) {
+  stops = [Paint.red, :teal].map(paint => CssStop { paint, spot: :percent(1), hint: none })
+  var sources: List<(Text, Dialect)> = [(Css { heading, stops, is_repeating: false }.text(), :css)]
+  if stroke.has_length() { sources.push((stroke.text(:xaml), :xaml)) }
+  for (text, from) in sources {
+    for box in [BoxSize { width: long, height: thin }, BoxSize { width: thin, height: long }] {
+      for to in [Dialect.xaml, :flutter] {
+        _ = expect_only_listed_losses(text, from, to, Boxes { given: box, other: box })
+      }
+    }
+  }
 }
 
 // A library that listed every loss every time would pass the tests above.
 test "a fade that every platform can draw has no loss between any two of them" {
-  boxes = Boxes { given: (360, 48), other: (50, 400) }
+  boxes = Boxes([360, 48, 50, 400])
   shape = Shape { eighth: each(0, 2, 4, 6), start: :red, center: (:teal, each(1, 5)), end: :red }
   (from, to) = (each(Dialect.all), each(Dialect.all))
   source = convert(shape.text(), :android, from).text
@@ -124,7 +153,7 @@ test "a fade that every platform can draw has no loss between any two of them" {
 
 test "a short pattern in pixels that's written far from the box drifts by no more than its repeats" {
   text = "repeating-linear-gradient(to top right, #141ec880 140%, #32bcad 119px)"
-  expect_faithful_everywhere(text, :css, Boxes { given: (126, 45), other: (40, 40) })
+  expect_faithful_everywhere(text, :css, Boxes([126, 45, 40, 40]))
 }
 
 type Notation = rgb | hsl | hsv | hwb
