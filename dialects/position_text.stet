@@ -22,8 +22,6 @@ fn write(units: Size, places: u8) -> Text {
 
   var count = units, left = Int(places)
   while left > 0 and count % 10 == 0 {
-    invariant left >= 0 and spelled(count, left) == spelled(units, places)
-
     count /= 10
     left -= 1
   }

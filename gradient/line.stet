@@ -10,7 +10,7 @@ import ./draft { Draft }
 import ./fit { crop }
 import ./knots { from_stops, has_edge, has_run, is_run, to_stops }
 import ./resolve { has_seam, shows_edge }
-import ./span { Span, keeps_run, stays_apart_in_a_mirror }
+import ./span { Span }
 import ./stops { Stop, position, runs_forward, whole }
 
 // The box's center is at 0, 0, and its sides are at -1 and 1.
@@ -251,9 +251,4 @@ pub proof fn draws_every_edge_in_place(
 ) {
   require 0 < at < whole, has_edge(stops, at, before, after)
   claim draws_edge(stops, spread, Span { start: 0, end: whole }, at, before, after)
-
-  spec span = Span { start: 0, end: whole }
-  prove span.landing(at) == at
-  prove stands_alone(stops, span, at)
-  prove is_edge_from(stops, spread, span, at, 0, at, before, after)
 }

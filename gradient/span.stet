@@ -1,7 +1,6 @@
 // Where a line between two points lies on the one that runs from corner to corner.
 
 import ../outcome { Problem }
-import ./knots { has_run, is_run }
 import ./stops { Position, Stop, runs_forward, whole }
 
 pub data Span { start: Position, end: Position } where start <= end
@@ -55,22 +54,4 @@ proof fn keeps_order(span: Span, at: Int, other: Int) {
   about span.landing(at), span.landing(other)
   claim if at <= other { span.landing(at) <= span.landing(other) }
   claim if at < other and span.keeps_apart(at, other) { span.landing(at) < span.landing(other) }
-}
-
-pub proof fn stays_apart_in_a_mirror(span: Span, at: Int, other: Int) {
-  claim span.keeps_apart(2 * whole - at, 2 * whole - other) == span.keeps_apart(at, other)
-  claim span.keeps_apart(at, other) == span.keeps_apart(other, at)
-  claim if at < whole <= other and span.keeps_apart(whole, at) { span.keeps_apart(other, at) }
-}
-
-pub proof fn keeps_run(span: Span, stops: [Stop], laid: [Stop], first: Int, last: Int) {
-  require runs_forward(stops), span.lays(stops, laid), is_run(stops, first, last)
-  require every stop in stops { span.keeps_apart(stop.at, stops[first].at) }
-  claim is_run(laid, first, last)
-
-  if first > 0 { keeps_order(span, stops[first - 1].at, stops[first].at) }
-  if last < stops.size - 1 {
-    stays_apart_in_a_mirror(span, stops[last + 1].at, stops[first].at)
-    keeps_order(span, stops[first].at, stops[last + 1].at)
-  }
 }

@@ -52,7 +52,6 @@ proof fn edge_is_shown(
     if spread == :pad {
       edge_lands(span, period, laid, source, before, after)
     } else if source == 0 {
-      stays_clear(stops, spread, span, period, whole)
       seam_repeats(span, period, laid, count, at, before, after)
     } else if at == span.landing(source) + count * (laid[laid.size - 1].at - laid[0].at)
         and has_edge(stops, source, before, after) {
@@ -70,14 +69,6 @@ proof fn stays_clear(stops: [Stop], spread: Spread, span: Span, period: [Stop], 
   claim if spread == :mirror { is_clear_of(period, span, 2 * whole - source) }
 
   prove span.keeps_apart(whole, source)
-  prove every stop in period {
-    span.keeps_apart(stop.at, source)
-      and (spread != :mirror or span.keeps_apart(stop.at, 2 * whole - source))
-  } by {
-    stays_apart_in_a_mirror(span, source, stop.at)
-    stays_apart_in_a_mirror(span, source, 2 * whole - stop.at)
-    stays_apart_in_a_mirror(span, 2 * whole - stop.at, source)
-  }
 }
 
 proof fn edge_lands(
@@ -91,12 +82,6 @@ proof fn edge_lands(
   require runs_forward(period), span.lays(period, laid), is_clear_of(period, span, source)
   require has_edge(period, source, before, after)
   claim has_edge(laid, span.landing(source), before, after)
-
-  prove every first in 0..period.size, last in first..period.size {
-    if is_run(period, first, last) and period[first].at == source { is_run(laid, first, last) }
-  } by {
-    keeps_run(span, period, laid, first, last)
-  }
 }
 
 proof fn edge_repeats(
@@ -120,8 +105,6 @@ proof fn edge_repeats(
   claim shows_edge(laid, true, at, before, after)
 
   edge_lands(span, period, laid, source, before, after)
-  stays_apart_in_a_mirror(span, period[period.size - 1].at, source)
-  prove laid[0].at < span.landing(source) < laid[laid.size - 1].at
 }
 
 proof fn seam_repeats(
@@ -145,14 +128,6 @@ proof fn seam_repeats(
 
   prove every i in 0..period.size {
     if is_run(period, 0, i) { is_run(laid, 0, i) }
-  } by {
-    keeps_run(span, period, laid, 0, i)
-  }
-
-  prove every i in 0..period.size {
-    if is_run(period, i, period.size - 1) { is_run(laid, i, period.size - 1) }
-  } by {
-    keeps_run(span, period, laid, i, period.size - 1)
   }
 
   prove has_seam(laid, before, after)
