@@ -1,6 +1,6 @@
 import ../gradient/direction { BoxSize }
 import ../outcome { Loss }
-import ../tint { Options, convert }
+import ../tint { Gradient, Options, convert }
 
 // Returns what's between the result's parentheses.
 fn rewritten(text: Str, options: Options = Options {}) -> (Text, List<Loss>) {
@@ -68,6 +68,21 @@ test "pixels need a box, and repeats that fill it leave no sliver" {
         + "#000000 66.6668%, #ffffff 100%",
       [:pixels_tied_to_box, :unrolled, :color_rounded],
     )
+}
+
+test "stripes of one pixel stay on their pixels across a wide screen" {
+  text = "repeating-linear-gradient(90deg, #000 0 1px, #fff 1px 2px)"
+  stops = Gradient.read(text, :css, BoxSize { width: 2560, height: 48 }).stops()
+  expect stops.size == 2 * 2559
+  for index, stop in stops {
+    expect F64(stop.at).is_near(F64(index / 2 + 1) * 1e6 / 2560.0, 0.5)
+  }
+}
+
+test "an edge between a percentage and pixels is hard" {
+  options = Options { box_size: BoxSize { width: 256, height: 48 } }
+  expect rewritten("linear-gradient(90deg, red 0.390625%, blue 1px)", options).0
+    == "to right, #ff0000 0.3906%, #0000ff 0.3906%"
 }
 
 test "what can't be converted is refused, with the part that's at fault" {

@@ -39,6 +39,16 @@ test "a gradient that repeats or mirrors is unrolled" {
   }
 }
 
+test "three repeats that fill the box need only six stops" {
+  third = "end: Alignment(-0.3333333333333333, 0), tileMode: TileMode.repeated"
+  expect convert("LinearGradient({colors}, {third})", :flutter, :css, Options { max_stops: 6 })
+    == Converted {
+      text: "linear-gradient(to right, #000000 0%, #ffffff 33.3333%, #000000 33.3333%, "
+        + "#ffffff 66.6667%, #000000 66.6667%, #ffffff 100%)",
+      losses: [:unrolled],
+    }
+}
+
 test "a diagonal is matched in the box that's given" {
   text = "LinearGradient(begin: Alignment.bottomLeft, end: Alignment.topRight, {colors})"
   options = Options { box_size: BoxSize { width: 400, height: 300 } }
