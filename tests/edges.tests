@@ -1,4 +1,4 @@
-// Hard edges on a line between two points, against the model of what each platform draws.
+// Hard edges, against the model of what each platform draws.
 
 import ../dialects/dialect { Dialect }
 import ../gradient/direction { BoxSize }
@@ -43,20 +43,24 @@ fn resolved_edges(stops: [Stop]) -> List<Edge> {
   edges
 }
 
+// An edge is at the nearest millionth. The rest is for noise, and a repeat's length in trillionths.
+const reach = 0.51
+
 // Every edge that's drawn has to be found, and no other. Returns how many there are.
 fn expect_same_edges(text: Str, dialect: Dialect, box: BoxSize) -> Int {
   picture = Picture.of(text, dialect, box)
   gradient = Gradient.read(text, dialect, box)
   (drawn, resolved) = (drawn_edges(picture), resolved_edges(gradient.stops()))
-  drift = 1e6 * picture.drift()
 
   // Only a color where a fade is cut at the line's end can be between two levels.
   overhangs = picture.pins.any(pin => not 0.0 <= pin.at <= 1.0)
   tolerance = if overhangs and picture.beyond == :repeated { 0.501 } else { 0.001 }
-  for (edges, others) in [(drawn, resolved), (resolved, drawn)] {
-    for edge in edges.filter(edge => drift < edge.at < 1e6 - drift) {
-      expect others.any(other => {
-        other.at.is_near(edge.at, drift)
+  inside = drawn.filter(edge => reach < edge.at < 1e6 - reach)
+  for (edges, others) in [(inside, resolved), (resolved, drawn)] {
+    for edge in edges {
+      nearby = others[others.partition_point(other => other.at < edge.at - reach)..].first_items(2)
+      expect nearby.any(other => {
+        other.at.is_near(edge.at, reach)
           and is_near(other.before, edge.before, tolerance)
           and is_near(other.after, edge.after, tolerance)
       })
@@ -96,11 +100,44 @@ test "an edge is kept before, on, inside and after a line's ends, however the li
   if fifths is 2 | 3 { expect count >= 1 }
 }
 
-test "each repeat of a short line can add a position to an edge's error" {
+test "a short line's edges are in place in its hundredth repeat" {
   brush = `<LinearGradientBrush StartPoint="0,0" EndPoint="0.0100004,0" SpreadMethod="Repeat">`
     + `<GradientStop Color="#ff0000" Offset="0"/><GradientStop Color="#0000ff" Offset="1"/>`
     + "</LinearGradientBrush>"
   expect expect_same_edges(brush, :xaml, BoxSize { width: 1, height: 1 }) == 99
+}
+
+type Wide = Int where 1 <= it <= 4000
+type Stripe = Int where 1 <= it <= 9
+type Start = Int where -300 <= it <= 300
+
+// Few widths make a pixel a round share of the box, so a rounded repeat would soon be off.
+test "stripes are in place in every repeat, however they're measured" (
+  width: Wide,
+  start: Start,
+  stripes: (Stripe, Stripe),
+) {
+  box = BoxSize { width, height: 48 }
+  pixels = [start, start + stripes.0, start + stripes.0 + stripes.1]
+  shares = pixels.map(count => F64(count) / F64(width))
+  (in_pixels, in_percent) = (pixels.map(at => "{at}px"), shares.map(at => "{100.0 * at}%"))
+  for (red, blue) in [(in_pixels, in_pixels), (in_percent, in_percent), (in_percent, in_pixels)] {
+    stops = "#ff0000 {red[0]} {red[1]}, #0000ff {blue[1]} {blue[2]}"
+    _ = expect_same_edges("repeating-linear-gradient(90deg, {stops})", :css, box)
+  }
+
+  edge = F64(stripes.0) / F64(stripes.0 + stripes.1)
+  for (method, mode) in [("Repeat", "repeated"), ("Reflect", "mirror")] {
+    brush = "<LinearGradientBrush StartPoint=\"{shares[0]},0\" EndPoint=\"{shares[2]},0\" "
+      + "SpreadMethod=\"{method}\"><GradientStop Color=\"#ff0000\" Offset=\"{edge.round_to(6)}\"/>"
+      + "<GradientStop Color=\"#0000ff\" Offset=\"{edge.round_to(6)}\"/></LinearGradientBrush>"
+    call = "LinearGradient(begin: Alignment({2.0 * shares[0] - 1.0}, 0), "
+      + "end: Alignment({2.0 * shares[2] - 1.0}, 0), tileMode: TileMode.{mode}, "
+      + "colors: [Color(0xffff0000), Color(0xff0000ff)], "
+      + "stops: [{edge.round_to(6)}, {edge.round_to(6)}])"
+    _ = expect_same_edges(brush, :xaml, box)
+    _ = expect_same_edges(call, :flutter, box)
+  }
 }
 
 // That a line's start never falls after its end rests on floats, so it's tested and not proved.

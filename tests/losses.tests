@@ -45,7 +45,7 @@ fn probes(picture: Picture) -> List<(F64, F64)> {
 
 fn expect_same_picture(source: Picture, written: Picture, tolerance: F64) {
   (low, high) = source.range()
-  (reach, breaks) = ((slack + source.drift()) * (high - low), source.breaks())
+  (reach, breaks) = (slack * (high - low), source.breaks())
   for place in probes(source) + probes(written) {
     share = source.share_at(place)
     var nearby: List<F64> = [share - reach, share + reach]
@@ -151,7 +151,7 @@ test "a fade that every platform can draw has no loss between any two of them" {
   expect expect_only_listed_losses(source, from, to, boxes).is_empty()
 }
 
-test "a short pattern in pixels that's written far from the box drifts by no more than its repeats" {
+test "a short pattern in pixels that's written far from the box doesn't drift" {
   text = "repeating-linear-gradient(to top right, #141ec880 140%, #32bcad 119px)"
   expect_faithful_everywhere(text, :css, Boxes([126, 45, 40, 40]))
 }

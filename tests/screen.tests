@@ -43,13 +43,6 @@ pub fn Picture.range(self) -> (F64, F64) {
   (@origin + min(@across, 0.0) + min(@down, 0.0), @origin + max(@across, 0.0) + max(@down, 0.0))
 }
 
-// How far the library may move a stop, as a share of the way across the box. A repeat's length is
-// kept to a millionth of that, so each repeat between the line and the stop adds its own error.
-pub fn Picture.drift(self) -> F64 {
-  (low, high) = @range()
-  if @beyond == :padded { 1e-6 } else { 1e-6 * (max(low.abs(), high.abs()) + 3.0) }
-}
-
 // The shares of the line where the color may jump or turn, in order, from before the box to after.
 pub fn Picture.breaks(self) -> List<F64> {
   (low, high) = @range()
