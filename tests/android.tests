@@ -114,6 +114,13 @@ test "the center can be given either way" {
     == "linear-gradient(to bottom, #000000 0%, #ff000088 20%, #ffffff 100%)"
 }
 
+test "centerX counts unless it's a half as a 32-bit float" {
+  colors = `android:startColor="#000" android:centerColor="#f00" android:endColor="#fff"`
+  (x, center) = each(("0.49999997", 50), ("0.5000000001", 10))
+  expect to_css("{colors} android:centerX='{x}' android:centerY='0.1'")
+    == "linear-gradient(to right, #000000 0%, #ff0000 {center}%, #ffffff 100%)"
+}
+
 test "what can't be converted is refused" {
   expect to_css(`android:type="radial"`) fails :unsupported(`android:type="radial"`)
   expect to_css(`android:useLevel="true"`) fails :unsupported(`android:useLevel="true"`)

@@ -41,6 +41,12 @@ test "stops are sorted, and a hard edge keeps its order" {
     == "linear-gradient(to right, #ff0000 50%, #00ff00 50%, #0000ff 100%)"
 }
 
+test "stops that differ only by a float's noise are still sorted" {
+  stops = `<GradientStop Color="Red" Offset="0.5"/><GradientStop Color="Blue" Offset="0.49999997"/>`
+  expect to_css(`EndPoint="1,0"`, stops).text
+    == "linear-gradient(to right, #0000ff 50%, #ff0000 50%)"
+}
+
 test "a hard edge at the end of a short line is inside the box" {
   stops = `<GradientStop Color="Red"/><GradientStop Color="Blue"/>`
   expect to_css(`StartPoint="0.3, 0" EndPoint="1, 0"`, stops).text
