@@ -120,6 +120,32 @@ test "a shape from Android draws the same, apart from its losses" (shape: Shape,
   expect_faithful_everywhere(shape.text(), :android, boxes)
 }
 
+// In hundred-millionths, which is about the noise in a design tool's 32-bit floats.
+type Noise = Int where -60 <= it <= 60
+
+test "positions that are a float's noise apart draw the same" (
+  noise: [Noise; 2],
+  sides: [Side; 4],
+) {
+  [first, second] = noise.map(count => (0.5 + F64(count) * 1e-8).to_fixed(8)) else panic("two")
+  css = "linear-gradient(to right, #ff0000 {first}e2%, #0000ff {second}e2%)"
+  brush = `<LinearGradientBrush StartPoint="0,0" EndPoint="1,0">`
+    + "<GradientStop Color=\"#ff0000\" Offset=\"{first}\"/>"
+    + "<GradientStop Color=\"#0000ff\" Offset=\"{second}\"/></LinearGradientBrush>"
+  shape = `<gradient android:angle="0" android:startColor="#000000" android:centerColor="#ff0000" `
+    + "android:endColor=\"#ffffff\" android:centerX=\"{first}\" android:centerY=\"0.1\"/>"
+  call = "LinearGradient(begin: Alignment.centerLeft, end: Alignment.centerRight, "
+    + "colors: [Color(0xffff0000), Color(0xff0000ff)], stops: [{first}, {second}])"
+  for (text, from) in [
+    (css, Dialect.css),
+    (brush, Dialect.xaml),
+    (shape, Dialect.android),
+    (call, Dialect.flutter),
+  ] {
+    expect_faithful_everywhere(text, from, Boxes(sides))
+  }
+}
+
 type Long = Int where 1 <= it <= 2000
 type Thin = Int where 1 <= it <= 8
 

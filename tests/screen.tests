@@ -197,8 +197,10 @@ fn from_android(text: Str, box: BoxSize) -> Picture {
   between([0.5 - x, 0.5 - y, 0.5 + x, 0.5 + y], (F64(box.width), F64(box.height)), pins, :padded)
 }
 
+// Android holds the center in 32-bit floats, and takes the first of the two that isn't a half.
 fn android_center(text: Str) -> F64 {
-  if text.contains("centerX") { number(attribute(text, "centerX")) } else { 0.5 }
+  given = ["centerX", "centerY"].filter(name => text.contains(name))
+  given.map(name => number(attribute(text, name))).first_where(at => F32(at) != 0.5) else 0.5
 }
 
 // WPF draws in a unit square, and sorts its stops.
