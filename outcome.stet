@@ -1,7 +1,12 @@
 // What a conversion gives back: the new text with its losses, or the reason for refusing.
 
+import ./color/color { Color }
+
 // The value in the target's notation. Each kind of loss is listed once.
 pub data Converted { text: Text, losses: List<Loss> }
+
+// A gradient's stop as a caller sees it, at millionths of the way across the box.
+pub data Stop { color: Color, at: Int }
 
 // A way in which a result differs from the value that it came from.
 pub type Loss =

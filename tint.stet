@@ -12,7 +12,7 @@ import ./dialects/source { Source }
 import ./dialects/xaml
 import ./gradient/direction { BoxSize, Direction, square }
 import ./gradient/resolve { resolve }
-import ./gradient/stops { Stop, is_resolved }
+import ./gradient/stops { Stop, is_resolved, step }
 import ./outcome { Converted, Loss, Problem }
 
 pub data Options {
@@ -132,10 +132,12 @@ export fn Gradient.read(text: Str, dialect: Dialect, box_size: BoxSize? = none) 
 }
 
 // The stops, at positions from 0 to 1,000,000. Two at the same position are a hard edge.
-export fn Gradient.stops(self) -> List<Stop> {
-  claim result == @resolved and is_resolved(result)
+export fn Gradient.stops(self) -> List<outcome.Stop> {
+  claim result.size == @resolved.size and every i, stop in @resolved {
+    result[i].color == stop.color and result[i].at * step == stop.at
+  }
 
-  @resolved
+  @resolved.map(stop => outcome.Stop { color: stop.color, at: stop.at / step })
 }
 
 // The direction on screen, in degrees clockwise from straight up.

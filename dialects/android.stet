@@ -46,17 +46,22 @@ fn read_end(text: Str?, edit losses: List<Loss>) -> Color fails Problem {
   color_text.read(text else "#00000000", :android, edit losses)
 }
 
-// Whatever the angle, Android uses centerX unless that's a half, and then centerY.
+// Whatever the angle, Android uses centerX unless that's a half as a 32-bit float, and then
+// centerY.
 fn read_center(fields: Fields) -> Position fails Problem {
   claim if succeeds { 0 <= result <= whole }
 
   x = read_fraction(fields.get("android:centerX") else "0.5")
-  if x != whole / 2 { x } else { read_fraction(fields.get("android:centerY") else "0.5") }
+  if F32(F64(x) / F64(whole)) != 0.5 {
+    x
+  } else {
+    read_fraction(fields.get("android:centerY") else "0.5")
+  }
 }
 
 fn read_fraction(text: Str) -> Position fails Problem {
   percent = syntax.quantity(text, "%") else return syntax.offset_in_line(text)
-  if position(percent / 100.0) is some(at) and 0 <= at <= whole { return at }
+  if position(percent / 100.0) is some(at) and syntax.in_line(at) is some(inside) { return inside }
   fail :bad_position(text)
 }
 

@@ -3,7 +3,7 @@
 import ../color/color { Color }
 import ../gradient/direction { BoxSize, Direction, square }
 import ../gradient/draft { Draft }
-import ../gradient/stops { Mark, Position, Stop, place, position, runs_forward, whole }
+import ../gradient/stops { Mark, Position, Stop, nearest_step, place, position, runs_forward }
 import ../outcome { Loss, Problem }
 import ./color_text
 import ./dialect { Dialect }
@@ -78,11 +78,13 @@ fn read_stops(arguments: [Str], length: F64?, edit losses: List<Loss>) -> List<S
 fn is_hint(argument: Str) -> Bool { argument.get(0) is some('0'..='9' | '.' | '-' | '+') }
 
 fn hint_color(from: Stop, at: Position, to: Stop, edit losses: List<Loss>) -> Color {
-  // A hint that touches a neighbor makes a hard edge there.
-  if at == from.at or from.color == to.color { return to.color }
-  if at == to.at { return from.color }
+  (before, after) = (at - from.at, to.at - at)
 
-  if at - from.at != to.at - at { losses.push_unique(:hint_approximated) }
+  // A hint that touches a neighbor makes a hard edge there.
+  if nearest_step(before) == 0 or from.color == to.color { return to.color }
+  if nearest_step(after) == 0 { return from.color }
+
+  if nearest_step(before - after) != 0 { losses.push_unique(:hint_approximated) }
   Dialect.css.blend.mix(from.color, to.color, 0.5, edit losses)
 }
 
@@ -109,10 +111,7 @@ fn read_position(text: Str, length: F64?, edit losses: List<Loss>) -> Position f
   pixels = syntax.quantity(text, "px") else fail :bad_position(text)
   share = pixels / (length else fail :needs_box(text))
   losses.push_unique(:pixels_tied_to_box)
-
-  // This rounds up. Three repeats that fill the box would otherwise leave a sliver of a fourth.
-  rounded = (share * F64(whole)).round_to(3).ceil()
-  position(rounded / F64(whole)) else fail :bad_position(text)
+  position(share) else fail :bad_position(text)
 }
 
 pub fn write(direction: Direction, stops: [Stop], box: BoxSize, edit losses: List<Loss>) -> Text {

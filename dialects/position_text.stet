@@ -6,14 +6,14 @@ import ../gradient/stops { whole }
 pub fn offset(at: Size) -> Text {
   claim result == spelled_offset(at)
 
-  write(at, 6)
+  write(at, 12)
 }
 
 // Writes a position as a percentage, without the `%`.
 pub fn percent(at: Size) -> Text {
   claim result == spelled_percent(at)
 
-  write(at, 4)
+  write(at, 10)
 }
 
 // Writes a count of units, each of which is 1 in the last of these decimal places.
@@ -34,13 +34,13 @@ fn write(units: Size, places: u8) -> Text {
 pub spec fn spelled_offset(at: Int) -> [u8] {
   claim if at >= 0 { is_ratio(result, at, whole) }
 
-  spelled(at, 6)
+  spelled(at, 12)
 }
 
 pub spec fn spelled_percent(at: Int) -> [u8] {
   claim if at >= 0 { is_ratio(result, 100 * at, whole) }
 
-  spelled(at, 4)
+  spelled(at, 10)
 }
 
 // The shortest decimal for this many units.

@@ -1,6 +1,7 @@
+import ../gradient/stops { step }
 import ./syntax
 
-fn both(at: Size) -> (Text, Text) { (offset(at), percent(at)) }
+fn both(steps: Size) -> (Text, Text) { (offset(steps * step), percent(steps * step)) }
 
 test both {
   0         => ("0", "0")
@@ -11,6 +12,6 @@ test both {
   1_000_000 => ("1", "100")
 }
 
-type Inside = Int where 0 <= it <= 1_000_000
+type Inside = Int where 0 <= it <= whole
 
 test "a position reads back" (at: Inside) { expect syntax.offset_in_line(offset(at)) == at }

@@ -6,7 +6,7 @@ import ../gradient/draft { Draft }
 import ../gradient/knots { has_edge }
 import ../gradient/line { Line, Spread, draws_edge }
 import ../gradient/resolve { shows_edge }
-import ../gradient/stops { Stop, runs_forward, whole }
+import ../gradient/stops { Stop, nearest_step, runs_forward, step, whole }
 import ../outcome { Loss, Problem }
 import ./android
 import ./css
@@ -39,22 +39,25 @@ pub spec fn Source.is_in_order(self) -> Bool {
   }
 }
 
-// Whether it has two stops, a line that can be measured, and some length to any repeat.
+// Whether it has two stops, a line that can be measured, and at least a step to any repeat.
 pub spec fn Source.can_be_drawn(self, box: BoxSize) -> Bool {
   match self {
     :across(Draft { stops, is_repeating, .. }) =>
-      stops.size >= 2 and (not is_repeating or stops[0].at < stops[stops.size - 1].at)
+      stops.size >= 2 and (not is_repeating or stops[0].at + step <= stops[stops.size - 1].at)
     :between(line, stops, spread) => stops.size >= 2
       and line.span(box) is some(span)
       and span.has_room()
-      and (spread == :pad or span.start < span.end)
+      and (spread == :pad or span.start + step <= span.end)
   }
 }
 
-// Whether these stops have each hard edge that the source draws inside the box.
+// Whether these stops have each hard edge that the source draws inside the box, at its nearest
+// step.
 pub spec fn Source.has_its_edges_in(self, kept: [Stop], box: BoxSize) -> Bool {
   every at in 1..whole, before: Color, after: Color {
-    if @draws_edge(box, at, before, after) { has_edge(kept, at, before, after) }
+    if @draws_edge(box, at, before, after) and 0 < nearest_step(at) < whole {
+      has_edge(kept, nearest_step(at), before, after)
+    }
   }
 }
 

@@ -1,7 +1,7 @@
 // The pieces of syntax that the dialects share: calls, lists, named fields and numbers.
 
 import math { tau }
-import ../gradient/stops { Position, position, whole }
+import ../gradient/stops { Position, nearest_step, position, whole }
 import ../outcome { Problem }
 
 pub data Call { name: Str, arguments: List<Str> }
@@ -85,9 +85,12 @@ pub fn offset(text: Str) -> Position fails Problem {
 
 // The same, for a platform that doesn't say what a share outside 0 to 1 means.
 pub fn offset_in_line(text: Str) -> Position fails Problem {
-  at = offset(text)
-  if not 0 <= at <= whole { fail :bad_position(text) }
-  at
+  in_line(offset(text)) else fail :bad_position(text)
+}
+
+// A position that only misses the line by a float's noise is taken to be at its end.
+pub fn in_line(at: Position) -> Position? {
+  if 0 <= nearest_step(at) <= whole { at.clamp(0, whole) } else { none }
 }
 
 // Reads a number that ends with `unit`, such as 50 from `50%`.

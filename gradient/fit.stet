@@ -68,6 +68,7 @@ pub fn simplify(cropped: [Knot]) -> List<Knot> {
   proved require cropped.size >= 2 and cropped[0].at == 0 and cropped[cropped.size - 1].at == whole
   claim rises(result)
   claim every knot in result { 0 <= knot.at <= whole }
+  claim every knot in result { knot.at == 0 or knot.at == whole or cropped.has(knot) }
   claim result.size >= 2 or (result.size == 1 and result[0].before != result[0].after)
   claim every knot in cropped {
     if 0 < knot.at < whole and knot.before != knot.after {

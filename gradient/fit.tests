@@ -4,11 +4,11 @@ fn gray(level: u8) -> Color { Color { red: level, green: level, blue: level } }
 fn fitted(knots: [(Int, u8, u8)]) -> List<(Int, u8, u8)> {
   var losses = List<Loss>(), given = List<Knot>()
   for (percent, before, after) in knots {
-    given.push(Knot { at: percent * 10_000, before: gray(before), after: gray(after) })
+    given.push(Knot { at: percent * (whole / 100), before: gray(before), after: gray(after) })
   }
 
   kept = simplify(crop(given, :straight, edit losses))
-  kept.map(knot => (knot.at / 10_000, knot.before.red, knot.after.red))
+  kept.map(knot => (knot.at / (whole / 100), knot.before.red, knot.after.red))
 }
 
 test "a fade that leaves the box is cut at the color that it had there" {

@@ -11,7 +11,7 @@ import ./fit { crop }
 import ./knots { from_stops, has_edge, has_run, is_run, to_stops }
 import ./resolve { has_seam, shows_edge }
 import ./span { Span }
-import ./stops { Stop, position, runs_forward, whole }
+import ./stops { Stop, nearest_step, position, runs_forward, step, whole }
 
 // The box's center is at 0, 0, and its sides are at -1 and 1.
 pub data Point { x: F64, y: F64 }
@@ -66,8 +66,11 @@ pub fn Line.draft(
       and result.is_repeating == (spread != :pad)
   }
 
-  claim if succeeds and spread != :pad and @span(box) is some(span) and span.start < span.end {
-    result.stops[0].at < result.stops[result.stops.size - 1].at
+  claim if succeeds
+      and spread != :pad
+      and @span(box) is some(span)
+      and span.start + step <= span.end {
+    result.stops[0].at + step <= result.stops[result.stops.size - 1].at
   }
 
   claim if succeeds and @span(box) is some(span) {
@@ -112,7 +115,7 @@ pub fn Line.span(self, box: BoxSize) -> Span? {
   end = try position(0.5 + (@end.x * x + @end.y * y) / reach / 2.0)
 
   // Points are written with a few decimal places, so a line that fits the box misses it by a hair.
-  if start.abs() <= 10 and (end - whole).abs() <= 10 {
+  if nearest_step(start).abs() <= 10 * step and nearest_step(end - whole).abs() <= 10 * step {
     Span { start: 0, end: whole }
   } else {
     Span { start, end }
@@ -173,7 +176,7 @@ fn there_and_back(stops: [Stop]) -> List<Stop> {
 }
 
 // Whether a line's stops make the color jump from `before` to `after` at this position in the box.
-// An edge that's less than one position from another stop or an end is left out, since the two may
+// An edge that's less than a step from another stop or an end is left out, since the two may
 // round to the same place.
 pub spec fn draws_edge(
   stops: [Stop],

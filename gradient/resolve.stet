@@ -5,7 +5,8 @@ import ../color/color { Color }
 import ../outcome { Loss, Problem }
 import ./fit { crop, simplify }
 import ./knots { Knot, from_stops, has_edge, has_knot, is_run, rises, to_stops }
-import ./stops { Stop, is_resolved, runs_forward, whole }
+import ./rounding { is_alone, round_knots }
+import ./stops { Stop, is_resolved, nearest_step, runs_forward, step, whole }
 import ./unroll { repeats_at, unroll }
 
 // Returns stops from 0 to `whole` that look the same without repeating.
@@ -16,12 +17,15 @@ pub fn resolve(
   edit losses: List<Loss>,
 ) -> List<Stop> fails Problem {
   proved require runs_forward(stops)
-  claim fails == (stops.size < 2 or (is_repeating and stops[0].at == stops[stops.size - 1].at))
+  claim fails
+    == (stops.size < 2 or (is_repeating and stops[stops.size - 1].at < stops[0].at + step))
   claim if succeeds { is_resolved(result) }
 
   claim if succeeds {
     every at in 1..whole, before: Color, after: Color {
-      if shows_edge(stops, is_repeating, at, before, after) { has_edge(result, at, before, after) }
+      if shows_edge(stops, is_repeating, at, before, after) and 0 < nearest_step(at) < whole {
+        has_edge(result, nearest_step(at), before, after)
+      }
     }
   }
 
@@ -30,7 +34,7 @@ pub fn resolve(
   var knots = from_stops(stops)
   if is_repeating {
     // CSS says to draw the average color, but browsers differ, so there's nothing to copy.
-    if knots.size < 2 { fail :empty_repeat }
+    if stops[stops.size - 1].at - stops[0].at < step { fail :empty_repeat }
     prove every at: Int, before: Color, after: Color {
       if shows_edge(stops, true, at, before, after) {
         before != after and repeats_at(knots, at, before, after)
@@ -39,15 +43,15 @@ pub fn resolve(
 
     knots = unroll(knots)
     losses.push_unique(:unrolled)
-  } else if stops.any(stop => not 0 <= stop.at <= whole) {
+  } else if stops.any(stop => not 0 <= nearest_step(stop.at) <= whole) {
     losses.push_unique(:cropped)
   }
 
-  stops_in_box(knots, blend, edit losses)
+  stops_in_box(round_knots(knots), blend, edit losses)
 }
 
 fn stops_in_box(knots: [Knot], blend: Blend, edit losses: List<Loss>) -> List<Stop> {
-  proved require rises(knots)
+  proved require rises(knots) and every knot in knots { knot.at % step == 0 }
   claim is_resolved(result)
   claim every at in 1..whole, before: Color, after: Color {
     if before != after and has_knot(knots, at, before, after) {
@@ -59,7 +63,8 @@ fn stops_in_box(knots: [Knot], blend: Blend, edit losses: List<Loss>) -> List<St
 }
 
 // Whether the gradient jumps from `before` to `after` here. A repeating one shows each of its inner
-// edges in every repeat, and also jumps where one repeat meets the next.
+// edges in every repeat, and also jumps where one repeat meets the next. An edge that's less than
+// a step from another stop is left out, since the two may round to the same place.
 pub spec fn shows_edge(
   stops: [Stop],
   is_repeating: Bool,
@@ -67,18 +72,25 @@ pub spec fn shows_edge(
   before: Color,
   after: Color,
 ) -> Bool {
-  if not is_repeating or stops.size == 0 { return has_edge(stops, at, before, after) }
+  if not is_repeating or stops.size == 0 {
+    return has_edge(stops, at, before, after) and stands_apart(stops, at)
+  }
 
   start = stops[0].at
   end = stops[stops.size - 1].at
   any source in start..end, count: Int {
     at == source + count * (end - start)
+      and stands_apart(stops, source)
       and if source == start {
-        has_seam(stops, before, after)
+        has_seam(stops, before, after) and stands_apart(stops, end)
       } else {
         has_edge(stops, source, before, after)
       }
   }
+}
+
+pub spec fn stands_apart(stops: [Stop], at: Int) -> Bool {
+  every stop in stops { stop.at == at or (stop.at - at).abs() >= step }
 }
 
 pub spec fn has_seam(stops: [Stop], before: Color, after: Color) -> Bool {

@@ -36,7 +36,7 @@ fn shown(stops: [Stop], is_repeating: Bool, blend: Blend, point: F64) -> [F64; 4
 
 test "a resolved gradient looks the same" (written: Written, is_repeating: Bool, blend: Blend) {
   sorted = written.sorted_by(((_, tenths)) => tenths)
-  stops = sorted.map(((paint, tenths)) => Stop { color: paint.color, at: tenths * 100_000 })
+  stops = sorted.map(((paint, tenths)) => Stop { color: paint.color, at: tenths * whole / 10 })
   var losses = List<Loss>()
   if is_repeating and stops[0].at == stops[stops.size - 1].at {
     expect resolve(stops, is_repeating, blend, edit losses) fails :empty_repeat
@@ -50,7 +50,7 @@ test "a resolved gradient looks the same" (written: Written, is_repeating: Bool,
   tolerance = if losses.has(:color_rounded) { 1.0 } else { 0.0001 }
   for tenth in 0..10 {
     for offset in [0.5, 33_333.0, 99_999.5] {
-      point = F64(tenth * 100_000) + offset
+      point = (F64(tenth * 100_000) + offset) * F64(step)
       expected = shown(stops, is_repeating, blend, point)
       for index, level in shown(resolved, false, blend, point) {
         expect level.is_near(expected[index], tolerance)

@@ -1,7 +1,7 @@
 // Where a line between two points lies on the one that runs from corner to corner.
 
 import ../outcome { Problem }
-import ./stops { Position, Stop, runs_forward, whole }
+import ./stops { Position, Stop, far, runs_forward, step, whole }
 
 pub data Span { start: Position, end: Position } where start <= end
 
@@ -40,18 +40,20 @@ pub spec fn Span.landing(self, at: Int) -> Int {
   @start + ((@end - @start) * at + whole / 2).floor_div(whole)
 }
 
-// Whether two places on the line are the same, or else are at least one position apart in the box.
+// Whether two places on the line are the same, or else are at least a step apart in the box.
 pub spec fn Span.keeps_apart(self, at: Int, other: Int) -> Bool {
   opaque
 
-  at == other or (@end - @start) * (at - other).abs() >= whole
+  at == other or (@end - @start) * (at - other).abs() >= step * whole
 }
 
 // Whether even a reflection of the line ends at a position.
-pub spec fn Span.has_room(self) -> Bool { 2 * @end - @start <= 1_000_000_000_000_000 }
+pub spec fn Span.has_room(self) -> Bool { 2 * @end - @start <= far }
 
 proof fn keeps_order(span: Span, at: Int, other: Int) {
   about span.landing(at), span.landing(other)
   claim if at <= other { span.landing(at) <= span.landing(other) }
-  claim if at < other and span.keeps_apart(at, other) { span.landing(at) < span.landing(other) }
+  claim if at < other and span.keeps_apart(at, other) {
+    span.landing(at) + step <= span.landing(other)
+  }
 }

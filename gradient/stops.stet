@@ -4,13 +4,27 @@ import ../color/color { Color }
 
 // The length of a gradient's line, which crosses the whole box. Positions are whole numbers so that
 // the two stops of a hard edge are exactly equal, whatever is done to them.
-pub const whole = 1_000_000
+pub const whole = 1_000_000_000_000
 
-// A place on the line, in millionths of its length. The range leaves room to add and subtract them.
-pub type Position = Int where -1_000_000_000_000_000 <= it <= 1_000_000_000_000_000
+// The positions that a caller gets are multiples of this, which is 0.0001% of the line. The finer
+// ones are for working, since an error in a repeat's length is multiplied by the number of repeats.
+pub const step = whole / 1_000_000
+
+// This is a million lines from the box, which leaves room to add and subtract positions.
+pub const far = 1_000_000 * whole
+
+// A place on the line, in trillionths of its length.
+pub type Position = Int where -far <= it <= far
 
 // Rounds a share of the line to the nearest position, or returns none if it's absurdly far away.
 pub fn position(share: F64) -> Position? { Position.of(try (share * F64(whole)).round().to_int()) }
+
+// A half goes up.
+pub fn nearest_step(at: Int) -> Int {
+  claim result % step == 0 and -step < 2 * (result - at) <= step
+
+  (at + step / 2).floor_div(step) * step
+}
 
 pub data Stop { color: Color, at: Position }
 
@@ -21,9 +35,11 @@ pub spec fn runs_forward(stops: [Stop]) -> Bool {
   every i in 0..stops.size, j in i..stops.size { stops[i].at <= stops[j].at }
 }
 
-// What every platform asks of a gradient's stops.
+// What every platform asks of a gradient's stops, with each on a step.
 pub spec fn is_resolved(stops: [Stop]) -> Bool {
-  stops.size >= 2 and runs_forward(stops) and every stop in stops { 0 <= stop.at <= whole }
+  stops.size >= 2
+    and runs_forward(stops)
+    and every stop in stops { 0 <= stop.at <= whole and stop.at % step == 0 }
 }
 
 // The largest position that's written on a mark up to `index`.

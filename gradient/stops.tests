@@ -1,6 +1,8 @@
-fn placed(positions: [Position?]) -> List<Int> {
-  marks = positions.map(at => Mark { color: Color { red: 0, green: 0, blue: 0 }, at })
-  place(marks).map(stop => Int(stop.at))
+// The positions are in steps.
+fn placed(positions: [Int?]) -> List<Int> {
+  black = Color { red: 0, green: 0, blue: 0 }
+  marks = positions.map(at => Mark { color: black, at: at.map(steps => Position(steps * step)) })
+  place(marks).map(stop => nearest_step(stop.at) / step)
 }
 
 test placed {

@@ -1,11 +1,11 @@
 import ../color/color { Color }
 import ./knots { Knot, has_knot, rises }
-import ./stops { whole }
+import ./rounding { is_alone, merge_close }
+import ./stops { step, whole }
 
 // Repeats the stretch from the first knot to the last in both directions, until it covers the box.
-// No two knots share a position, so however short that stretch is, about `whole` of them is enough.
 pub fn unroll(knots: [Knot]) -> List<Knot> {
-  require knots.size >= 2
+  require knots.size >= 2 and knots[0].at + step <= knots[knots.size - 1].at
   proved require rises(knots)
   claim rises(result) and not result.is_empty()
   claim every at: Int, before: Color, after: Color {
@@ -18,9 +18,10 @@ pub fn unroll(knots: [Knot]) -> List<Knot> {
   last = knots[knots.size - 1]
   period = last.at - first.at
 
-  // Where one repeat meets the next, the last color jumps to the first.
+  // Where one repeat meets the next, the last color jumps to the first. Merging leaves about one
+  // knot for each step at most, so however crowded the stretch is, a few million will do.
   seam = Knot { ..first, before: last.before }
-  pattern = [seam] + knots[1..knots.size - 1]
+  pattern = merge_close([seam] + knots[1..knots.size - 1])
   first_count = (-first.at).floor_div(period)
   end_count = (whole - first.at).ceil_div(period)
 

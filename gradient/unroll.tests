@@ -4,10 +4,10 @@ fn gray(level: u8) -> Color { Color { red: level, green: level, blue: level } }
 fn unrolled(knots: [(Int, u8, u8)]) -> List<(Int, u8, u8)> {
   var given = List<Knot>()
   for (percent, before, after) in knots {
-    given.push(Knot { at: percent * 10_000, before: gray(before), after: gray(after) })
+    given.push(Knot { at: percent * (whole / 100), before: gray(before), after: gray(after) })
   }
 
-  unroll(given).map(knot => (knot.at / 10_000, knot.before.red, knot.after.red))
+  unroll(given).map(knot => (knot.at / (whole / 100), knot.before.red, knot.after.red))
 }
 
 test "each repeat has the inner edges, and one where it meets the next" {

@@ -64,9 +64,9 @@ test "pixels need a box, and repeats that fill it leave no sliver" {
   expect rewritten(text) fails :needs_box("100px")
   expect rewritten(text, Options { box_size: BoxSize { width: 300, height: 20 } })
     == (
-      "to right, #000000 0%, #ffffff 33.3334%, #000000 33.3334%, #ffffff 66.6668%, "
-        + "#000000 66.6668%, #ffffff 100%",
-      [:pixels_tied_to_box, :unrolled, :color_rounded],
+      "to right, #000000 0%, #ffffff 33.3333%, #000000 33.3333%, #ffffff 66.6667%, "
+        + "#000000 66.6667%, #ffffff 100%",
+      [:pixels_tied_to_box, :unrolled],
     )
 }
 
@@ -85,6 +85,12 @@ test "an edge between a percentage and pixels is hard" {
     == "to right, #ff0000 0.3906%, #0000ff 0.3906%"
 }
 
+test "a short repeat that's crowded with stops is still quick" {
+  stops = List.filled_by(20_000, index => "{["red", "blue"][index % 2]} {F64(index) / 1e8}%")
+  text = "repeating-linear-gradient({stops.join(", ")})"
+  expect Gradient.read(text, :css).stops().size <= 2_000_000
+}
+
 test "what can't be converted is refused, with the part that's at fault" {
   expect rewritten("radial-gradient(red, blue)") fails :unsupported("radial-gradient")
   expect rewritten("linear-gradient(in oklab, red, blue)") fails :unsupported("in oklab")
@@ -96,5 +102,6 @@ test "what can't be converted is refused, with the part that's at fault" {
   expect rewritten("linear-gradient(red, azul)") fails :bad_color("azul")
   expect rewritten("linear-gradient(to top, red)") fails :too_few_stops
   expect rewritten("repeating-linear-gradient(red 5%, blue 5%)") fails :empty_repeat
+  expect rewritten("repeating-linear-gradient(red, blue 0.00009%)") fails :empty_repeat
   expect rewritten("linear-gradient(red, blue), linear-gradient(red, blue)") fails :bad_gradient(_)
 }

@@ -2,7 +2,7 @@
 
 import ../dialects/dialect { Dialect }
 import ../gradient/direction { BoxSize }
-import ../gradient/stops { Stop }
+import ../outcome { Stop }
 import ../tint { Gradient }
 import ./samples { Stroke }
 import ./screen { Beyond, Picture, Shade }

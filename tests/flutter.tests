@@ -30,6 +30,11 @@ test "formatted Dart is read" {
     == Converted { text: "linear-gradient(to top, #32bcad 25%, #000000 25%)", losses: [] }
 }
 
+test "a stop that's a float's noise beyond the line is at its end" {
+  expect to_css("{colors}, stops: [-0.0000001, 1.0000001]") == to_css(colors)
+  expect to_css("{colors}, stops: [0, 1.000001]") fails :bad_position("1.000001")
+}
+
 test "a gradient that repeats or mirrors is unrolled" {
   expect to_css("{colors}, end: Alignment.center, tileMode: TileMode.repeated").text
     == "linear-gradient(to right, #000000 0%, #ffffff 50%, #000000 50%, #ffffff 100%)"

@@ -91,6 +91,7 @@ test "what can't be converted is refused" {
   expect to_css("", `<GradientStop Offset="1e30"/>`) fails :bad_position("1e30")
   expect to_css(`EndPoint="1"`) fails :bad_direction("1")
   expect to_css(`EndPoint="9e8,0" SpreadMethod="Reflect"`) fails :bad_line
+  expect to_css(`EndPoint="9e5,0" SpreadMethod="Reflect"`) fails :bad_line
   expect to_css(`SpreadMethod="Wrap"`) fails :unsupported("Wrap")
   expect to_css("", "") fails :too_few_stops
 }

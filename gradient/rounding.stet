@@ -1,0 +1,52 @@
+// Rounds positions to the steps that a caller gets. That's done once, after any repeat is unrolled.
+
+import ./knots { Knot, has_knot, rises }
+import ./stops { nearest_step, step }
+
+// Whether every knot is either here or at least a step away, and so can't round to the same place.
+pub spec fn is_alone(knots: [Knot], at: Int) -> Bool {
+  every knot in knots { knot.at == at or (knot.at - at).abs() >= step }
+}
+
+// Moves each knot to its nearest step. Those that meet there become one.
+pub fn round_knots(knots: [Knot]) -> List<Knot> {
+  proved require rises(knots)
+  claim rises(result) and result.is_empty() == knots.is_empty()
+  claim every knot in result { knot.at % step == 0 }
+  claim every knot in knots {
+    if is_alone(knots, knot.at) {
+      has_knot(result, nearest_step(knot.at), knot.before, knot.after)
+    }
+  }
+
+  merge_close(knots).map(knot => Knot { ..knot, at: nearest_step(knot.at) })
+}
+
+// Joins the knots that round to the same step, at the first one's position. As with stops that
+// share a position, only the outer two colors can be seen.
+pub fn merge_close(knots: [Knot]) -> List<Knot> {
+  proved require rises(knots)
+  claim rises(result) and result.first()?.at == knots.first()?.at
+  claim every i in 0..result.size, j in i + 1..result.size {
+    nearest_step(result[i].at) < nearest_step(result[j].at)
+  }
+
+  claim every kept in result {
+    any knot in knots { knot.at == kept.at }
+  }
+
+  claim every knot in knots {
+    if is_alone(knots, knot.at) { has_knot(result, knot.at, knot.before, knot.after) }
+  }
+
+  var merged = List<Knot>()
+  for knot in knots {
+    if merged.last() is some(last) and nearest_step(last.at) == nearest_step(knot.at) {
+      merged[merged.size - 1].after = knot.after
+    } else {
+      merged.push(knot)
+    }
+  }
+
+  merged
+}
