@@ -9,7 +9,7 @@ import ./direction { BoxSize, Direction, Slant, horizontal_weight }
 import ./draft { Draft }
 import ./fit { crop }
 import ./knots { from_stops, has_edge, has_run, is_run, to_stops }
-import ./resolve { has_seam, shows_edge }
+import ./resolve { has_seam, shows_edge, stands_apart }
 import ./span { Span }
 import ./stops { Stop, nearest_step, position, runs_forward, step, whole }
 
@@ -244,7 +244,8 @@ spec fn has_line_seam(stops: [Stop], before: Color, after: Color) -> Bool {
       or any outer: Color { has_run(stops, 0, outer, after) })
 }
 
-// The rule above isn't empty. On a line that fits the box it covers every edge, where it's written.
+// The rule above isn't empty. On a line that fits the box it covers every edge, where it's written,
+// if the stops are written to no more than six places.
 pub proof fn draws_every_edge_in_place(
   stops: [Stop],
   spread: Spread,
@@ -253,5 +254,6 @@ pub proof fn draws_every_edge_in_place(
   after: Color,
 ) {
   require 0 < at < whole, has_edge(stops, at, before, after)
+  require every stop in stops { stop.at % step == 0 }
   claim draws_edge(stops, spread, Span { start: 0, end: whole }, at, before, after)
 }

@@ -1,10 +1,12 @@
 // Turns the stops that were read into those that any platform can draw.
 
+part proofs/resolve
+
 import ../color/blend { Blend }
 import ../color/color { Color }
 import ../outcome { Loss, Problem }
 import ./fit { crop, simplify }
-import ./knots { Knot, from_stops, has_edge, has_knot, is_run, rises, to_stops }
+import ./knots { Knot, from_stops, has_edge, has_knot, has_run, is_run, rises, to_stops }
 import ./rounding { is_alone, round_knots }
 import ./stops { Stop, is_resolved, nearest_step, runs_forward, step, whole }
 import ./unroll { repeats_at, unroll }
@@ -35,16 +37,25 @@ pub fn resolve(
   if is_repeating {
     // CSS says to draw the average color, but browsers differ, so there's nothing to copy.
     if stops[stops.size - 1].at - stops[0].at < step { fail :empty_repeat }
+    prove are_knots_of(knots, stops)
     prove every at: Int, before: Color, after: Color {
       if shows_edge(stops, true, at, before, after) {
         before != after and repeats_at(knots, at, before, after)
       }
+    } by {
+      edge_repeats(stops, knots, at, before, after)
     }
 
     knots = unroll(knots)
     losses.push_unique(:unrolled)
   } else if stops.any(stop => not 0 <= nearest_step(stop.at) <= whole) {
     losses.push_unique(:cropped)
+  }
+
+  prove every at in 1..whole, before: Color, after: Color {
+    if shows_edge(stops, is_repeating, at, before, after) {
+      before != after and has_knot(knots, at, before, after) and is_alone(knots, at)
+    }
   }
 
   stops_in_box(round_knots(knots), blend, edit losses)

@@ -1,3 +1,5 @@
+part proofs/unroll
+
 import ../color/color { Color }
 import ./knots { Knot, has_knot, rises }
 import ./rounding { is_alone, merge_close }
@@ -10,18 +12,48 @@ pub fn unroll(knots: [Knot]) -> List<Knot> {
   claim rises(result) and not result.is_empty()
   claim every at: Int, before: Color, after: Color {
     if 0 < at < whole and repeats_at(knots, at, before, after) {
-      has_knot(result, at, before, after)
+      has_knot(result, at, before, after) and is_alone(result, at)
     }
   }
 
-  first = knots[0]
-  last = knots[knots.size - 1]
-  period = last.at - first.at
+  repeat(one_repeat(knots), knots[knots.size - 1].at - knots[0].at)
+}
 
-  // Where one repeat meets the next, the last color jumps to the first. Merging leaves about one
-  // knot for each step at most, so however crowded the stretch is, a few million will do.
-  seam = Knot { ..first, before: last.before }
-  pattern = merge_close([seam] + knots[1..knots.size - 1])
+// The knots that each repeat has. Merging leaves about one for each step at most, so however
+// crowded the stretch is, a few million cover the box.
+fn one_repeat(knots: [Knot]) -> List<Knot> {
+  proved require rises(knots) and knots.size >= 2
+  spec last = knots.size - 1
+  claim rises(result) and not result.is_empty() and result[0].at == knots[0].at
+  claim every knot in result { knots[0].at <= knot.at < knots[last].at }
+  claim every index in 0..last {
+    if stays_alone(knots, index) {
+      has_knot(result, knots[index].at, color_before(knots, index), knots[index].after)
+        and is_clear(result, knots[last].at - knots[0].at, knots[index].at)
+    }
+  }
+
+  // Where one repeat meets the next, the last color jumps to the first.
+  var pattern = copy knots[..knots.size - 1]
+  pattern[0].before = knots[knots.size - 1].before
+  merge_close(pattern)
+}
+
+fn repeat(pattern: [Knot], period: Int) -> List<Knot> {
+  proved require rises(pattern) and not pattern.is_empty()
+  proved require every knot in pattern { pattern[0].at <= knot.at < pattern[0].at + period }
+  claim rises(result) and not result.is_empty()
+  claim every knot in pattern, count: Int {
+    if 0 < knot.at + count * period < whole {
+      has_knot(result, knot.at + count * period, knot.before, knot.after)
+    }
+  }
+
+  claim every at: Int, count: Int {
+    if is_clear(pattern, period, at) { is_alone(result, at + count * period) }
+  }
+
+  first = pattern[0]
   first_count = (-first.at).floor_div(period)
   end_count = (whole - first.at).ceil_div(period)
 
@@ -32,36 +64,27 @@ pub fn unroll(knots: [Knot]) -> List<Knot> {
       has_knot(unrolled, knot.at + done * period, knot.before, knot.after)
     }
 
+    invariant every knot in unrolled { is_copy(pattern, period, knot.at) }
+
     add_shifted(edit unrolled, pattern, count * period)
   }
 
-  unrolled.push(Knot { ..seam, at: seam.at + end_count * period })
+  unrolled.push(Knot { ..first, at: first.at + end_count * period })
 
-  prove every index in 0..pattern.size, count: Int {
-    if 0 < knots[index].at + count * period < whole { first_count <= count < end_count }
+  prove every knot in pattern, count: Int {
+    if 0 < knot.at + count * period < whole { first_count <= count < end_count }
   } by {
-    in_range(first.at, period, knots[index].at, count)
+    in_range(first.at, period, knot.at, count)
   }
 
-  prove every index in 0..pattern.size, count: Int {
-    if 0 < knots[index].at + count * period < whole {
-      has_knot(
-        unrolled,
-        knots[index].at + count * period,
-        pattern[index].before,
-        knots[index].after,
-      )
-    }
+  prove every knot in unrolled { is_copy(pattern, period, knot.at) }
+  prove every at: Int, count: Int {
+    if is_clear(pattern, period, at) { is_alone(unrolled, at + count * period) }
+  } by {
+    copies_stay_apart(pattern, period, unrolled, at, count)
   }
 
   unrolled
-}
-
-proof fn in_range(start: Int, period: Int, at: Int, count: Int) {
-  require start <= at < start + period
-  claim if 0 < at + count * period < whole {
-    (-start).floor_div(period) <= count < (whole - start).ceil_div(period)
-  }
 }
 
 fn add_shifted(edit knots: List<Knot>, pattern: [Knot], shift: Int) {
@@ -74,12 +97,27 @@ fn add_shifted(edit knots: List<Knot>, pattern: [Knot], shift: Int) {
   for knot in pattern { knots.push(Knot { ..knot, at: knot.at + shift }) }
 }
 
-// Whether a knot with these colors falls here when the knots are repeated without end.
+// Whether a knot with these colors falls here when the knots are repeated without end, at least a
+// step from any other.
 pub spec fn repeats_at(knots: [Knot], at: Int, before: Color, after: Color) -> Bool {
   last = knots.size - 1
   last > 0 and any index in 0..last, count: Int {
     at == knots[index].at + count * (knots[last].at - knots[0].at)
-      and before == knots[if index == 0 { last } else { index }].before
+      and before == color_before(knots, index)
       and after == knots[index].after
+      and stays_alone(knots, index)
   }
+}
+
+spec fn color_before(knots: [Knot], index: Int) -> Color {
+  require 0 <= index < knots.size
+
+  knots[if index == 0 { knots.size - 1 } else { index }].before
+}
+
+// The first knot is also the last, once they're repeated.
+spec fn stays_alone(knots: [Knot], index: Int) -> Bool {
+  require 0 <= index < knots.size
+
+  is_alone(knots, knots[index].at) and (index > 0 or is_alone(knots, knots[knots.size - 1].at))
 }

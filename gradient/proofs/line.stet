@@ -82,6 +82,14 @@ proof fn edge_lands(
   require runs_forward(period), span.lays(period, laid), is_clear_of(period, span, source)
   require has_edge(period, source, before, after)
   claim has_edge(laid, span.landing(source), before, after)
+  claim stands_apart(laid, span.landing(source))
+
+  lands_apart(span, period, laid, source)
+}
+
+proof fn lands_apart(span: Span, period: [Stop], laid: [Stop], source: Int) {
+  require span.lays(period, laid), is_clear_of(period, span, source)
+  claim stands_apart(laid, span.landing(source))
 }
 
 proof fn edge_repeats(
@@ -130,6 +138,8 @@ proof fn seam_repeats(
     if is_run(period, 0, i) { is_run(laid, 0, i) }
   }
 
+  lands_apart(span, period, laid, 0)
+  lands_apart(span, period, laid, whole)
   prove has_seam(laid, before, after)
   prove laid[0].at < laid[laid.size - 1].at
 }
