@@ -29,6 +29,13 @@ test direction {
   "-100.5deg"      => "259.5deg"
 }
 
+test "an angle gets more than three places only in a box that's too thin for those" {
+  source = "linear-gradient(179.9776deg, red 25%, blue 25%)"
+  (width, height, degrees) = each((360, 48, "179.978"), (1, 2560, "179.978"), (2560, 1, "179.9776"))
+  expect rewritten(source, Options { box_size: BoxSize { width, height } })
+    == ("{degrees}deg, #ff0000 25%, #0000ff 25%", [])
+}
+
 test "a hint becomes a stop of the halfway color" {
   expect rewritten("linear-gradient(#000, 25%, #222)")
     == ("to bottom, #000000 0%, #111111 25%, #222222 100%", [:hint_approximated])
