@@ -149,8 +149,7 @@ test "positions that are a float's noise apart draw the same" (
 type Long = Int where 1 <= it <= 2000
 type Thin = Int where 1 <= it <= 8
 
-// CSS is left out as a target, since its 0.001 degrees is more than the slack in such a box.
-test "a slant is drawn the same from its points in a long, thin box" (
+test "a slant is drawn the same in a long, thin box" (
   heading: Heading,
   stroke: Stroke,
   long: Long,
@@ -158,10 +157,13 @@ test "a slant is drawn the same from its points in a long, thin box" (
 ) {
   stops = [Paint.red, :teal].map(paint => CssStop { paint, spot: :percent(1), hint: none })
   var sources: List<(Text, Dialect)> = [(Css { heading, stops, is_repeating: false }.text(), :css)]
-  if stroke.has_length() { sources.push((stroke.text(:xaml), :xaml)) }
+  for from in [Dialect.xaml, :flutter] {
+    if stroke.has_length() { sources.push((stroke.text(from), from)) }
+  }
+
   for (text, from) in sources {
     for box in [BoxSize { width: long, height: thin }, BoxSize { width: thin, height: long }] {
-      for to in [Dialect.xaml, :flutter] {
+      for to in [Dialect.css, :xaml, :flutter] {
         _ = expect_only_listed_losses(text, from, to, Boxes { given: box, other: box })
       }
     }
