@@ -143,5 +143,6 @@ fn write_direction(direction: Direction, box: BoxSize, edit losses: List<Loss>) 
     return "to " + sides[direction.nearest_eighth(box)]
   }
 
-  syntax.decimal(direction.with_slant(:fixed, box, edit losses).degrees, 3) + "deg"
+  angle = direction.with_slant(:fixed, box, edit losses)
+  syntax.decimal(angle.degrees, angle.places_needed(box)) + "deg"
 }

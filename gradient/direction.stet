@@ -120,3 +120,19 @@ pub fn Direction.length_in(self, box: BoxSize) -> F64 {
   (x, y) = @on_screen(box).vector()
   F64(box.width) * x.abs() + F64(box.height) * y.abs()
 }
+
+// How many decimal places the angle needs, so that no color moves by 0.009% of the line. Three are
+// enough unless one side of the box is over ten times the other.
+pub fn Direction.places_needed(self, box: BoxSize) -> Int {
+  for places in 3..9 {
+    rounded = Direction(@degrees.round_to(places), @slant)
+    if rounded.share_across(box).is_near(@share_across(box), 0.00009) { return places }
+  }
+
+  9  // A direction holds no more.
+}
+
+// How much of the gradient passes from the box's left to its right. The rest passes downward.
+fn Direction.share_across(self, box: BoxSize) -> F64 {
+  F64(box.width) * @on_screen(box).vector().0.abs() / @length_in(box)
+}

@@ -20,8 +20,8 @@ fn Boxes.new(sides: [Side; 4]) -> Boxes {
   }
 }
 
-// How far a color may move, as a share of the way across the box. An angle that's kept to 0.001
-// degrees moves one by up to 0.00009 in a box that's ten times as wide as it's high.
+// How far a color may move, as a share of the way across the box. Rounding an angle for CSS moves
+// one by up to 0.00009.
 const slack = 0.0001
 
 // Places on the diagonal that the fade runs along, just to each side of every stop and between
