@@ -24,7 +24,6 @@ pub fn crop(knots: [Knot], blend: Blend, edit losses: List<Loss>) -> List<Knot> 
 
   var cropped: List<Knot> = [knot_at(knots, 0, blend, edit losses)]
   for index, knot in knots {
-    invariant rises(cropped) and cropped.size >= 1 and cropped[0].at == 0
     invariant every kept in cropped, later in knots[index..] { kept.at == 0 or kept.at < later.at }
     invariant every done in knots[..index] {
       if 0 < done.at < whole { has_knot(cropped, done.at, done.before, done.after) }

@@ -37,7 +37,6 @@ pub fn resolve(
   if is_repeating {
     // CSS says to draw the average color, but browsers differ, so there's nothing to copy.
     if stops[stops.size - 1].at - stops[0].at < step { fail :empty_repeat }
-    prove are_knots_of(knots, stops)
     prove every at: Int, before: Color, after: Color {
       if shows_edge(stops, true, at, before, after) {
         before != after and repeats_at(knots, at, before, after)

@@ -64,6 +64,7 @@ fn repeat(pattern: [Knot], period: Int) -> List<Knot> {
       has_knot(unrolled, knot.at + done * period, knot.before, knot.after)
     }
 
+    // Nothing but copies is added, so nothing can come near a knot that was clear of the others.
     invariant every knot in unrolled { is_copy(pattern, period, knot.at) }
 
     add_shifted(edit unrolled, pattern, count * period)

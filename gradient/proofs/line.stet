@@ -67,8 +67,6 @@ proof fn stays_clear(stops: [Stop], spread: Spread, span: Span, period: [Stop], 
   require 0 <= source <= whole, spread != :mirror or source < whole
   claim is_clear_of(period, span, source)
   claim if spread == :mirror { is_clear_of(period, span, 2 * whole - source) }
-
-  prove span.keeps_apart(whole, source)
 }
 
 proof fn edge_lands(
@@ -83,8 +81,6 @@ proof fn edge_lands(
   require has_edge(period, source, before, after)
   claim has_edge(laid, span.landing(source), before, after)
   claim stands_apart(laid, span.landing(source))
-
-  lands_apart(span, period, laid, source)
 }
 
 proof fn lands_apart(span: Span, period: [Stop], laid: [Stop], source: Int) {

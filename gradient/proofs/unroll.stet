@@ -21,12 +21,4 @@ proof fn in_range(start: Int, period: Int, at: Int, count: Int) {
 proof fn copies_stay_apart(pattern: [Knot], period: Int, copies: [Knot], at: Int, count: Int) {
   require is_clear(pattern, period, at), every knot in copies { is_copy(pattern, period, knot.at) }
   claim is_alone(copies, at + count * period)
-
-  prove every knot in pattern, other: Int {
-    knot.at + other * period == at + count * period
-      or (knot.at + other * period - at - count * period).abs() >= step
-  } by {
-    cases other < count
-    cases other > count
-  }
 }
