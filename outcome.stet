@@ -61,7 +61,7 @@ pub Problem is Shown {
       :needs_box(text) => "`{text}` can't be converted without the size of the box"
       :bad_line => "the gradient's two end points are the same, or are too far from the box"
       :too_few_stops => "a gradient needs at least two stops"
-      :empty_repeat => "a repeating gradient's first and last stops are at the same position"
+      :empty_repeat => "a repeating gradient's first and last stops are less than 0.0001% apart"
       :too_many_stops(needed, allowed) => {
         "the gradient needs {needed} stops, and the target allows {allowed}"
       }
