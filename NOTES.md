@@ -1,29 +1,27 @@
 # Notes
 
 ## Open questions about the spec
-- **Is the 0.001° for Android's rounded angle measured on screen?** I took it so. So `179.9996deg`
-  counts as `to bottom` and isn't listed as rounded, though in a box of 2560×1 its two ends are 1.8%
-  of the fade apart. The alternative is to list any turn that moves a color by 0.01% of the line.
-- **Does a CSS hint count when stops without positions are spaced?** Here it does, so in
-  `red, 30%, lime, blue` the lime is at 65%. That's what browsers are believed to do, but none was
-  at hand to check. If only the colors count, it's at 50%.
-- **Should stripes that are too fine to write be refused?** Stops that round to the same position
-  merge, so a pattern of two stripes, each 0.00005% wide, comes out in one color, and only the
-  unrolling is listed. No screen could show such stripes.
-- **Do boxes thinner than about 3000×1 matter?** A direction is held to nine decimal places of a
-  degree, so a slant that's written for Flutter can move a color by about 0.01% of the line in
-  7680×1, and by about 1% in 100000×1. In 400000×1 the slant is gone. None of that is listed.
+- **Is a circle between Flutter and Android still free of a loss when it's cut at the box's corner?**
+  A repeat is unrolled only that far, and the outer side of an edge at the ray's end is left out, so
+  a longer box would show the difference. The ticket lists no loss for such circles, but rule 6 asks
+  for one, so just these are listed as tied to the box's shape.
+- **Does a XAML stop beyond a radial brush's radius show in the corners?** I took it that it doesn't,
+  as with one beyond a line's end. So the fade is cut at the radius, and that's listed. CSS's stops
+  beyond 100% do show, and are kept.
 
 ## Rules that must always hold
 1. A color and its opacity come through a hexadecimal conversion with all eight bits of each.
 2. The channel order is the declared dialect's, and is never guessed from the digits.
 3. Stops never run backward.
-4. A hard edge stays hard, in the same place and between the same two colors.
+4. A hard edge, straight or a ring's, stays hard, in the same place and between the same two colors,
+   or else the gradient is refused.
 5. A gradient that needs more stops than the target allows is refused, and never thinned out.
 6. What couldn't be carried over is listed as a loss, or else the value is refused.
 7. No other Android angle looks nearer to the gradient, in its box, than the one that's written.
 8. A direction that Android can draw exactly is kept exactly, and one that it can't is listed as
    rounded.
+9. Unless a listed loss says otherwise, a radial gradient shows its source's colors everywhere in
+   the box, corners included, to 0.01% of its ray.
 
 ## Other rules
 ### Colors
@@ -43,11 +41,14 @@
   0.001°. That rounding isn't listed as a loss.
 - Positions are rounded last, after sorting, spacing and unrolling. Until then they're held in
   trillionths of the line, which is the most that each repeat can add to an edge's error. Stops that
-  round to the same position count as being there.
+  round to the same position count as being there, and keep their outer two colors. So stripes under
+  0.0001% merge, and that isn't listed.
 - Flutter's points get more places, up to 15, where the box is so thin that with six their line
   would miss its corners by over 0.001%.
 - CSS's angles get more places, up to nine, where with three a color would move by over 0.009% of
   the line. That takes a box with one side over ten times the other.
+- A box that's thinner than 3000×1 needn't be exact, and no loss says so. A slant that's written for
+  Flutter can move a color by about 0.01% of the line in 7680×1, and by 1% in 100000×1.
 - Units other than `%` and `px` are refused, and so is a position over a million lines from the box.
 - A line between two points whose ends are both within 0.001% of the box's corners is taken to end
   there. One that doesn't repeat shows the colors at its ends beyond them.
@@ -57,24 +58,52 @@
   0% or 100%. A stop that happens to lie on a fade between its neighbors is kept.
 - A fade that leaves the box is cut there, for every target. Android's and Flutter's own positions
   are refused if they round to less than 0 or more than 1.
-- A CSS hint becomes a stop of the halfway color, or a hard edge if it touches a stop.
+- A CSS hint becomes a stop of the halfway color, or a hard edge if it touches a stop. It counts
+  when stops are spaced, so in `red, 30%, lime, blue` the lime is at 65%.
 - A repeat shorter than 0.0001% of the line is refused, and so is a gradient of fewer than two
   stops.
-- A hard edge inside the box needs four stops on Android, so it's always refused there.
+- A hard edge inside the box is always refused on Android. A straight one needs four stops, and a
+  ring's either does too or has a middle stop that isn't halfway out.
+
+### Radial gradients
+- The rules for stops hold along a ray from the center, in place of the line. It runs to the farthest
+  corner, as measured in radii, or to the gradient's own radius if that's farther and the gradient
+  doesn't repeat. The center may be outside the box.
+- CSS's `at` takes one or two values. Its percentages and pixels along the ray are measured on the
+  horizontal radius.
+- Android's radius is in `%p` of the box's shorter side, and its center color is halfway out. Its
+  `angle` changes nothing, and is passed over.
+- These are refused: a radius of zero or less, any other or missing Android radius, a
+  `GradientOrigin` that isn't the same point as `Center`, and Flutter's `focal`. So are a ray that's
+  too long for a 32-bit float, in boxes, and a repeating gradient's radius of over 500,000 rays.
+- CSS, XAML and Flutter are given the ray's end as their radius. Centers and radii are written to six
+  places, or to four as CSS's percentages.
+- Flutter and Android draw only circles, and radii within 0.01% of each other on screen count as one.
+  Any other ellipse becomes the circle of the same area and center, and that's listed. It's refused
+  instead if it has a hard edge inside the box, or is declared to repeat.
+- Android's radius ends at the last stop, and a stop is added at the center if there's none. A middle
+  stop has to be halfway out, to 0.01% of that radius, before the positions are rounded.
+- Of several reasons to refuse, the ellipse is given first, and then the count of stops.
+- Without a box, a square is assumed and pixels are refused. A result that matches only in a box of
+  that shape is listed, unless its pixels are, since those tie it to the size too.
+- These match in any box: a relative ellipse between CSS and XAML, CSS's `circle farthest-corner` in
+  CSS, and on Flutter and Android a circle whose radius is a share of the shorter side, if nothing
+  beyond its ray was left out. CSS's `circle closest-side` is such a circle when its center is the
+  same share of the box from the nearest side each way.
 
 ### Platforms
 - A repeat is unrolled for every target, even one that could repeat it, such as CSS.
-- Radial and conic gradients are refused.
+- Conic gradients are refused.
 - Android has eight directions, the multiples of 45°, and reading any other angle is refused.
-- Android's center color is at `centerX`, unless that's a half as a 32-bit float, and then at
-  `centerY`.
+- On a line, Android's center color is at `centerX`, unless that's a half as a 32-bit float, and
+  then at `centerY`.
 - The direction that looks nearest is found by drawing the source and all eight in the box, as
   their platforms would, and squeezing each picture into a square. It's the one whose bands are
   turned least from the source's, with the colors running the same way.
 - A tie goes to the clockwise one. A source counts as tied if its own angle, as it would be in a
   square, is the midway one to nine decimal places.
 - The angle is listed as rounded when the turn between the source and what's written, on screen in
-  the box, doesn't round to 0.000°.
+  the box, doesn't round to 0.000°. So `179.9996deg` counts as `to bottom`, even in 2560×1.
 - CSS and Android are taken to premultiply opacity in a fade, and XAML and Flutter not to. A fade
   that this changes, such as red to `transparent`, is listed, and its colors are left as they are.
 - A setting that could change the look and can't be carried over is refused, such as a brush's
