@@ -5,8 +5,18 @@ import ./color/color { Color }
 // The value in the target's notation. Each kind of loss is listed once.
 pub data Converted { text: Text, losses: List<Loss> }
 
-// A gradient's stop as a caller sees it, at millionths of the way across the box.
+// A gradient's stop as a caller sees it, at millionths of the way across the box or along the ray.
 pub data Stop { color: Color, at: Int }
+
+// A radial gradient's center and radii, in shares of the box's width and height from its top left.
+pub data Radial {
+  center_x: F64,
+  center_y: F64,
+  radius_x: F64,
+  radius_y: F64,
+  // How far out the ray that its stops lie along ends, in radii.
+  ray_length: F64,
+}
 
 // A way in which a result differs from the value that it came from.
 pub type Loss =
@@ -19,6 +29,7 @@ pub type Loss =
   | angle_rounded
   | pixels_tied_to_box
   | blend_differs
+  | radii_tied_to_box
 
 pub Loss is Shown {
   fn text(self) -> Text {
@@ -33,6 +44,7 @@ pub Loss is Shown {
       :angle_rounded => "the angle was rounded to a multiple of 45 degrees"
       :pixels_tied_to_box => "positions in pixels only match in a box of the given size"
       :blend_differs => "the target tints a fade differently where both color and opacity change"
+      :radii_tied_to_box => "the radii only match in a box of the given shape, or else a square"
     }
   }
 }
@@ -49,6 +61,8 @@ pub type Problem =
   | too_few_stops
   | empty_repeat
   | too_many_stops(needed: Int, allowed: Int)
+  | bad_ray
+  | no_direction
 
 pub Problem is Shown {
   fn text(self) -> Text {
@@ -65,6 +79,8 @@ pub Problem is Shown {
       :too_many_stops(needed, allowed) => {
         "the gradient needs {needed} stops, and the target allows {allowed}"
       }
+      :bad_ray => "the gradient has no radius above zero, or is out of all proportion to the box"
+      :no_direction => "a radial gradient has no direction"
     }
   }
 }

@@ -1,4 +1,4 @@
-// Reads colors and linear gradients in one platform's notation, and writes them in another's.
+// Reads colors and gradients in one platform's notation, and writes them in another's.
 
 import ./color/blend { Blend, blends_disagree }
 import ./color/color { Color }
@@ -10,14 +10,15 @@ import ./dialects/flutter
 import ./dialects/limit { StopLimit, is_over_limit, stops_for, written_for }
 import ./dialects/source { Source }
 import ./dialects/xaml
-import ./gradient/direction { BoxSize, Direction, square }
+import ./gradient/direction { BoxSize, square }
+import ./gradient/draft { Form }
 import ./gradient/resolve { resolve }
 import ./gradient/stops { Stop, is_resolved, step }
-import ./outcome { Converted, Loss, Problem }
+import ./outcome { Converted, Loss, Problem, Radial }
 
 pub data Options {
-  // The size of what a gradient fills. Positions in pixels need it, and without it a slanted
-  // gradient is matched in a square.
+  // The size of what a gradient fills. Positions in pixels need it, and without it a slanted or
+  // radial gradient is matched in a square.
   box_size: BoxSize? = none,
   // The most stops that the target can take, if that's fewer than its notation allows.
   max_stops: StopLimit? = none,
@@ -87,9 +88,9 @@ export fn write_color(color: Color, dialect: Dialect) -> Text {
   color_text.write(color, dialect)
 }
 
-// A linear gradient that doesn't repeat, with a position inside the box for every stop.
+// A gradient that doesn't repeat, with a position inside the box for every stop.
 pub type Gradient {
-  direction: Direction,
+  form: Form,
   resolved: List<Stop>,
   blend: Blend,
   box_size: BoxSize,
@@ -123,7 +124,7 @@ export fn Gradient.read(text: Str, dialect: Dialect, box_size: BoxSize? = none) 
 
   resolved = resolve(draft.stops, draft.is_repeating, dialect.blend, edit losses)
   Gradient {
-    direction: draft.direction,
+    form: draft.form,
     resolved,
     blend: dialect.blend,
     box_size: box,
@@ -141,7 +142,23 @@ export fn Gradient.stops(self) -> List<outcome.Stop> {
 }
 
 // The direction on screen, in degrees clockwise from straight up.
-export fn Gradient.degrees(self) -> F64 { @direction.on_screen(@box_size).degrees }
+export fn Gradient.degrees(self) -> F64 fails Problem {
+  :linear(direction) = @form else fail :no_direction
+  direction.on_screen(@box_size).degrees
+}
+
+// The center and the radii, or none if the gradient is linear.
+export fn Gradient.radial(self) -> Radial? {
+  :radial(ray) = @form else return none
+  (center_x, center_y) = ray.center.shares()
+  Radial {
+    center_x,
+    center_y,
+    radius_x: ray.radii.x,
+    radius_y: ray.radii.y,
+    ray_length: ray.length,
+  }
+}
 
 // Writes the gradient, and lists the losses of both reading and writing it.
 export fn Gradient.write(self, dialect: Dialect, max_stops: StopLimit? = none) -> Converted
@@ -158,11 +175,12 @@ export fn Gradient.write(self, dialect: Dialect, max_stops: StopLimit? = none) -
   stops = stops_for(@resolved, dialect, max_stops)
   var losses = copy @reading_losses
   if dialect.blend != @blend and @depends_on_blend() { losses.push_unique(:blend_differs) }
-  text = match dialect {
-    :css => css.write(@direction, stops, @box_size, edit losses)
-    :xaml => xaml.write(@direction, stops, @box_size, edit losses)
-    :android => android.write(@direction, stops, @box_size, edit losses)
-    :flutter => flutter.write(@direction, stops, @box_size, edit losses)
+  text = match (dialect, @form) {
+    (:css, _) => css.write(@form, stops, @box_size, edit losses)
+    (:xaml, :linear(direction)) => xaml.write(direction, stops, @box_size, edit losses)
+    (:android, :linear(direction)) => android.write(direction, stops, @box_size, edit losses)
+    (:flutter, :linear(direction)) => flutter.write(direction, stops, @box_size, edit losses)
+    (_, :radial(_)) => fail :unsupported("radial-gradient")
   }
 
   Converted { text, losses }

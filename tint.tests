@@ -24,3 +24,13 @@ test "the limit is on the stops that are needed after unrolling" {
   expect gradient.write(:css, 6) succeeds
   expect gradient.write(:css, 5) fails :too_many_stops(6, 5)
 }
+
+test "a caller can tell a radial gradient from a linear one" {
+  gradient = Gradient.read("radial-gradient(37.5% 25% at 12.5% 0, red, blue 200%)", :css)
+  radial = gradient.radial() else panic("it's radial")
+  expect (radial.center_x, radial.center_y, radial.radius_x, radial.radius_y)
+    == (0.125, 0.0, 0.375, 0.25)
+  expect (F64(gradient.stops()[1].at) / 1e6 * radial.ray_length).is_near(2.0, 0.00001)
+  expect gradient.degrees() fails :no_direction
+  expect Gradient.read("linear-gradient(red, blue)", :css).radial() is none
+}

@@ -39,7 +39,8 @@ pub fn read(text: Str, edit losses: List<Loss>) -> Draft fails Problem {
   }
 
   stops.push(Stop { color: read_end(fields.get("android:endColor"), edit losses), at: whole })
-  Draft { direction: read_angle(fields.get("android:angle") else "0"), stops, is_repeating: false }
+  direction = read_angle(fields.get("android:angle") else "0")
+  Draft { form: :linear(direction), stops, is_repeating: false }
 }
 
 fn read_end(text: Str?, edit losses: List<Loss>) -> Color fails Problem {

@@ -1,11 +1,14 @@
-// CSS's `linear-gradient` and `repeating-linear-gradient`.
+// CSS's `linear-gradient` and `radial-gradient`, and their repeating forms.
 
 import ../color/color { Color }
 import ../gradient/direction { BoxSize, Direction, square }
-import ../gradient/draft { Draft }
-import ../gradient/stops { Mark, Position, Stop, nearest_step, place, position, runs_forward }
+import ../gradient/draft { Draft, Form }
+import ../gradient/stops {
+  Mark, Position, Stop, nearest_step, place, position, runs_forward, whole,
+}
 import ../outcome { Loss, Problem }
 import ./color_text
+import ./css_shape
 import ./dialect { Dialect }
 import ./position_text { spelled_percent }
 import ./syntax
@@ -20,14 +23,48 @@ pub fn read(text: Str, box: BoxSize?, edit losses: List<Loss>) -> Draft fails Pr
 
   lower = text.lower_ascii()
   call = syntax.call(lower) else fail :bad_gradient(text)
-  is_repeating = call.name == "repeating-linear-gradient"
-  if call.name != "linear-gradient" and not is_repeating { fail :unsupported(call.name) }
+  is_repeating = call.name.starts_with("repeating-")
+  match call.name.trim_prefix("repeating-") {
+    "linear-gradient" => read_linear(call.arguments, is_repeating, box, edit losses)
+    "radial-gradient" => read_radial(call.arguments, is_repeating, box, edit losses)
+    else => fail :unsupported(call.name)
+  }
+}
 
-  written = read_direction(call.arguments[0])
+// What a stop's position is measured against. On a ray, 100% is the horizontal radius.
+data Ruler {
+  // The size of 100%, if it's known.
+  pixels: F64?,
+  // How many times that fits into the line or the ray, and where it ends.
+  length: F64 = 1.0,
+  end: Position = whole,
+}
+
+fn read_linear(
+  arguments: [Str],
+  is_repeating: Bool,
+  box: BoxSize?,
+  edit losses: List<Loss>,
+) -> Draft fails Problem {
+  written = read_direction(arguments[0])
   direction = written else Direction(180.0, :fixed)
-  length = box.map(size => direction.length_in(size))
-  arguments = call.arguments[if written is none { 0 } else { 1 }..]
-  Draft { direction, stops: read_stops(arguments, length, edit losses), is_repeating }
+  ruler = Ruler { pixels: box.map(size => direction.length_in(size)) }
+  stops = read_stops(arguments[if written is none { 0 } else { 1 }..], ruler, edit losses)
+  Draft { form: :linear(direction), stops, is_repeating }
+}
+
+fn read_radial(
+  arguments: [Str],
+  is_repeating: Bool,
+  box: BoxSize?,
+  edit losses: List<Loss>,
+) -> Draft fails Problem {
+  has_shape = css_shape.is_shape(arguments[0])
+  ray = css_shape.read(if has_shape { arguments[0] } else { "" }, is_repeating, box, edit losses)
+  pixels = box.map(size => ray.radii.x * F64(size.width))
+  ruler = Ruler { pixels, length: ray.length, end: ray.rim }
+  stops = read_stops(arguments[if has_shape { 1 } else { 0 }..], ruler, edit losses)
+  Draft { form: :radial(ray), stops, is_repeating }
 }
 
 // Returns none if this argument is a stop.
@@ -46,13 +83,13 @@ fn read_direction(text: Str) -> Direction? fails Problem {
   Direction(45.0 * F64(index), :stretched)
 }
 
-fn read_stops(arguments: [Str], length: F64?, edit losses: List<Loss>) -> List<Stop> fails Problem {
+fn read_stops(arguments: [Str], ruler: Ruler, edit losses: List<Loss>) -> List<Stop> fails Problem {
   claim if succeeds { runs_forward(result) }
 
   var marks = List<Mark>(), hints = List<Int>()
   for index, argument in arguments {
     if not is_hint(argument) {
-      marks.append(read_stop(argument, length, edit losses))
+      marks.append(read_stop(argument, ruler, edit losses))
       continue
     }
 
@@ -62,9 +99,10 @@ fn read_stops(arguments: [Str], length: F64?, edit losses: List<Loss>) -> List<S
 
     // A hint is placed like a stop. Its real color depends on where its neighbors end up.
     hints.push(marks.size)
-    marks.push(Mark { ..marks[marks.size - 1], at: read_position(argument, length, edit losses) })
+    marks.push(Mark { ..marks[marks.size - 1], at: read_position(argument, ruler, edit losses) })
   }
 
+  if edit marks.last() is some(last) { last.at = last.at else ruler.end }
   var stops = place(marks)
   for index in hints {
     stops[index].color =
@@ -75,7 +113,9 @@ fn read_stops(arguments: [Str], length: F64?, edit losses: List<Loss>) -> List<S
 }
 
 // A hint is a position with no color, which says where a fade is half done.
-fn is_hint(argument: Str) -> Bool { argument.get(0) is some('0'..='9' | '.' | '-' | '+') }
+fn is_hint(argument: Str) -> Bool { starts_with_number(argument) }
+
+pub fn starts_with_number(text: Str) -> Bool { text.get(0) is some('0'..='9' | '.' | '-' | '+') }
 
 fn hint_color(from: Stop, at: Position, to: Stop, edit losses: List<Loss>) -> Color {
   (before, after) = (at - from.at, to.at - at)
@@ -89,35 +129,41 @@ fn hint_color(from: Stop, at: Position, to: Stop, edit losses: List<Loss>) -> Co
 }
 
 // A color with two positions stands for two stops.
-fn read_stop(text: Str, length: F64?, edit losses: List<Loss>) -> List<Mark> fails Problem {
+fn read_stop(text: Str, ruler: Ruler, edit losses: List<Loss>) -> List<Mark> fails Problem {
   end = if text.bytes.find(')') is some(at) { at + 1 } else { text.cut_in(spaces).0.size }
   color = color_text.read(text[..end], :css, edit losses)
   positions = text[end..].words().list()
   if positions.is_empty() { return [Mark { color, at: none }] }
   if positions.size > 2 { fail :bad_position(text[end..].trim()) }
 
-  positions.map(written => Mark { color, at: read_position(written, length, edit losses) })
+  positions.map(written => Mark { color, at: read_position(written, ruler, edit losses) })
 }
 
 const spaces = ascii_set_where(byte => byte.is_space())
 
-// `length` is that of the gradient's line in pixels, if it's known.
-fn read_position(text: Str, length: F64?, edit losses: List<Loss>) -> Position fails Problem {
-  if text.to_float() == 0.0 or syntax.quantity(text, "px") == 0.0 { return 0 }
-  if syntax.quantity(text, "%") is some(percent) {
-    return position(percent / 100.0) else fail :bad_position(text)
-  }
+fn read_position(text: Str, ruler: Ruler, edit losses: List<Loss>) -> Position fails Problem {
+  position(read_share(text, ruler.pixels, edit losses) / ruler.length) else fail :bad_position(text)
+}
+
+// Returns a share of `length`, which is in pixels if it's known.
+pub fn read_share(text: Str, length: F64?, edit losses: List<Loss>) -> F64 fails Problem {
+  if text.to_float() == 0.0 or syntax.quantity(text, "px") == 0.0 { return 0.0 }
+  if syntax.quantity(text, "%") is some(percent) { return percent / 100.0 }
 
   pixels = syntax.quantity(text, "px") else fail :bad_position(text)
   share = pixels / (length else fail :needs_box(text))
   losses.push_unique(:pixels_tied_to_box)
-  position(share) else fail :bad_position(text)
+  share
 }
 
-pub fn write(direction: Direction, stops: [Stop], box: BoxSize, edit losses: List<Loss>) -> Text {
+pub fn write(form: Form, stops: [Stop], box: BoxSize, edit losses: List<Loss>) -> Text {
   claim ends_with_stops(result, stops)
 
-  var text = "linear-gradient(" + write_direction(direction, box, edit losses)
+  var text = match form {
+    :linear(direction) => "linear-gradient(" + write_direction(direction, box, edit losses)
+    :radial(ray) => "radial-gradient(" + css_shape.write(ray, edit losses)
+  }
+
   spec start = text
   for index, stop in stops {
     invariant text == start + spelled_stops(stops[..index])

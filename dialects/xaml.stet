@@ -64,7 +64,7 @@ fn read_point(text: Str) -> Point fails Problem {
   [first, second] =
     text.replace_first(",", " ").words().map(word => word.to_float()) else fail :bad_direction(text)
   (some(x), some(y)) = (first, second) else fail :bad_direction(text)
-  Point { x: 2.0 * x - 1.0, y: 2.0 * y - 1.0 }
+  Point.from_shares(x, y)
 }
 
 fn read_spread(text: Str) -> Spread fails Problem {
@@ -108,5 +108,6 @@ spec fn spelled_stops(stops: [Stop]) -> [u8] {
 }
 
 fn write_point(point: Point) -> Text {
-  syntax.decimal((point.x + 1.0) / 2.0, 6) + "," + syntax.decimal((point.y + 1.0) / 2.0, 6)
+  (x, y) = point.shares()
+  syntax.decimal(x, 6) + "," + syntax.decimal(y, 6)
 }

@@ -16,6 +16,11 @@ import ./stops { Stop, nearest_step, position, runs_forward, step, whole }
 // The box's center is at 0, 0, and its sides are at -1 and 1.
 pub data Point { x: F64, y: F64 }
 
+pub fn Point.from_shares(x: F64, y: F64) -> Point { Point { x: 2.0 * x - 1.0, y: 2.0 * y - 1.0 } }
+
+// As shares of the box's width and height, from its top left.
+pub fn Point.shares(self) -> (F64, F64) { ((@x + 1.0) / 2.0, (@y + 1.0) / 2.0) }
+
 pub data Line { start: Point, end: Point, slant: Slant }
 
 // What's drawn beyond the ends of a line.
@@ -99,7 +104,7 @@ pub fn Line.draft(
     edge_is_shown(stops, spread, span, period, laid, at, before, after)
   }
 
-  Draft { direction, stops: laid, is_repeating: spread != :pad }
+  Draft { form: :linear(direction), stops: laid, is_repeating: spread != :pad }
 }
 
 fn Line.is_on_a_diagonal(self) -> Bool {

@@ -99,7 +99,7 @@ test "a short repeat that's crowded with stops is still quick" {
 }
 
 test "what can't be converted is refused, with the part that's at fault" {
-  expect rewritten("radial-gradient(red, blue)") fails :unsupported("radial-gradient")
+  expect rewritten("conic-gradient(red, blue)") fails :unsupported("conic-gradient")
   expect rewritten("linear-gradient(in oklab, red, blue)") fails :unsupported("in oklab")
   expect rewritten("linear-gradient(to top bottom, red, blue)") fails :bad_direction(_)
   expect rewritten("linear-gradient(red 12,5%, blue)") fails :bad_position("12")
