@@ -61,6 +61,7 @@ pub type Problem =
   | too_few_stops
   | empty_repeat
   | too_many_stops(needed: Int, allowed: Int)
+  | bad_radius(Text)
   | bad_ray
   | no_direction
 
@@ -79,6 +80,7 @@ pub Problem is Shown {
       :too_many_stops(needed, allowed) => {
         "the gradient needs {needed} stops, and the target allows {allowed}"
       }
+      :bad_radius(text) => "`{text}` isn't a radius that can be converted"
       :bad_ray => "the gradient has no radius above zero, or is out of all proportion to the box"
       :no_direction => "a radial gradient has no direction"
     }

@@ -45,9 +45,10 @@ export fn convert(text: Str, from: Dialect, to: Dialect, options: Options = Opti
 
   // Otherwise the text has all of its stops, and among them each hard edge that the source draws.
   claim if is_gradient(text) and succeeds {
-    written = written_for(Gradient.read(text, from, options.box_size).resolved, to)
+    gradient = Gradient.read(text, from, options.box_size)
+    written = written_for(gradient.resolved, to)
     (source, _) = Source.read(text.trim(), from, options.box_size)
-    ends_with_stops(result.text, written, to)
+    ends_with_stops(result.text, gradient.form, written, to)
       and is_resolved(written)
       and source.has_its_edges_in(written, options.box_size else square)
   }
@@ -120,6 +121,7 @@ export fn Gradient.read(text: Str, dialect: Dialect, box_size: BoxSize? = none) 
   draft = match take source {
     :across(found) => found
     :between(line, stops, spread) => line.draft(stops, spread, dialect.blend, box, edit losses)
+    :around(ray, stops, spread) => ray.draft(stops, spread, dialect.blend, edit losses)
   }
 
   resolved = resolve(draft.stops, draft.is_repeating, dialect.blend, edit losses)
@@ -165,7 +167,7 @@ export fn Gradient.write(self, dialect: Dialect, max_stops: StopLimit? = none) -
     fails Problem {
   claim fails == is_over_limit(@resolved, dialect, max_stops)
   claim if succeeds {
-    ends_with_stops(result.text, written_for(@resolved, dialect), dialect)
+    ends_with_stops(result.text, @form, written_for(@resolved, dialect), dialect)
   }
 
   claim if succeeds {
@@ -177,7 +179,7 @@ export fn Gradient.write(self, dialect: Dialect, max_stops: StopLimit? = none) -
   if dialect.blend != @blend and @depends_on_blend() { losses.push_unique(:blend_differs) }
   text = match (dialect, @form) {
     (:css, _) => css.write(@form, stops, @box_size, edit losses)
-    (:xaml, :linear(direction)) => xaml.write(direction, stops, @box_size, edit losses)
+    (:xaml, _) => xaml.write(@form, stops, @box_size, edit losses)
     (:android, :linear(direction)) => android.write(direction, stops, @box_size, edit losses)
     (:flutter, :linear(direction)) => flutter.write(direction, stops, @box_size, edit losses)
     (_, :radial(_)) => fail :unsupported("radial-gradient")
@@ -187,10 +189,10 @@ export fn Gradient.write(self, dialect: Dialect, max_stops: StopLimit? = none) -
 }
 
 // Whether the text ends with just these stops, in order, each with its exact color and position.
-spec fn ends_with_stops(text: [u8], stops: [Stop], dialect: Dialect) -> Bool {
+spec fn ends_with_stops(text: [u8], form: Form, stops: [Stop], dialect: Dialect) -> Bool {
   match dialect {
     :css => css.ends_with_stops(text, stops)
-    :xaml => xaml.ends_with_stops(text, stops)
+    :xaml => xaml.ends_with_stops(text, form, stops)
     :android => android.ends_with_stops(text, stops)
     :flutter => flutter.ends_with_stops(text, stops)
   }

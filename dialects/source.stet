@@ -5,7 +5,9 @@ import ../gradient/direction { BoxSize }
 import ../gradient/draft { Draft }
 import ../gradient/knots { has_edge }
 import ../gradient/line { Line, Spread, draws_edge }
+import ../gradient/ray { Ray }
 import ../gradient/resolve { shows_edge }
+import ../gradient/span { Span }
 import ../gradient/stops { Stop, nearest_step, runs_forward, step, whole }
 import ../outcome { Loss, Problem }
 import ./android
@@ -14,8 +16,12 @@ import ./dialect { Dialect }
 import ./flutter
 import ./xaml
 
-// CSS and Android measure their stops across the box, and the others between two points.
-pub type Source = across(Draft) | between(line: Line, stops: List<Stop>, spread: Spread)
+// CSS's stops, and Android's on a line, are already measured across the box. The others are between
+// two points, or from a center out to a radius.
+pub type Source =
+  | across(Draft)
+  | between(line: Line, stops: List<Stop>, spread: Spread)
+  | around(ray: Ray, stops: List<Stop>, spread: Spread)
 
 pub fn Source.read(text: Str, dialect: Dialect, box_size: BoxSize?) -> (Source, List<Loss>)
     fails Problem {
@@ -35,20 +41,24 @@ pub fn Source.read(text: Str, dialect: Dialect, box_size: BoxSize?) -> (Source, 
 pub spec fn Source.is_in_order(self) -> Bool {
   match self {
     :across(draft) => runs_forward(draft.stops)
-    :between(_, stops, _) => runs_forward(stops)
+    :between(_, stops, _) | :around(_, stops, _) => runs_forward(stops)
   }
 }
 
-// Whether it has two stops, a line that can be measured, and at least a step to any repeat.
+// Whether it has two stops, a line or a ray that can be measured, and at least a step to any
+// repeat.
 pub spec fn Source.can_be_drawn(self, box: BoxSize) -> Bool {
   match self {
     :across(Draft { stops, is_repeating, .. }) =>
       stops.size >= 2 and (not is_repeating or stops[0].at + step <= stops[stops.size - 1].at)
-    :between(line, stops, spread) => stops.size >= 2
-      and line.span(box) is some(span)
-      and span.has_room()
-      and (spread == :pad or span.start + step <= span.end)
+    :between(line, stops, spread) =>
+      line.span(box) is some(span) and can_be_laid(stops, spread, span)
+    :around(ray, stops, spread) => can_be_laid(stops, spread, ray.span())
   }
+}
+
+spec fn can_be_laid(stops: [Stop], spread: Spread, span: Span) -> Bool {
+  stops.size >= 2 and span.has_room() and (spread == :pad or span.start + step <= span.end)
 }
 
 // Whether these stops have each hard edge that the source draws inside the box, at its nearest
@@ -66,5 +76,6 @@ spec fn Source.draws_edge(self, box: BoxSize, at: Int, before: Color, after: Col
     :across(draft) => shows_edge(draft.stops, draft.is_repeating, at, before, after)
     :between(line, stops, spread) =>
       line.span(box) is some(span) and draws_edge(stops, spread, span, at, before, after)
+    :around(ray, stops, spread) => draws_edge(stops, spread, ray.span(), at, before, after)
   }
 }

@@ -93,6 +93,8 @@ pub fn in_line(at: Position) -> Position? {
   if 0 <= nearest_step(at) <= whole { at.clamp(0, whole) } else { none }
 }
 
+pub fn radius(text: Str) -> F64 fails Problem { text.to_float() else fail :bad_radius(text) }
+
 // Reads a number that ends with `unit`, such as 50 from `50%`.
 pub fn quantity(text: Str, unit: Str) -> F64? { (try text.strip_suffix(unit)).to_float() }
 

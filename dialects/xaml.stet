@@ -1,7 +1,9 @@
-// WPF's `LinearGradientBrush`, with points that are relative to the box.
+// WPF's `LinearGradientBrush` and `RadialGradientBrush`, with points that are relative to the box.
 
 import ../gradient/direction { BoxSize, Direction }
+import ../gradient/draft { Form }
 import ../gradient/line { Line, Point, Spread }
+import ../gradient/ray { Radii, Ray }
 import ../gradient/stops { Mark, Stop, place, runs_forward }
 import ../outcome { Loss, Problem }
 import ./color_text
@@ -14,15 +16,16 @@ pub fn read(text: Str, edit losses: List<Loss>) -> Source fails Problem {
   claim if succeeds { result.is_in_order() }
 
   (brush, inner) = tags.read(text)
-  if brush.name != "LinearGradientBrush" { fail :unsupported(brush.name) }
+  match brush.name {
+    "LinearGradientBrush" => read_linear(brush, inner, edit losses)
+    "RadialGradientBrush" => read_radial(brush, inner, edit losses)
+    else => fail :unsupported(brush.name)
+  }
+}
 
+fn read_linear(brush: Element, inner: [Element], edit losses: List<Loss>) -> Source fails Problem {
   fields = brush.attributes
-  fields.allow_only([
-    "StartPoint", "EndPoint", "SpreadMethod", "MappingMode", "ColorInterpolationMode", "Opacity",
-  ])
-  fields.allow_default("MappingMode", "RelativeToBoundingBox")
-  fields.allow_default("ColorInterpolationMode", "SRgbLinearInterpolation")
-  fields.allow_default("Opacity", "1")
+  check_settings(fields, ["StartPoint", "EndPoint"])
   line = Line {
     start: read_point(fields.get("StartPoint") else "0,0"),
     end: read_point(fields.get("EndPoint") else "1,1"),
@@ -30,18 +33,46 @@ pub fn read(text: Str, edit losses: List<Loss>) -> Source fails Problem {
   }
 
   spread = read_spread(fields.get("SpreadMethod") else "Pad")
-  :between(line, read_stops(inner, edit losses), spread)
+  :between(line, read_stops(brush.name, inner, edit losses), spread)
 }
 
-fn read_stops(elements: [Element], edit losses: List<Loss>) -> List<Stop> fails Problem {
+fn read_radial(brush: Element, inner: [Element], edit losses: List<Loss>) -> Source fails Problem {
+  fields = brush.attributes
+  check_settings(fields, ["Center", "GradientOrigin", "RadiusX", "RadiusY"])
+  center = read_center(fields.get("Center") else "0.5,0.5")
+
+  // The origin doesn't follow the center, and the other platforms can't draw the two apart.
+  origin = fields.get("GradientOrigin") else "0.5,0.5"
+  if read_center(origin) != center { fail :unsupported("GradientOrigin=\"{origin}\"") }
+
+  radii = Radii {
+    x: syntax.radius(fields.get("RadiusX") else "0.5"),
+    y: syntax.radius(fields.get("RadiusY") else "0.5"),
+  }
+
+  spread = read_spread(fields.get("SpreadMethod") else "Pad")
+  ray = Ray(center, radii, :stretched, spread != :pad)
+  :around(ray, read_stops(brush.name, inner, edit losses), spread)
+}
+
+// `own` has the attributes that only this kind of brush takes.
+fn check_settings(fields: Fields, own: [Str]) fails Problem {
+  fields.allow_only(own + ["SpreadMethod", "MappingMode", "ColorInterpolationMode", "Opacity"])
+  fields.allow_default("MappingMode", "RelativeToBoundingBox")
+  fields.allow_default("ColorInterpolationMode", "SRgbLinearInterpolation")
+  fields.allow_default("Opacity", "1")
+}
+
+fn read_stops(brush: Str, elements: [Element], edit losses: List<Loss>) -> List<Stop>
+    fails Problem {
   claim if succeeds { runs_forward(result) }
 
   var stops = List<Stop>()
   for element in elements {
     match element.name {
       "GradientStop" => stops.push(read_stop(element.attributes, edit losses))
-      "LinearGradientBrush.GradientStops" | "GradientBrush.GradientStops"
-        | "GradientStopCollection" => {}
+      "GradientBrush.GradientStops" | "GradientStopCollection" => {}
+      name if name == "{brush}.GradientStops" => {}
       else => fail :unsupported(element.name)
     }
   }
@@ -67,6 +98,10 @@ fn read_point(text: Str) -> Point fails Problem {
   Point.from_shares(x, y)
 }
 
+fn read_center(text: Str) -> Point fails Problem {
+  read_point(text) catch :bad_direction(_) { fail :bad_position(text) }
+}
+
 fn read_spread(text: Str) -> Spread fails Problem {
   match text.lower_ascii() {
     "pad" => :pad
@@ -76,12 +111,14 @@ fn read_spread(text: Str) -> Spread fails Problem {
   }
 }
 
-pub fn write(direction: Direction, stops: [Stop], box: BoxSize, edit losses: List<Loss>) -> Text {
-  claim ends_with_stops(result, stops)
+pub fn write(form: Form, stops: [Stop], box: BoxSize, edit losses: List<Loss>) -> Text {
+  claim ends_with_stops(result, form, stops)
 
-  line = Line.across(direction.with_slant(:stretched, box, edit losses), box)
-  var text = "<LinearGradientBrush StartPoint=\"{write_point(line.start)}\""
-  text.add(" EndPoint=\"{write_point(line.end)}\">")
+  var text = match form {
+    :linear(direction) => open_linear(direction, box, edit losses)
+    :radial(ray) => open_radial(ray, edit losses)
+  }
+
   spec start = text
   for index, stop in stops {
     invariant text == start + spelled_stops(stops[..index])
@@ -90,11 +127,28 @@ pub fn write(direction: Direction, stops: [Stop], box: BoxSize, edit losses: Lis
     text.add("<GradientStop Color=\"{color}\" Offset=\"{position_text.offset(stop.at)}\"/>")
   }
 
-  text + "</LinearGradientBrush>"
+  text + if form is :linear(_) { "</LinearGradientBrush>" } else { "</RadialGradientBrush>" }
 }
 
-pub spec fn ends_with_stops(text: [u8], stops: [Stop]) -> Bool {
-  text.ends_with(spelled_stops(stops) + "</LinearGradientBrush>")
+fn open_linear(direction: Direction, box: BoxSize, edit losses: List<Loss>) -> Text {
+  line = Line.across(direction.with_slant(:stretched, box, edit losses), box)
+  "<LinearGradientBrush StartPoint=\"{write_point(line.start)}\""
+    + " EndPoint=\"{write_point(line.end)}\">"
+}
+
+// WPF fades no further than its radii, so those are where the ray ends.
+fn open_radial(ray: Ray, edit losses: List<Loss>) -> Text {
+  ray.note_sizing(:stretched, edit losses)
+  (center, radii) = (write_point(ray.center), ray.end())
+  "<RadialGradientBrush Center=\"{center}\" GradientOrigin=\"{center}\""
+    + " RadiusX=\"{syntax.decimal(radii.x, 6)}\" RadiusY=\"{syntax.decimal(radii.y, 6)}\">"
+}
+
+pub spec fn ends_with_stops(text: [u8], form: Form, stops: [Stop]) -> Bool {
+  match form {
+    :linear(_) => text.ends_with(spelled_stops(stops) + "</LinearGradientBrush>")
+    :radial(_) => text.ends_with(spelled_stops(stops) + "</RadialGradientBrush>")
+  }
 }
 
 spec fn spelled_stops(stops: [Stop]) -> [u8] {

@@ -94,6 +94,33 @@ pub fn Line.draft(
     losses.push_unique(:slant_tied_to_box)
   }
 
+  laid = lay_out(stops, spread, span, blend, edit losses)
+  Draft { form: :linear(direction), stops: laid, is_repeating: spread != :pad }
+}
+
+// Lays one period of the stops on the span, which is part of a line or of a ray.
+pub fn lay_out(
+  stops: [Stop],
+  spread: Spread,
+  span: Span,
+  blend: Blend,
+  edit losses: List<Loss>,
+) -> List<Stop> fails Problem {
+  proved require runs_forward(stops) and stops.size >= 2
+  claim if span.has_room() { succeeds }
+  claim if succeeds { runs_forward(result) and result.size >= 2 }
+  claim if succeeds and spread != :pad and span.start + step <= span.end {
+    result[0].at + step <= result[result.size - 1].at
+  }
+
+  claim if succeeds {
+    every at: Int, before: Color, after: Color {
+      if draws_edge(stops, spread, span, at, before, after) {
+        shows_edge(result, spread != :pad, at, before, after)
+      }
+    }
+  }
+
   period = one_period(stops, spread, blend, edit losses)
   laid = span.lay(period)
   prove every at: Int, before: Color, after: Color {
@@ -104,7 +131,7 @@ pub fn Line.draft(
     edge_is_shown(stops, spread, span, period, laid, at, before, after)
   }
 
-  Draft { form: :linear(direction), stops: laid, is_repeating: spread != :pad }
+  laid
 }
 
 fn Line.is_on_a_diagonal(self) -> Bool {

@@ -1,9 +1,12 @@
 // A radial gradient. Its stops lie along a ray from its center, as a linear one's do along a line.
 
+import ../color/blend { Blend }
 import ../outcome { Loss, Problem }
 import ./direction { BoxSize }
-import ./line { Point }
-import ./stops { Position, position }
+import ./draft { Draft }
+import ./line { Point, Spread, lay_out }
+import ./span { Span }
+import ./stops { Position, Stop, position, runs_forward }
 
 // In shares of the box's width and of its height.
 pub data Radii { x: F64, y: F64 }
@@ -23,7 +26,7 @@ pub data Ray {
   length: F64,
   // Where the gradient's own radius falls on it.
   rim: Position,
-}
+} where rim >= 0
 
 // The ray reaches the farthest corner. Without repeats it also covers the gradient's own radius.
 pub fn Ray.new(center: Point, radii: Radii, sizing: Sizing, is_repeating: Bool) -> Ray
@@ -42,6 +45,24 @@ pub fn Ray.new(center: Point, radii: Radii, sizing: Sizing, is_repeating: Bool) 
   rim = position(1.0 / length) else panic("twice as far is a position")
   Ray { center, radii, sizing, is_repeating, length, rim }
 }
+
+// Moves stops that were measured from the center to the gradient's own radius onto the ray.
+pub fn Ray.draft(
+  self,
+  stops: [Stop],
+  spread: Spread,
+  blend: Blend,
+  edit losses: List<Loss>,
+) -> Draft fails Problem {
+  proved require runs_forward(stops)
+
+  if stops.size < 2 { fail :too_few_stops }
+
+  laid = lay_out(stops, spread, @span(), blend, edit losses)
+  Draft { form: :radial(self), stops: laid, is_repeating: spread != :pad }
+}
+
+pub fn Ray.span(self) -> Span { Span { start: 0, end: @rim } }
 
 // How far a point is from the farther side of the box, across and down.
 pub fn farthest_sides(center: Point) -> Radii {

@@ -79,7 +79,7 @@ test "a line is taken to fit the box if both ends are within 0.001% of it" {
 }
 
 test "what can't be converted is refused" {
-  expect convert("<RadialGradientBrush/>", :xaml, :css) fails :unsupported("RadialGradientBrush")
+  expect convert("<ConicGradientBrush/>", :xaml, :css) fails :unsupported("ConicGradientBrush")
   expect to_css(`Opacity="0.5"`) fails :unsupported(`Opacity="0.5"`)
   expect to_css(`MappingMode="Absolute"`) fails :unsupported(`MappingMode="Absolute"`)
   expect to_css(`ColorInterpolationMode="ScRgbLinearInterpolation"`) fails :unsupported(_)
