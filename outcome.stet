@@ -30,6 +30,7 @@ pub type Loss =
   | pixels_tied_to_box
   | blend_differs
   | radii_tied_to_box
+  | ellipse_made_circle
 
 pub Loss is Shown {
   fn text(self) -> Text {
@@ -45,6 +46,7 @@ pub Loss is Shown {
       :pixels_tied_to_box => "positions in pixels only match in a box of the given size"
       :blend_differs => "the target tints a fade differently where both color and opacity change"
       :radii_tied_to_box => "the radii only match in a box of the given shape, or else a square"
+      :ellipse_made_circle => "an ellipse became the circle of the same area and center"
     }
   }
 }
@@ -63,6 +65,7 @@ pub type Problem =
   | too_many_stops(needed: Int, allowed: Int)
   | bad_radius(Text)
   | bad_ray
+  | ellipse_with_rings
   | no_direction
 
 pub Problem is Shown {
@@ -82,6 +85,8 @@ pub Problem is Shown {
       }
       :bad_radius(text) => "`{text}` isn't a radius that can be converted"
       :bad_ray => "the gradient has no radius above zero, or is out of all proportion to the box"
+      :ellipse_with_rings =>
+        "the target draws only circles, and this ellipse has a hard edge or repeats"
       :no_direction => "a radial gradient has no direction"
     }
   }

@@ -7,7 +7,9 @@ import ./dialects/color_text { is_hex_for }
 import ./dialects/css
 import ./dialects/dialect { Dialect }
 import ./dialects/flutter
-import ./dialects/limit { StopLimit, is_over_limit, stops_for, written_for }
+import ./dialects/limit {
+  StopLimit, check_shape, is_over_limit, stops_for, would_move_rings, written_for,
+}
 import ./dialects/source { Source }
 import ./dialects/xaml
 import ./gradient/direction { BoxSize, square }
@@ -38,9 +40,10 @@ export fn convert(text: Str, from: Dialect, to: Dialect, options: Options = Opti
     succeeds and is_hex_for(result.text, color, to) and result.losses == losses
   }
 
-  // A gradient that can be read is refused just when it's over the target's limit.
+  // A gradient that can be read is refused just when it's over the target's limit, or has a shape
+  // that the target can't draw.
   claim if is_gradient(text) and Gradient.read(text, from, options.box_size) returns gradient {
-    fails == is_over_limit(gradient.resolved, to, options.max_stops)
+    fails == gradient.is_refused_by(to, options.max_stops)
   }
 
   // Otherwise the text has all of its stops, and among them each hard edge that the source draws.
@@ -165,7 +168,7 @@ export fn Gradient.radial(self) -> Radial? {
 // Writes the gradient, and lists the losses of both reading and writing it.
 export fn Gradient.write(self, dialect: Dialect, max_stops: StopLimit? = none) -> Converted
     fails Problem {
-  claim fails == is_over_limit(@resolved, dialect, max_stops)
+  claim fails == @is_refused_by(dialect, max_stops)
   claim if succeeds {
     ends_with_stops(result.text, @form, written_for(@resolved, dialect), dialect)
   }
@@ -174,6 +177,7 @@ export fn Gradient.write(self, dialect: Dialect, max_stops: StopLimit? = none) -
     every loss in @reading_losses { result.losses.has(loss) }
   }
 
+  check_shape(@form, @resolved, dialect, @box_size)
   stops = stops_for(@resolved, dialect, max_stops)
   var losses = copy @reading_losses
   if dialect.blend != @blend and @depends_on_blend() { losses.push_unique(:blend_differs) }
@@ -181,11 +185,16 @@ export fn Gradient.write(self, dialect: Dialect, max_stops: StopLimit? = none) -
     (:css, _) => css.write(@form, stops, @box_size, edit losses)
     (:xaml, _) => xaml.write(@form, stops, @box_size, edit losses)
     (:android, :linear(direction)) => android.write(direction, stops, @box_size, edit losses)
-    (:flutter, :linear(direction)) => flutter.write(direction, stops, @box_size, edit losses)
-    (_, :radial(_)) => fail :unsupported("radial-gradient")
+    (:flutter, _) => flutter.write(@form, stops, @box_size, edit losses)
+    (:android, :radial(_)) => fail :unsupported("radial-gradient")
   }
 
   Converted { text, losses }
+}
+
+spec fn Gradient.is_refused_by(self, dialect: Dialect, max_stops: StopLimit?) -> Bool {
+  is_over_limit(@resolved, dialect, max_stops)
+    or would_move_rings(@form, @resolved, dialect, @box_size)
 }
 
 // Whether the text ends with just these stops, in order, each with its exact color and position.

@@ -3,6 +3,7 @@
 import ../color/color { Color }
 import ../gradient/direction { BoxSize, Direction, square }
 import ../gradient/draft { Draft, Form }
+import ../gradient/ray { Ray }
 import ../gradient/stops {
   Mark, Position, Stop, nearest_step, place, position, runs_forward, whole,
 }
@@ -64,7 +65,7 @@ fn read_radial(
   pixels = box.map(size => ray.radii.x * F64(size.width))
   ruler = Ruler { pixels, length: ray.length, end: ray.rim }
   stops = read_stops(arguments[if has_shape { 1 } else { 0 }..], ruler, edit losses)
-  Draft { form: :radial(ray), stops, is_repeating }
+  Draft { form: :radial(Ray { ..ray, unrounded: stops }), stops, is_repeating }
 }
 
 // Returns none if this argument is a stop.

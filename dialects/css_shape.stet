@@ -103,6 +103,7 @@ fn by_keyword(keyword: Str, is_circle: Bool, center: Point, box: BoxSize) -> (Ra
 
   (across, down) = (sides.x * box.ratio(), sides.y)
   (heights, sizing): (F64, Sizing) = match keyword {
+    "closest-side" if sides.x.is_near(sides.y, 1e-12) => (min(across, down), :shorter_side)
     "closest-side" => (min(across, down), :other)
     "farthest-side" => (max(across, down), :other)
     "closest-corner" => (across.hypot(down), :other)
@@ -117,8 +118,8 @@ pub fn write(ray: Ray, edit losses: List<Loss>) -> Text {
   center = "at {percent(x)} {percent(y)}"
   if ray.sizing == :farthest_corner { return "circle {center}" }
 
-  ray.note_sizing(:stretched, edit losses)
-  "ellipse {percent(ray.end().x)} {percent(ray.end().y)} {center}"
+  radii = ray.to_ellipse(edit losses)
+  "ellipse {percent(radii.x)} {percent(radii.y)} {center}"
 }
 
 fn percent(share: F64) -> Text { syntax.decimal(100.0 * share, 4) + "%" }

@@ -1,13 +1,15 @@
-// Flutter's `LinearGradient`, with a literal for each argument.
+// Flutter's `LinearGradient` and `RadialGradient`, with a literal for each argument.
 
 import ../gradient/direction { BoxSize, Direction }
+import ../gradient/draft { Form }
 import ../gradient/line { Line, Point, Spread }
+import ../gradient/ray { Radii, Ray }
 import ../gradient/stops { Mark, Position, Stop, place, position, runs_forward, whole }
 import ../outcome { Loss, Problem }
 import ./color_text
 import ./position_text { spelled_offset }
 import ./source { Source }
-import ./syntax
+import ./syntax { Fields }
 
 table Alignment | title: Str               | point: Point {
   top_left      | "Alignment.topLeft"      | Point { x: -1.0, y: -1.0 }
@@ -21,18 +23,26 @@ table Alignment | title: Str               | point: Point {
   bottom_right  | "Alignment.bottomRight"  | Point { x: 1.0, y: 1.0 }
 }
 
-pub fn read(text: Str, edit losses: List<Loss>) -> Source fails Problem {
+pub fn read(text: Str, box: BoxSize, edit losses: List<Loss>) -> Source fails Problem {
   claim if succeeds { result.is_in_order() }
 
   call = syntax.dart_call(text) else fail :bad_gradient(text)
-  if call.name != "LinearGradient" { fail :unsupported(call.name) }
+  if call.name is not "LinearGradient" | "RadialGradient" { fail :unsupported(call.name) }
 
-  var fields = syntax.Fields()
+  var fields = Fields()
   for argument in call.arguments {
     (name, value) = argument.cut(':')
     fields.add(name.trim(), (value else fail :bad_gradient(argument)).trim())
   }
 
+  if call.name == "LinearGradient" {
+    read_linear(fields, edit losses)
+  } else {
+    read_radial(fields, box, edit losses)
+  }
+}
+
+fn read_linear(fields: Fields, edit losses: List<Loss>) -> Source fails Problem {
   fields.allow_only(["begin", "end", "colors", "stops", "tileMode"])
   line = Line {
     start: read_alignment(fields.get("begin") else Alignment.left.title),
@@ -40,10 +50,23 @@ pub fn read(text: Str, edit losses: List<Loss>) -> Source fails Problem {
     slant: :anchored,
   }
 
+  (stops, spread) = read_stops(fields, edit losses)
+  :between(line, stops, spread)
+}
+
+fn read_radial(fields: Fields, box: BoxSize, edit losses: List<Loss>) -> Source fails Problem {
+  fields.allow_only(["center", "radius", "colors", "stops", "tileMode"])
+  written = fields.get("center") else Alignment.center.title
+  center = read_alignment(written) catch :bad_direction(_) { fail :bad_position(written) }
+  radii = Radii.of_shorter_side(syntax.radius(fields.get("radius") else "0.5"), box)
+  (stops, spread) = read_stops(fields, edit losses)
+  :around(Ray(center, radii, :shorter_side, spread != :pad), stops, spread)
+}
+
+fn read_stops(fields: Fields, edit losses: List<Loss>) -> (List<Stop>, Spread) fails Problem {
   colors = fields.get("colors") else fail :too_few_stops
   stops = place(read_marks(colors, fields.get("stops"), edit losses))
-  spread = read_spread(fields.get("tileMode") else "TileMode.clamp")
-  :between(line, stops, spread)
+  (stops, read_spread(fields.get("tileMode") else "TileMode.clamp"))
 }
 
 fn read_alignment(text: Str) -> Point fails Problem {
@@ -91,15 +114,29 @@ fn read_spread(text: Str) -> Spread fails Problem {
   }
 }
 
-pub fn write(direction: Direction, stops: [Stop], box: BoxSize, edit losses: List<Loss>) -> Text {
+pub fn write(form: Form, stops: [Stop], box: BoxSize, edit losses: List<Loss>) -> Text {
   claim ends_with_stops(result, stops)
 
-  line = Line.across(direction.with_slant(:anchored, box, edit losses), box)
+  start = match form {
+    :linear(direction) => open_linear(direction, box, edit losses)
+    :radial(ray) => open_radial(ray, stops, box, edit losses)
+  }
+
   colors = stops.map(stop => color_text.write(stop.color, :flutter)).join(", ")
   positions = stops.map(stop => position_text.offset(stop.at)).join(", ")
+  "{start}, colors: [{colors}], stops: [{positions}])"
+}
+
+fn open_linear(direction: Direction, box: BoxSize, edit losses: List<Loss>) -> Text {
+  line = Line.across(direction.with_slant(:anchored, box, edit losses), box)
   places = line.places_needed(box)
   (begin, end) = (write_alignment(line.start, places), write_alignment(line.end, places))
-  "LinearGradient(begin: {begin}, end: {end}, colors: [{colors}], stops: [{positions}])"
+  "LinearGradient(begin: {begin}, end: {end}"
+}
+
+fn open_radial(ray: Ray, stops: [Stop], box: BoxSize, edit losses: List<Loss>) -> Text {
+  radius = ray.to_circle(stops[stops.size - 1].color, box, edit losses)
+  "RadialGradient(center: {write_alignment(ray.center, 6)}, radius: {syntax.decimal(radius, 6)}"
 }
 
 pub spec fn ends_with_stops(text: [u8], stops: [Stop]) -> Bool {

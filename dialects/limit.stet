@@ -1,6 +1,8 @@
-// Decides whether a target has room for a gradient.
+// Decides whether a target has room for a gradient, and can draw its shape.
 
 import ../color/color { Color }
+import ../gradient/direction { BoxSize }
+import ../gradient/draft { Form }
 import ../gradient/knots { has_edge }
 import ../gradient/stops { Stop, runs_forward, whole }
 import ../outcome { Problem }
@@ -9,6 +11,29 @@ import ./dialect { Dialect }
 
 // No gradient has fewer than two stops.
 pub type StopLimit = Int where it >= 2
+
+// Flutter and Android draw only circles. A glow survives that, but an ellipse's rings would move.
+pub fn check_shape(form: Form, stops: [Stop], dialect: Dialect, box: BoxSize) fails Problem {
+  claim fails == would_move_rings(form, stops, dialect, box)
+
+  :radial(ray) = form else return
+  if dialect is :css | :xaml or ray.is_circle(box) { return }
+  if ray.is_repeating
+      or (stops.size - 1).any_below(index => is_edge(stops[index], stops[index + 1])) {
+    fail :ellipse_with_rings
+  }
+}
+
+fn is_edge(from: Stop, to: Stop) -> Bool { from.at == to.at and from.color != to.color }
+
+pub spec fn would_move_rings(form: Form, stops: [Stop], dialect: Dialect, box: BoxSize) -> Bool {
+  form is :radial(ray)
+    and dialect is :android | :flutter
+    and not ray.is_circle(box)
+    and (ray.is_repeating or any i in 1..stops.size {
+      stops[i - 1].at == stops[i].at and stops[i - 1].color != stops[i].color
+    })
+}
 
 // Returns the stops to write. None is ever left out to meet the limit.
 pub fn stops_for(stops: [Stop], dialect: Dialect, max_stops: StopLimit?) -> List<Stop>

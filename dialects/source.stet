@@ -1,7 +1,7 @@
 // Finds a gradient's stops in its text. The proofs about reading start from what's found here.
 
 import ../color/color { Color }
-import ../gradient/direction { BoxSize }
+import ../gradient/direction { BoxSize, square }
 import ../gradient/draft { Draft }
 import ../gradient/knots { has_edge }
 import ../gradient/line { Line, Spread, draws_edge }
@@ -32,7 +32,7 @@ pub fn Source.read(text: Str, dialect: Dialect, box_size: BoxSize?) -> (Source, 
     :css => :across(css.read(text, box_size, edit losses))
     :xaml => xaml.read(text, edit losses)
     :android => :across(android.read(text, edit losses))
-    :flutter => flutter.read(text, edit losses)
+    :flutter => flutter.read(text, box_size else square, edit losses)
   }
 
   (source, losses)

@@ -138,8 +138,7 @@ fn open_linear(direction: Direction, box: BoxSize, edit losses: List<Loss>) -> T
 
 // WPF fades no further than its radii, so those are where the ray ends.
 fn open_radial(ray: Ray, edit losses: List<Loss>) -> Text {
-  ray.note_sizing(:stretched, edit losses)
-  (center, radii) = (write_point(ray.center), ray.end())
+  (center, radii) = (write_point(ray.center), ray.to_ellipse(edit losses))
   "<RadialGradientBrush Center=\"{center}\" GradientOrigin=\"{center}\""
     + " RadiusX=\"{syntax.decimal(radii.x, 6)}\" RadiusY=\"{syntax.decimal(radii.y, 6)}\">"
 }

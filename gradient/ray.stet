@@ -1,21 +1,23 @@
 // A radial gradient. Its stops lie along a ray from its center, as a linear one's do along a line.
 
 import ../color/blend { Blend }
+import ../color/color { Color }
 import ../outcome { Loss, Problem }
 import ./direction { BoxSize }
 import ./draft { Draft }
 import ./line { Point, Spread, lay_out }
 import ./span { Span }
-import ./stops { Position, Stop, position, runs_forward }
+import ./stops { Position, Stop, nearest_step, position, runs_forward, whole }
 
 // In shares of the box's width and of its height.
 pub data Radii { x: F64, y: F64 }
 
 // What the radii follow as the box changes shape.
 // - stretched: each is a share of its own side, as in XAML and CSS's ellipses.
+// - shorter_side: it's a circle whose radius is a share of that side, as on Android and in Flutter.
 // - farthest_corner: it's a circle through that corner, as CSS's is by default.
 // - other: it's a circle that follows something else.
-pub type Sizing = stretched | farthest_corner | other
+pub type Sizing = stretched | shorter_side | farthest_corner | other
 
 pub data Ray {
   center: Point,
@@ -26,6 +28,8 @@ pub data Ray {
   length: F64,
   // Where the gradient's own radius falls on it.
   rim: Position,
+  // The stops on it as they were read, before any was repeated, rounded or cut off.
+  unrounded: List<Stop> = [],
 } where rim >= 0
 
 // The ray reaches the farthest corner. Without repeats it also covers the gradient's own radius.
@@ -59,7 +63,11 @@ pub fn Ray.draft(
   if stops.size < 2 { fail :too_few_stops }
 
   laid = lay_out(stops, spread, @span(), blend, edit losses)
-  Draft { form: :radial(self), stops: laid, is_repeating: spread != :pad }
+  Draft {
+    form: :radial(Ray { ..self, unrounded: laid }),
+    stops: laid,
+    is_repeating: spread != :pad,
+  }
 }
 
 pub fn Ray.span(self) -> Span { Span { start: 0, end: @rim } }
@@ -78,15 +86,42 @@ pub fn Radii.circle(radius: F64, box: BoxSize) -> Radii {
   Radii { x: radius / box.ratio(), y: radius }
 }
 
+pub fn Radii.of_shorter_side(radius: F64, box: BoxSize) -> Radii {
+  Radii.circle(radius * min(box.ratio(), 1.0), box)
+}
+
 pub fn Radii.times(self, factor: F64) -> Radii { Radii { x: @x * factor, y: @y * factor } }
 
 // The ellipse on which the ray ends.
-pub fn Ray.end(self) -> Radii { @radii.times(@length) }
+fn Ray.end(self) -> Radii { @radii.times(@length) }
 
-// Lists the loss if radii with this sizing would only match in a box of one shape.
-pub fn Ray.note_sizing(self, sizing: Sizing, edit losses: List<Loss>) {
-  // A size has a shape, so pixels say it already.
-  if sizing != @sizing and not losses.has(:pixels_tied_to_box) {
-    losses.push_unique(:radii_tied_to_box)
-  }
+// Whether its radii are within 0.01% of each other on screen.
+pub fn Ray.is_circle(self, box: BoxSize) -> Bool {
+  (across, down) = (@radii.x * box.ratio(), @radii.y)
+
+  // Rounding removes a float's noise, which would otherwise decide a tie.
+  (min(across, down) / max(across, down)).round_to(12) >= 0.9999
+}
+
+// Returns the radius of the circle with the same area as the ray's end, as a share of the box's
+// shorter side. `last` is the color that's written last.
+pub fn Ray.to_circle(self, last: Color, box: BoxSize, edit losses: List<Loss>) -> F64 {
+  if not @is_circle(box) { losses.push_unique(:ellipse_made_circle) }
+
+  // The ray ends at this box's corner, so what was left out beyond it could show in a longer box.
+  is_cut =
+    @is_repeating or @unrounded.any(stop => nearest_step(stop.at) >= whole and stop.color != last)
+  if is_cut or @sizing != :shorter_side { note_tie(edit losses) }
+  (@end().x * @end().y * box.ratio()).sqrt() / min(box.ratio(), 1.0)
+}
+
+// Returns the radii of the ray's end, for a platform that stretches them with the box.
+pub fn Ray.to_ellipse(self, edit losses: List<Loss>) -> Radii {
+  if @sizing != :stretched { note_tie(edit losses) }
+  @end()
+}
+
+fn note_tie(edit losses: List<Loss>) {
+  // Pixels tie a result to the box's size, which includes its shape.
+  if not losses.has(:pixels_tied_to_box) { losses.push_unique(:radii_tied_to_box) }
 }
