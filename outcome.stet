@@ -66,6 +66,7 @@ pub type Problem =
   | bad_radius(Text)
   | bad_ray
   | ellipse_with_rings
+  | not_halfway
   | no_direction
 
 pub Problem is Shown {
@@ -87,6 +88,7 @@ pub Problem is Shown {
       :bad_ray => "the gradient has no radius above zero, or is out of all proportion to the box"
       :ellipse_with_rings =>
         "the target draws only circles, and this ellipse has a hard edge or repeats"
+      :not_halfway => "the middle stop isn't halfway out, which is where Android draws it"
       :no_direction => "a radial gradient has no direction"
     }
   }

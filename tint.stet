@@ -49,7 +49,7 @@ export fn convert(text: Str, from: Dialect, to: Dialect, options: Options = Opti
   // Otherwise the text has all of its stops, and among them each hard edge that the source draws.
   claim if is_gradient(text) and succeeds {
     gradient = Gradient.read(text, from, options.box_size)
-    written = written_for(gradient.resolved, to)
+    written = written_for(gradient.form, gradient.resolved, to)
     (source, _) = Source.read(text.trim(), from, options.box_size)
     ends_with_stops(result.text, gradient.form, written, to)
       and is_resolved(written)
@@ -170,7 +170,7 @@ export fn Gradient.write(self, dialect: Dialect, max_stops: StopLimit? = none) -
     fails Problem {
   claim fails == @is_refused_by(dialect, max_stops)
   claim if succeeds {
-    ends_with_stops(result.text, @form, written_for(@resolved, dialect), dialect)
+    ends_with_stops(result.text, @form, written_for(@form, @resolved, dialect), dialect)
   }
 
   claim if succeeds {
@@ -178,23 +178,24 @@ export fn Gradient.write(self, dialect: Dialect, max_stops: StopLimit? = none) -
   }
 
   check_shape(@form, @resolved, dialect, @box_size)
-  stops = stops_for(@resolved, dialect, max_stops)
+  stops = stops_for(@form, @resolved, dialect, max_stops)
   var losses = copy @reading_losses
   if dialect.blend != @blend and @depends_on_blend() { losses.push_unique(:blend_differs) }
-  text = match (dialect, @form) {
-    (:css, _) => css.write(@form, stops, @box_size, edit losses)
-    (:xaml, _) => xaml.write(@form, stops, @box_size, edit losses)
-    (:android, :linear(direction)) => android.write(direction, stops, @box_size, edit losses)
-    (:flutter, _) => flutter.write(@form, stops, @box_size, edit losses)
-    (:android, :radial(_)) => fail :unsupported("radial-gradient")
+  text = match dialect {
+    :css => css.write(@form, stops, @box_size, edit losses)
+    :xaml => xaml.write(@form, stops, @box_size, edit losses)
+    :android => android.write(@form, stops, @box_size, edit losses)
+    :flutter => flutter.write(@form, stops, @box_size, edit losses)
   }
 
   Converted { text, losses }
 }
 
 spec fn Gradient.is_refused_by(self, dialect: Dialect, max_stops: StopLimit?) -> Bool {
-  is_over_limit(@resolved, dialect, max_stops)
+  is_over_limit(@form, @resolved, dialect, max_stops)
     or would_move_rings(@form, @resolved, dialect, @box_size)
+    or (dialect == :android
+      and android.is_off_halfway(@form, written_for(@form, @resolved, dialect)))
 }
 
 // Whether the text ends with just these stops, in order, each with its exact color and position.
@@ -202,7 +203,7 @@ spec fn ends_with_stops(text: [u8], form: Form, stops: [Stop], dialect: Dialect)
   match dialect {
     :css => css.ends_with_stops(text, stops)
     :xaml => xaml.ends_with_stops(text, form, stops)
-    :android => android.ends_with_stops(text, stops)
+    :android => android.ends_with_stops(text, form, stops)
     :flutter => flutter.ends_with_stops(text, stops)
   }
 }

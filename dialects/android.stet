@@ -1,46 +1,80 @@
 // The `<gradient>` of an Android shape drawable. It has a color at each end, perhaps one between
-// them, and an angle that's a multiple of 45 degrees.
+// them, and either an angle that's a multiple of 45 degrees or a circle.
 
 import ../color/color { Color }
 import ../gradient/direction { BoxSize, Direction }
-import ../gradient/draft { Draft }
+import ../gradient/draft { Draft, Form }
+import ../gradient/line { Point }
+import ../gradient/ray { Radii, Ray }
 import ../gradient/stops { Position, Stop, position, runs_forward, whole }
 import ../outcome { Loss, Problem }
 import ./color_text
 import ./position_text { spelled_offset }
+import ./source { Source }
 import ./syntax { Fields }
 import ./tags
 
 pub const max_stops = 3
 
-pub fn read(text: Str, edit losses: List<Loss>) -> Draft fails Problem {
-  claim if succeeds { runs_forward(result.stops) }
+pub fn read(text: Str, box: BoxSize, edit losses: List<Loss>) -> Source fails Problem {
+  claim if succeeds { result.is_in_order() }
 
   (gradient, inner) = tags.read(text)
   if gradient.name != "gradient" { fail :unsupported(gradient.name) }
   if inner.first() is some(element) { fail :unsupported(element.name) }
 
   fields = gradient.attributes
-  fields.allow_default("android:type", "linear")
-  fields.allow_default("android:useLevel", "false")
-  fields.allow_only([
-    "android:type", "android:useLevel", "android:angle", "android:centerX", "android:centerY",
-    "android:startColor", "android:centerColor", "android:endColor",
-  ])
+  if fields.get("android:type") is some(kind) and kind.bytes.equals_no_case_ascii("radial") {
+    return read_radial(fields, box, edit losses)
+  }
 
+  fields.allow_default("android:type", "linear")
+  check_settings(fields, [])
+  stops = read_stops(fields, is_radial: false, edit losses)
+  direction = read_angle(fields.get("android:angle") else "0")
+  :across(Draft { form: :linear(direction), stops, is_repeating: false })
+}
+
+// Android passes over a radial gradient's angle.
+fn read_radial(fields: Fields, box: BoxSize, edit losses: List<Loss>) -> Source fails Problem {
+  check_settings(fields, ["android:gradientRadius"])
+  center = Point.from_shares(
+    read_share(fields.get("android:centerX") else "0.5"),
+    read_share(fields.get("android:centerY") else "0.5"),
+  )
+
+  // Other units depend on the screen's density, or on a size that the shape declares.
+  radius = fields.get("android:gradientRadius") else fail :bad_ray
+  percent = syntax.quantity(radius, "%p") else fail :bad_radius(radius)
+  ray = Ray(center, Radii.of_shorter_side(percent / 100.0, box), :shorter_side, false)
+  :around(ray, read_stops(fields, is_radial: true, edit losses), :pad)
+}
+
+// `own` has the attributes that only this type of gradient takes.
+fn check_settings(fields: Fields, own: [Str]) fails Problem {
+  fields.allow_default("android:useLevel", "false")
+  fields.allow_only(
+    own + [
+      "android:type", "android:useLevel", "android:angle", "android:centerX", "android:centerY",
+      "android:startColor", "android:centerColor", "android:endColor",
+    ]
+  )
+}
+
+fn read_stops(fields: Fields, is_radial: Bool, edit losses: List<Loss>) -> List<Stop>
+    fails Problem {
   var stops: List<Stop> = [
     Stop { color: read_end(fields.get("android:startColor"), edit losses), at: 0 },
   ]
   if fields.get("android:centerColor") is some(color) {
     stops.push(Stop {
       color: color_text.read(color, :android, edit losses),
-      at: read_center(fields),
+      at: if is_radial { whole / 2 } else { read_center(fields) },
     })
   }
 
   stops.push(Stop { color: read_end(fields.get("android:endColor"), edit losses), at: whole })
-  direction = read_angle(fields.get("android:angle") else "0")
-  Draft { form: :linear(direction), stops, is_repeating: false }
+  stops
 }
 
 fn read_end(text: Str?, edit losses: List<Loss>) -> Color fails Problem {
@@ -61,9 +95,13 @@ fn read_center(fields: Fields) -> Position fails Problem {
 }
 
 fn read_fraction(text: Str) -> Position fails Problem {
-  percent = syntax.quantity(text, "%") else return syntax.offset_in_line(text)
-  if position(percent / 100.0) is some(at) and syntax.in_line(at) is some(inside) { return inside }
+  if position(read_share(text)) is some(at) and syntax.in_line(at) is some(inside) { return inside }
   fail :bad_position(text)
+}
+
+fn read_share(text: Str) -> F64 fails Problem {
+  if syntax.quantity(text, "%") is some(percent) { return percent / 100.0 }
+  text.to_float() else fail :bad_position(text)
 }
 
 // Android counts degrees counterclockwise from the right.
@@ -73,22 +111,40 @@ fn read_angle(text: Str) -> Direction fails Problem {
   Direction(90.0 - degrees.floor_mod(360.0), :anchored)
 }
 
-// Adds a stop at each end that lacks one, since a shape's first and last colors can't be moved.
-pub fn with_end_stops(stops: [Stop]) -> List<Stop> {
+// Adds a stop at each end that lacks one, since a shape's first and last colors can't be moved. A
+// circle needs none at the far end, since its radius ends at its last stop.
+pub fn with_end_stops(form: Form, stops: [Stop]) -> List<Stop> {
   require not stops.is_empty()
 
   var padded = copy stops
-  if stops[stops.size - 1].at < whole { padded.push(Stop { ..stops[stops.size - 1], at: whole }) }
+  if form is :linear(_) and stops[stops.size - 1].at < whole {
+    padded.push(Stop { ..stops[stops.size - 1], at: whole })
+  }
+
   if stops[0].at > 0 { padded.insert(0, Stop { ..stops[0], at: 0 }) }
   padded
 }
 
 // The stops have to be those from `with_end_stops`.
-pub fn write(direction: Direction, stops: [Stop], box: BoxSize, edit losses: List<Loss>) -> Text {
+pub fn write(form: Form, stops: [Stop], box: BoxSize, edit losses: List<Loss>) -> Text
+    fails Problem {
   proved require 2 <= stops.size <= max_stops
-  proved require stops[0].at == 0 and stops[stops.size - 1].at == whole
-  claim ends_with_stops(result, stops)
+  proved require stops[0].at == 0 and (form is :radial(_) or stops[stops.size - 1].at == whole)
+  claim fails == is_off_halfway(form, stops)
+  claim if succeeds { ends_with_stops(result, form, stops) }
 
+  match form {
+    :linear(direction) => write_linear(direction, stops, box, edit losses)
+    :radial(ray) => write_radial(ray, stops, box, edit losses)
+  }
+}
+
+fn write_linear(
+  direction: Direction,
+  stops: [Stop],
+  box: BoxSize,
+  edit losses: List<Loss>,
+) -> Text {
   eighth = direction.nearest_eighth(box)
   drawn = Direction(45.0 * F64(eighth), :anchored)
   if direction.is_tied_to_box_by(:anchored) { losses.push_unique(:slant_tied_to_box) }
@@ -104,17 +160,51 @@ pub fn write(direction: Direction, stops: [Stop], box: BoxSize, edit losses: Lis
   text + color_attribute("end", stops[stops.size - 1]) + "/>"
 }
 
+// In a small circle a step is more than 0.01% of the radius, so this goes by unrounded positions.
+fn write_radial(ray: Ray, stops: [Stop], box: BoxSize, edit losses: List<Loss>) -> Text
+    fails Problem {
+  last = stops[stops.size - 1]
+  end = ray.before_rounding(last.at)
+  if stops is [_, middle, _] and not is_halfway(ray.before_rounding(middle.at), end) {
+    fail :not_halfway
+  }
+
+  percent = 100.0 * ray.to_circle(last.color, box, edit losses) * F64(end) / F64(whole)
+  (x, y) = ray.center.shares()
+  var text = "<gradient android:type=\"radial\" android:centerX=\"{syntax.decimal(x, 6)}\""
+  text.add(" android:centerY=\"{syntax.decimal(y, 6)}\"")
+  text.add(" android:gradientRadius=\"{syntax.decimal(percent, 6)}%p\"")
+  text.add(color_attribute("start", stops[0]))
+  if stops is [_, middle, _] { text.add(color_attribute("center", middle)) }
+  text + color_attribute("end", last) + "/>"
+}
+
+// That's to 0.01% of `end`. Each of the two was read to the nearest position, which adds up to 2.
+fn is_halfway(at: Position, end: Position) -> Bool { (2 * at - end).abs() <= end / 5000 + 2 }
+
+// Whether a circle's middle stop is further from halfway out than 0.01% of its radius.
+pub spec fn is_off_halfway(form: Form, stops: [Stop]) -> Bool {
+  :radial(ray) = form else return false
+  if stops.size != 3 { return false }
+
+  (middle, end) = (ray.before_rounding(stops[1].at), ray.before_rounding(stops[2].at))
+  10_000 * ((2 * middle - end).abs() - 2) > 2 * end
+}
+
 fn color_attribute(place: Str, stop: Stop) -> Text {
   " android:{place}Color=\"{color_text.write(stop.color, :android)}\""
 }
 
-// The first and the last stop have no position in the text, so they have to be at the ends.
-pub spec fn ends_with_stops(text: [u8], stops: [Stop]) -> Bool {
+// The first and the last stop have no position in the text, so they have to be at the ends. A
+// circle ends at its last stop, and its middle one has no position either.
+pub spec fn ends_with_stops(text: [u8], form: Form, stops: [Stop]) -> Bool {
   if stops.size is not 2 | 3 { return false }
 
   (start, center, end) = (stops[0], stops[1], stops[stops.size - 1])
   middle = if stops.size == 2 {
     "".bytes
+  } else if form is :radial(_) {
+    spelled_color(" android:centerColor", center)
   } else {
     spelled_color(" android:centerColor", center)
       + " android:centerX=\""
@@ -123,7 +213,7 @@ pub spec fn ends_with_stops(text: [u8], stops: [Stop]) -> Bool {
   }
 
   start.at == 0
-    and end.at == whole
+    and (form is :radial(_) or end.at == whole)
     and text.ends_with(
       spelled_color(" android:startColor", start)
         + middle

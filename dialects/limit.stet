@@ -36,16 +36,16 @@ pub spec fn would_move_rings(form: Form, stops: [Stop], dialect: Dialect, box: B
 }
 
 // Returns the stops to write. None is ever left out to meet the limit.
-pub fn stops_for(stops: [Stop], dialect: Dialect, max_stops: StopLimit?) -> List<Stop>
+pub fn stops_for(form: Form, stops: [Stop], dialect: Dialect, max_stops: StopLimit?) -> List<Stop>
     fails Problem {
   require not stops.is_empty()
   proved require runs_forward(stops)
-  claim fails == is_over_limit(stops, dialect, max_stops)
+  claim fails == is_over_limit(form, stops, dialect, max_stops)
   claim if succeeds {
-    result.size == needed_by(stops, dialect) and runs_forward(result)
+    result.size == needed_by(form, stops, dialect) and runs_forward(result)
   }
 
-  claim if succeeds { result == written_for(stops, dialect) }
+  claim if succeeds { result == written_for(form, stops, dialect) }
   claim if succeeds {
     every stop in stops { result.has(stop) }
   }
@@ -56,7 +56,7 @@ pub fn stops_for(stops: [Stop], dialect: Dialect, max_stops: StopLimit?) -> List
     }
   }
 
-  needed = if dialect == :android { android.with_end_stops(stops) } else { copy stops }
+  needed = if dialect == :android { android.with_end_stops(form, stops) } else { copy stops }
   limit = if dialect == :android {
     min(max_stops else android.max_stops, android.max_stops)
   } else {
@@ -67,23 +67,33 @@ pub fn stops_for(stops: [Stop], dialect: Dialect, max_stops: StopLimit?) -> List
   needed
 }
 
-pub spec fn is_over_limit(stops: [Stop], dialect: Dialect, max_stops: StopLimit?) -> Bool {
-  needed = needed_by(stops, dialect)
+pub spec fn is_over_limit(
+  form: Form,
+  stops: [Stop],
+  dialect: Dialect,
+  max_stops: StopLimit?,
+) -> Bool {
+  needed = needed_by(form, stops, dialect)
   (dialect == :android and needed > 3) or (max_stops is some(allowed) and needed > allowed)
 }
 
 // The stops themselves, and on Android a copy of the first or the last at an end that has none.
-pub spec fn written_for(stops: [Stop], dialect: Dialect) -> [Stop] {
+// A circle ends at its last stop.
+pub spec fn written_for(form: Form, stops: [Stop], dialect: Dialect) -> [Stop] {
   if dialect != :android or stops.size == 0 { return stops }
 
   (first, last) = (stops[0], stops[stops.size - 1])
   padded = if first.at > 0 { [Stop { color: first.color, at: 0 }] + stops } else { stops }
-  if last.at < whole { padded + [Stop { color: last.color, at: whole }] } else { padded }
+  if form is :linear(_) and last.at < whole {
+    padded + [Stop { color: last.color, at: whole }]
+  } else {
+    padded
+  }
 }
 
-pub spec fn needed_by(stops: [Stop], dialect: Dialect) -> Int {
+pub spec fn needed_by(form: Form, stops: [Stop], dialect: Dialect) -> Int {
   if dialect != :android or stops.size == 0 { return stops.size }
   stops.size
     + (if stops[0].at > 0 { 1 } else { 0 })
-    + (if stops[stops.size - 1].at < whole { 1 } else { 0 })
+    + (if form is :linear(_) and stops[stops.size - 1].at < whole { 1 } else { 0 })
 }

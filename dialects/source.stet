@@ -31,7 +31,7 @@ pub fn Source.read(text: Str, dialect: Dialect, box_size: BoxSize?) -> (Source, 
   source: Source = match dialect {
     :css => :across(css.read(text, box_size, edit losses))
     :xaml => xaml.read(text, edit losses)
-    :android => :across(android.read(text, edit losses))
+    :android => android.read(text, box_size else square, edit losses)
     :flutter => flutter.read(text, box_size else square, edit losses)
   }
 

@@ -95,6 +95,11 @@ pub fn Radii.times(self, factor: F64) -> Radii { Radii { x: @x * factor, y: @y *
 // The ellipse on which the ray ends.
 fn Ray.end(self) -> Radii { @radii.times(@length) }
 
+// Where the stop that was rounded to this step was read to be. A stop that was added is just there.
+pub fn Ray.before_rounding(self, at: Position) -> Position {
+  @unrounded.first_where(stop => nearest_step(stop.at) == at)?.at else at
+}
+
 // Whether its radii are within 0.01% of each other on screen.
 pub fn Ray.is_circle(self, box: BoxSize) -> Bool {
   (across, down) = (@radii.x * box.ratio(), @radii.y)

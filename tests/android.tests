@@ -122,7 +122,8 @@ test "centerX counts unless it's a half as a 32-bit float" {
 }
 
 test "what can't be converted is refused" {
-  expect to_css(`android:type="radial"`) fails :unsupported(`android:type="radial"`)
+  expect to_css(`android:type="sweep"`) fails :unsupported(`android:type="sweep"`)
+  expect to_css(`android:gradientRadius="50%p"`) fails :unsupported("android:gradientRadius")
   expect to_css(`android:useLevel="true"`) fails :unsupported(`android:useLevel="true"`)
   expect to_css(`android:startX="4"`) fails :unsupported("android:startX")
   expect to_css(`android:angle="30"`) fails :bad_direction("30")

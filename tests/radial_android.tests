@@ -1,0 +1,105 @@
+import ../dialects/dialect { Dialect }
+import ../gradient/direction { BoxSize }
+import ../outcome { Converted }
+import ../tint { Options, convert }
+
+const two_colors = `android:startColor="#ff0000" android:endColor="#0000ff"`
+
+const three_colors =
+  `android:startColor="#ff0000" android:centerColor="#ffffff" android:endColor="#0000ff"`
+
+const card = Options { box_size: BoxSize { width: 400, height: 100 } }
+const button = Options { box_size: BoxSize { width: 360, height: 48 } }
+
+fn from_css(arguments: Str, options: Options = card) -> Converted {
+  convert("radial-gradient({arguments})", :css, :android, options)
+}
+
+fn from_android(attributes: Str, to: Dialect = :flutter) -> Converted {
+  convert("<gradient android:type=\"radial\" {attributes}/>", :android, to, button)
+}
+
+fn circle(x: Str, radius: Str, colors: Str) -> Text {
+  "<gradient android:type=\"radial\" android:centerX=\"{x}\" android:centerY=\"0.5\" "
+    + "android:gradientRadius=\"{radius}\" {colors}/>"
+}
+
+test "a circle's middle stop has to be halfway out" {
+  expect from_css("circle closest-side at 25% 50%, red, white, blue")
+    == Converted { text: circle("0.25", "50%p", three_colors), losses: [:radii_tied_to_box] }
+  expect from_css("circle closest-side at 25% 50%, red, white 30%, blue") fails :not_halfway
+}
+
+test "halfway is to 0.01% of the radius, however small the circle" {
+  size = each("900px", "50px", "1px", "0.013px")
+  expect from_css("{size}, red, white {each("49.99%", "50%", "50.01%")}, blue") succeeds
+  expect from_css("{size}, red, white {each("49.9899%", "50.0101%")}, blue") fails :not_halfway
+}
+
+test "the radius ends at the last stop, and a stop is added at the center" {
+  expect from_css("100px, red 40%, blue 80%").text
+    == circle("0.5", "80%p", three_colors.replace("#ffffff", "#ff0000"))
+  expect from_css("100px, red, blue 150%, blue 200%").text == circle("0.5", "150%p", two_colors)
+}
+
+test "more than three stops are refused, counting the center" {
+  expect from_css("circle, red 20%, white 50%, blue") fails :too_many_stops(4, 3)
+  expect from_css("circle, red 50%, blue", Options { max_stops: 2 }) fails :too_many_stops(3, 2)
+}
+
+test "a ring's hard edge is refused, and not softened" {
+  expect from_css("circle, red {each("50%", "0.0001%")}, blue 0") fails :not_halfway
+  expect from_css("circle, lime, red 50%, blue 0") fails :not_halfway
+  expect from_css("circle, red 50%, blue 0, lime") fails :too_many_stops(4, 3)
+}
+
+test "an ellipse becomes the circle of the same area, unless it has rings" {
+  expect from_css("closest-side, red, blue") == Converted {
+    text: circle("0.5", "100%p", two_colors),
+    losses: [:ellipse_made_circle, :radii_tied_to_box],
+  }
+
+  expect from_css("closest-side, red 50%, blue 50%") fails :ellipse_with_rings
+  expect convert(
+    "repeating-radial-gradient(red, blue 9%)",
+    :css,
+    :android,
+    card,
+  ) fails :ellipse_with_rings
+}
+
+test "the center color is halfway out, wherever the center is" {
+  // The farthest corner is 288.9983 pixels away, so white is at 24 and blue at 48.
+  expect from_android(`android:centerX="0.2" android:gradientRadius="100%p" ` + three_colors)
+    == Converted {
+      text: "RadialGradient(center: Alignment(-0.6, 0), radius: 6.020797, colors: [Color(0xffff0000), "
+        + "Color(0xffffffff), Color(0xff0000ff)], stops: [0, 0.083045, 0.166091])",
+      losses: [],
+    }
+}
+
+test "a circle of any size comes back as it was written" {
+  text = circle(each("-3", "0.2", "1.5"), each("0.01%p", "33.3%p", "50%p", "9000%p"), three_colors)
+  expect convert(text, :android, :android, button) == Converted { text, losses: [] }
+}
+
+test "the center may be a percentage, and the angle changes nothing" {
+  attributes =
+    `android:centerX="-20%" android:angle="30" android:gradientRadius="9%p" ` + two_colors
+  expect from_android(attributes, :android).text == circle("-0.2", "9%p", two_colors)
+}
+
+test "only a radius above zero in %p is read" {
+  radius = each("24dp", "24", "50%", "@dimen/glow")
+  expect from_android("android:gradientRadius='{radius}'") fails :bad_radius(_)
+  expect from_android(
+    each("", "android:gradientRadius='0%p'", "android:gradientRadius='-5%p'")
+  ) fails :bad_ray
+}
+
+test "what else can't be converted is refused" {
+  expect from_android("android:gradientRadius='5%p' android:centerY='4dp'") fails :bad_position(
+    "4dp"
+  )
+  expect from_android("android:gradientRadius='5%p' android:useLevel='true'") fails :unsupported(_)
+}
