@@ -4,12 +4,12 @@ import ../dialects/dialect { Dialect }
 import ../gradient/direction { BoxSize }
 import ../outcome { Stop }
 import ../tint { Gradient }
-import ./samples { Stroke }
+import ./samples { Glow, Stroke }
 import ./screen { Beyond, Picture, Shade }
 
 type Side = Int where 40 <= it <= 400
 
-// It's at millionths of the way from the box's first corner to its last.
+// It's at millionths of the way from the box's first corner to its last, or along the ray.
 data Edge { at: F64, before: Shade, after: Shade }
 
 fn is_near(shade: Shade, other: Shade, tolerance: F64) -> Bool {
@@ -83,6 +83,29 @@ test "a line's hard edges are where its platform draws them" (
       expect Gradient.read(stroke.text(dialect), dialect, box) fails :bad_line
     }
   }
+}
+
+test "a ring's hard edges are where its platform draws them" (
+  glow: Glow,
+  stroke: Stroke,
+  width: Side,
+  height: Side,
+) {
+  box = BoxSize { width, height }
+  _ = expect_same_edges(glow.in_xaml(stroke), :xaml, box)
+  _ = expect_same_edges(glow.in_flutter(stroke), :flutter, box)
+}
+
+test "rings of a few pixels are in place in every repeat" (
+  width: Wide,
+  start: Start,
+  stripes: (Stripe, Stripe),
+) {
+  pixels = [start, start + stripes.0, start + stripes.0 + stripes.1].map(at => "{at}px")
+  stops = "#ff0000 {pixels[0]} {pixels[1]}, #0000ff {pixels[1]} {pixels[2]}"
+  shape = each("circle closest-side", "ellipse farthest-corner")
+  text = "repeating-radial-gradient({shape} at 30% 70%, {stops})"
+  _ = expect_same_edges(text, :css, BoxSize { width, height: 48 })
 }
 
 test "an edge is kept before, on, inside and after a line's ends, however the line spreads" {
@@ -163,6 +186,26 @@ test "a line between any two numbers is read or refused, in any box" (
     gradient = Gradient.read(text, from, box) catch :bad_line { continue }
     for to in [Dialect.css, :xaml, :flutter] {
       expect Gradient.read(gradient.write(to).text, to, box).stops() == gradient.stops()
+    }
+  }
+}
+
+test "a radial gradient of any numbers is read or refused, and written, in any box" (
+  numbers: [F64; 4],
+  box: BoxSize,
+) {
+  if numbers.any(number => not number.is_finite()) { return }
+
+  [x, y, across, down] = numbers
+  brush = "<RadialGradientBrush Center='{x},{y}' GradientOrigin='{x},{y}' RadiusX='{across}' RadiusY='{down}'>"
+    + "<GradientStop Color='Red'/><GradientStop Color='Blue' Offset='1'/></RadialGradientBrush>"
+  call = "RadialGradient(center: Alignment({x}, {y}), radius: {across}, colors: [Colors.black, Colors.white])"
+  css = "radial-gradient(circle closest-corner at {x}px {y}%, red, blue)"
+  for (text, from) in [(brush, Dialect.xaml), (call, Dialect.flutter), (css, Dialect.css)] {
+    gradient = Gradient.read(text, from, box) catch :bad_ray { continue }
+    for to in Dialect.all {
+      written = gradient.write(to).text
+      expect not written.contains("inf") and not written.contains("NaN")
     }
   }
 }

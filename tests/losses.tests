@@ -5,8 +5,8 @@ import ../dialects/dialect { Dialect }
 import ../gradient/direction { BoxSize }
 import ../outcome { Converted, Loss }
 import ../tint { Gradient, Options, convert, read_color, write_color }
-import ./samples { Css, CssStop, Heading, Paint, Shape, Stroke }
-import ./screen { Picture, light, shade_of }
+import ./samples { Css, CssStop, Glow, Heading, Paint, Shape, Stroke }
+import ./screen { Picture, corners, light, shade_of }
 
 type Side = Int where 40 <= it <= 400
 
@@ -24,8 +24,8 @@ fn Boxes.new(sides: [Side; 4]) -> Boxes {
 // one by up to 0.00009.
 const slack = 0.0001
 
-// Places on the diagonal that the fade runs along, just to each side of every stop and between
-// them, and then a grid over the whole box.
+// Places on the diagonal or the ray that the fade runs along, just to each side of every stop and
+// between them, and then a grid over the whole box.
 fn probes(picture: Picture) -> List<(F64, F64)> {
   (low, high) = picture.range()
   breaks = picture.breaks().map(share => (share - low) / (high - low))
@@ -34,20 +34,50 @@ fn probes(picture: Picture) -> List<(F64, F64)> {
     (from, to) = (breaks[index - 1], breaks[index])
     for part in [from + 2.0 * slack, (2.0 * from + to) / 3.0, to - 2.0 * slack] {
       if not slack < part < 1.0 - slack { continue }
+      if picture.rings is not none {
+        places.extend(on_ring(picture, low + part * (high - low)))
+        continue
+      }
+
       x = if picture.across < 0.0 { 1.0 - part } else { part }
       places.push((x, if picture.down < 0.0 { 1.0 - part } else { part }))
     }
   }
 
   for x in [0.001, 0.37, 0.999] { places.extend([(x, 0.001), (x, 0.61), (x, 0.999)]) }
+  if picture.rings is not none { places.extend(corners) }
   places
+}
+
+// The places in the box that have this share, on the way from the center to each corner.
+fn on_ring(picture: Picture, share: F64) -> List<(F64, F64)> {
+  center = picture.rings else panic("it's radial")
+  places = corners.map(((x, y)) => {
+    part = (share - picture.origin) / (picture.share_at((x, y)) - picture.origin)
+    (center.x + part * (x - center.x), center.y + part * (y - center.y))
+  })
+
+  places.filter(((x, y)) => 0.0 <= x <= 1.0 and 0.0 <= y <= 1.0)
+}
+
+// The circle of the same area and center.
+fn as_circle(picture: Picture, box: BoxSize) -> Picture {
+  (width, height) = (F64(box.width), F64(box.height))
+  per_pixel = (picture.across / width * picture.down / height).sqrt()
+  Picture { ..picture, across: per_pixel * width, down: per_pixel * height }
 }
 
 fn expect_same_picture(source: Picture, written: Picture, tolerance: F64) {
   (low, high) = source.range()
   (reach, breaks) = (slack * (high - low), source.breaks())
   for place in probes(source) + probes(written) {
-    share = source.share_at(place)
+    // Only an ellipse that became a circle shows more than its ray, and keeps its last color there.
+    share = if source.rings is none {
+      source.share_at(place)
+    } else {
+      min(source.share_at(place), high)
+    }
+
     var nearby: List<F64> = [share - reach, share + reach]
     for at in breaks[breaks.partition_point(at => at < share - reach)..] {
       if at > share + reach { break }
@@ -70,9 +100,12 @@ fn expect_only_listed_losses(text: Str, from: Dialect, to: Dialect, boxes: Boxes
   // A color can be rounded twice, at a hint or a line's end and then at the box's, and each time
   // both its channels and its opacity move by up to half a level.
   tolerance = if losses.has(:color_rounded) { 2.0 } else { 0.001 }
-  is_tied = losses.has(:slant_tied_to_box) or losses.has(:pixels_tied_to_box)
+  is_tied = losses.has(:slant_tied_to_box)
+    or losses.has(:pixels_tied_to_box)
+    or losses.has(:radii_tied_to_box)
   for box in [boxes.given, if is_tied { boxes.given } else { boxes.other }] {
-    source = Picture.of(text, from, box)
+    var source = Picture.of(text, from, box)
+    if losses.has(:ellipse_made_circle) { source = as_circle(source, box) }
     var picture = Picture.of(written, to, box)
     if losses.has(:blend_differs) { picture.is_premultiplied = source.is_premultiplied }
     expect_same_picture(source, picture, tolerance)
@@ -118,6 +151,102 @@ test "a line between two points draws the same, apart from its losses" (
 test "a shape from Android draws the same, apart from its losses" (shape: Shape, sides: [Side; 4]) {
   boxes = Boxes(sides)
   expect_faithful_everywhere(shape.text(), :android, boxes)
+}
+
+// Says from the model's radii, and the stops that were read, just which targets have to refuse.
+fn expect_radial_faithful_everywhere(text: Str, from: Dialect, boxes: Boxes) {
+  picture = Picture.of(text, from, boxes.given)
+  ratio = picture.across / F64(boxes.given.width) / (picture.down / F64(boxes.given.height))
+  is_ellipse = min(ratio, 1.0 / ratio) < 0.9999
+  at = Gradient.read(text, from, boxes.given).stops().map(stop => stop.at)
+  has_rings = picture.beyond != :padded or Set.of(at).size < at.size
+  outer = at.filter(position => position > 0)
+  for to in Dialect.all {
+    is_squeezed = is_ellipse and to is :android | :flutter
+    if is_squeezed and has_rings {
+      expect expect_only_listed_losses(text, from, to, boxes) fails :ellipse_with_rings
+    } else if to == :android and outer.size > 2 {
+      expect expect_only_listed_losses(text, from, to, boxes) fails :too_many_stops(_, 3)
+    } else if to == :android and outer is [middle, end] and 5000 * (2 * middle - end).abs() > end {
+      expect expect_only_listed_losses(text, from, to, boxes) fails :not_halfway
+    } else {
+      expect expect_only_listed_losses(text, from, to, boxes).has(:ellipse_made_circle)
+        == is_squeezed
+    }
+  }
+}
+
+test "a radial gradient from CSS draws the same, apart from its losses" (
+  glow: Glow,
+  css: Css,
+  sides: [Side; 4],
+) {
+  boxes = Boxes(sides)
+  plain = Picture.of(glow.in_css(Css { ..css, is_repeating: false }), :css, boxes.given)
+  if not (plain.across.is_finite() and plain.down.is_finite()) {
+    expect Gradient.read(glow.in_css(css), :css, boxes.given) fails :bad_ray
+  } else if css.is_repeating and plain.pins[plain.pins.size - 1].at < 1e-9 {
+    expect Gradient.read(glow.in_css(css), :css, boxes.given) fails :empty_repeat
+  } else {
+    expect_radial_faithful_everywhere(glow.in_css(css), :css, boxes)
+  }
+}
+
+test "a radial gradient from the others draws the same, apart from its losses" (
+  glow: Glow,
+  stroke: Stroke,
+  shape: Shape,
+  sides: [Side; 4],
+) {
+  expect_radial_faithful_everywhere(glow.in_xaml(stroke), :xaml, Boxes(sides))
+  expect_radial_faithful_everywhere(glow.in_flutter(stroke), :flutter, Boxes(sides))
+  expect_radial_faithful_everywhere(glow.on_android(shape), :android, Boxes(sides))
+}
+
+test "a radial gradient is drawn the same in a box as thin as 3000 by 1" (
+  glow: Glow,
+  stroke: Stroke,
+) {
+  box = each(BoxSize { width: 3000, height: 1 }, BoxSize { width: 1, height: 3000 })
+  padded = Stroke { ..stroke, beyond: :padded }
+  boxes = Boxes { given: box, other: box }
+  for to in [Dialect.css, :xaml, :flutter] {
+    _ = expect_only_listed_losses(glow.in_flutter(padded), :flutter, to, boxes)
+  }
+
+  expect_radial_faithful_everywhere(glow.in_xaml(stroke), :xaml, boxes)
+}
+
+test "a relative ellipse and a circle lose nothing between the platforms that have them" (
+  glow: Glow,
+  sides: [Side; 4],
+) {
+  shape = Shape { eighth: 0, start: :red, center: (:teal, 0), end: :red }
+  stroke = Stroke {
+    ends: [0; 4],
+    stops: [(:red, 0), (:teal, 4)],
+    beyond: :padded,
+    is_spaced_evenly: false,
+  }
+
+  options = Options { box_size: Boxes(sides).given }
+  for (text, from, to) in [
+    (glow.in_xaml(stroke), Dialect.xaml, Dialect.css),
+    (glow.on_android(shape), Dialect.android, Dialect.flutter),
+  ] {
+    there = convert(text, from, to, options)
+    expect there.losses.is_empty() and convert(there.text, to, from, options).losses.is_empty()
+  }
+}
+
+test "a stop beyond 100% that shows in a corner is kept" {
+  text = "radial-gradient(ellipse closest-side at 50% 50%, #ff0000 120%, #0000ff 120%)"
+  boxes = Boxes([200, 200, 400, 40])
+  for to in [Dialect.css, :xaml, :flutter] {
+    expect not expect_only_listed_losses(text, :css, to, boxes).has(:cropped)
+  }
+
+  expect expect_only_listed_losses(text, :css, :android, boxes) fails :not_halfway
 }
 
 // In hundred-millionths, which is about the noise in a design tool's 32-bit floats.

@@ -100,3 +100,61 @@ pub fn Shape.text(self) -> Text {
 
   text + " android:endColor=\"{@end.text(:android)}\"/>"
 }
+
+pub type Eighths = Int where 1 <= it <= 12
+pub type Extent = closest_side | closest_corner | farthest_side | farthest_corner | given
+
+// The geometry of a radial gradient, which takes its stops from one of the linear ones above.
+// The center is in quarters of the box and the radii in eighths. CSS may have pixels for either.
+pub data Glow {
+  center: [Quarters; 2],
+  radii: [Eighths; 2],
+  extent: Extent,
+  is_circle: Bool,
+  is_placed_in_pixels: Bool,
+}
+
+pub fn Glow.in_css(self, css: Css) -> Text {
+  size = match (@extent, @is_circle) {
+    (:given, true) => "{17 * @radii[0]}px"
+    (:given, false) => "{F64(@radii[0]) * 12.5}% {F64(@radii[1]) * 12.5}%"
+    else => @extent.name.replace("_", "-")
+  }
+
+  at = @center.map(quarters => if @is_placed_in_pixels {
+    "{31 * quarters}px"
+  } else {
+    "{25 * quarters}%"
+  })
+
+  shape = "{if @is_circle { "circle" } else { "ellipse" }} {size} at {at[0]} {at[1]}"
+  Css { ..css, heading: :angle(0) }.text()
+    .replace("linear-gradient(0deg", "radial-gradient({shape}")
+}
+
+pub fn Glow.in_xaml(self, stroke: Stroke) -> Text {
+  center = "{F64(@center[0]) / 4.0},{F64(@center[1]) / 4.0}"
+  shape = "Center=\"{center}\" GradientOrigin=\"{center}\" "
+    + "RadiusX=\"{F64(@radii[0]) / 8.0}\" RadiusY=\"{F64(@radii[1]) / 8.0}\""
+  linear = Stroke { ..stroke, ends: [0; 4] }.text(:xaml)
+  linear.replace(`StartPoint="0,0" EndPoint="0,0"`, shape).replace("Linear", "Radial")
+}
+
+pub fn Glow.in_flutter(self, stroke: Stroke) -> Text {
+  at = @center.map(quarters => F64(quarters) / 2.0 - 1.0)
+  shape = "RadialGradient(center: Alignment({at[0]}, {at[1]}), radius: {F64(@radii[0]) / 8.0}"
+  linear = Stroke { ..stroke, ends: [2; 4] }.text(:flutter)
+  linear.replace("LinearGradient(begin: Alignment(0, 0), end: Alignment(0, 0)", shape)
+}
+
+pub fn Glow.on_android(self, shape: Shape) -> Text {
+  var text = "<gradient android:type=\"radial\" android:centerX=\"{F64(@center[0]) / 4.0}\""
+  text.add(" android:centerY=\"{F64(@center[1]) / 4.0}\"")
+  text.add(" android:gradientRadius=\"{F64(@radii[0]) * 12.5}%p\"")
+  text.add(" android:startColor=\"{shape.start.text(:android)}\"")
+  if shape.center is some((paint, _)) {
+    text.add(" android:centerColor=\"{paint.text(:android)}\"")
+  }
+
+  text + " android:endColor=\"{shape.end.text(:android)}\"/>"
+}

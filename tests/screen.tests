@@ -22,7 +22,12 @@ pub data Picture {
   pins: List<Pin>,
   beyond: Beyond,
   is_premultiplied: Bool = false,
+  rings: Rings? = none,
 }
+
+// In a radial gradient the share is `origin` at this center, and grows with the distance from it:
+// by `across` in one width, and by `down` in one height. `ray` is how much it grows in all.
+pub data Rings { x: F64, y: F64, ray: F64 }
 
 pub fn Picture.of(text: Str, dialect: Dialect, box: BoxSize) -> Picture {
   match dialect {
@@ -35,11 +40,16 @@ pub fn Picture.of(text: Str, dialect: Dialect, box: BoxSize) -> Picture {
 
 // A place is in shares of the box's width and height.
 pub fn Picture.share_at(self, place: (F64, F64)) -> F64 {
+  if @rings is some(center) {
+    return @origin + ((place.0 - center.x) * @across).hypot((place.1 - center.y) * @down)
+  }
+
   @origin + place.0 * @across + place.1 * @down
 }
 
-// The shares of the line at the box's first corner and at its last.
+// The shares of the line at the box's first corner and at its last, or at the ends of the ray.
 pub fn Picture.range(self) -> (F64, F64) {
+  if @rings is some(rings) { return (@origin, @origin + rings.ray) }
   (@origin + min(@across, 0.0) + min(@down, 0.0), @origin + max(@across, 0.0) + max(@down, 0.0))
 }
 
@@ -53,7 +63,9 @@ pub fn Picture.breaks(self) -> List<F64> {
       shares.extend([start + pin.at, start + 1.0 - pin.at])
     }
 
-    start += 1.0
+    // A ray may be thousands of radii long, and nothing changes out there unless it repeats.
+    is_past_stops = @rings is not none and @beyond == :padded and start >= 1.0
+    start = if is_past_stops { max(start + 1.0, high.ceil()) } else { start + 1.0 }
   }
 
   shares = shares.map(share => share.round_to(10)).sorted_by(share => share)
@@ -110,16 +122,50 @@ fn between(ends: [F64], size: (F64, F64), take pins: List<Pin>, beyond: Beyond) 
   Picture { origin: -ends[0] * across - ends[1] * down, across, down, pins, beyond }
 }
 
+pub const corners = [(0.0, 0.0), (1.0, 0.0), (0.0, 1.0), (1.0, 1.0)]
+
+// The center and the radii are shares of the box.
+fn around(center: [F64], radii: (F64, F64), take pins: List<Pin>, beyond: Beyond) -> Picture {
+  (across, down) = (1.0 / radii.0, 1.0 / radii.1)
+  var ray = if beyond == :padded { 1.0 } else { 0.0 }
+  for (x, y) in corners {
+    ray = max(ray, ((x - center[0]) * across).hypot((y - center[1]) * down))
+  }
+
+  Picture {
+    origin: 0.0,
+    across,
+    down,
+    pins,
+    beyond,
+    rings: Rings { x: center[0], y: center[1], ray },
+  }
+}
+
+// The radii of a circle that's measured by the box's shorter side.
+fn by_shorter_side(share: F64, box: BoxSize) -> (F64, F64) {
+  pixels = share * F64(min(box.width, box.height))
+  (pixels / F64(box.width), pixels / F64(box.height))
+}
+
 // CSS's line goes through the center, and is just long enough to reach the corners. The model's
 // runs from the first stop to the last, since that's the part that repeats.
 fn from_css(text: Str, box: BoxSize) -> Picture {
   arguments = text.cut('(').1?.trim_suffix(")").split_text(", ").list() else panic("not a call")
   (width, height) = (F64(box.width), F64(box.height))
-  (x, y) = css_heading(arguments[0], width, height)
-  length = (x * width).abs() + (y * height).abs()
-  pins = css_pins(arguments[1..], length)
-
   beyond = beyond_of(text)
+  plain = if text.contains("radial") {
+    (center, radii) = css_ellipse(arguments[0], width, height)
+    around(center, radii, css_pins(arguments[1..], radii.0 * width), beyond)
+  } else {
+    (x, y) = css_heading(arguments[0], width, height)
+    length = (x * width).abs() + (y * height).abs()
+    (across, down) = (x * width / length, y * height / length)
+    pins = css_pins(arguments[1..], length)
+    Picture { origin: 0.5 - across / 2.0 - down / 2.0, across, down, pins, beyond }
+  }
+
+  pins = plain.pins
   start = pins[0].at
   size = if beyond == :padded {
     max(pins[pins.size - 1].at - start, 1.0)
@@ -127,11 +173,11 @@ fn from_css(text: Str, box: BoxSize) -> Picture {
     pins[pins.size - 1].at - start
   }
 
-  (across, down) = (x * width / length, y * height / length)
   Picture {
-    origin: (0.5 - across / 2.0 - down / 2.0 - start) / size,
-    across: across / size,
-    down: down / size,
+    origin: (plain.origin - start) / size,
+    across: plain.across / size,
+    down: plain.down / size,
+    rings: plain.rings.map(rings => Rings { ..rings, ray: rings.ray / size }),
     pins: pins.map(pin => Pin {
       ..pin,
       at: (pin.at - start) / size,
@@ -139,6 +185,35 @@ fn from_css(text: Str, box: BoxSize) -> Picture {
     }),
     beyond,
   }
+}
+
+// Reads `shape size at x y`, and returns the center and the radii as shares of the box.
+fn css_ellipse(text: Str, width: F64, height: F64) -> (List<F64>, (F64, F64)) {
+  words = text.words().list()
+  center: List<F64> = [
+    css_share(words[words.size - 2], width),
+    css_share(words[words.size - 1], height),
+  ]
+  (size, is_circle) = (words[1..words.size - 3], words[0] == "circle")
+  if size.size > 0 and not size[0].contains("est-") {
+    return (center, (css_share(size[0], width), css_share(size[size.size - 1], height)))
+  }
+
+  // The pixels across and down to the closest or the farthest corner, where those sides meet.
+  keyword = size.first() else "farthest-corner"
+  offsets = corners
+    .map(((x, y)) => (((x - center[0]) * width).abs(), ((y - center[1]) * height).abs()))
+    .sorted_by(((x, y)) => x.hypot(y))
+  is_closest = keyword.starts_with("closest")
+  (x, y) = offsets[if is_closest { 0 } else { 3 }]
+  pixels = match (is_circle, keyword.ends_with("side")) {
+    (true, true) => if is_closest { (min(x, y), min(x, y)) } else { (max(x, y), max(x, y)) }
+    (true, false) => (x.hypot(y), x.hypot(y))
+    (false, true) => (x, y)
+    (false, false) => (x.hypot(x), y.hypot(y))
+  }
+
+  (center, (pixels.0 / width, pixels.1 / height))
 }
 
 // A unit vector on screen. Toward a corner, it's at right angles to the other diagonal.
@@ -185,15 +260,22 @@ fn css_share(position: Str, length: F64) -> F64 {
 // Android draws in pixels, from a side or a corner to the opposite one. Its angles go
 // counterclockwise from the right.
 fn from_android(text: Str, box: BoxSize) -> Picture {
-  angle = number(attribute(text, "android:angle")).to_radians()
-  (x, y) = (angle.cos().round() / 2.0, -angle.sin().round() / 2.0)
+  middle = if text.contains("radial") { 0.5 } else { android_center(text) }
   var pins = List<Pin>()
-  for (name, at) in [("start", 0.0), ("center", android_center(text)), ("end", 1.0)] {
+  for (name, at) in [("start", 0.0), ("center", middle), ("end", 1.0)] {
     if text.contains("{name}Color") {
       pins.push(Pin { shade: shade_of(attribute(text, "{name}Color"), :android), at })
     }
   }
 
+  if text.contains("radial") {
+    center = [number(attribute(text, "centerX")), number(attribute(text, "centerY"))]
+    radius = number(attribute(text, "gradientRadius").trim_suffix("%p")) / 100.0
+    return around(center, by_shorter_side(radius, box), pins, :padded)
+  }
+
+  angle = number(attribute(text, "android:angle")).to_radians()
+  (x, y) = (angle.cos().round() / 2.0, -angle.sin().round() / 2.0)
   between([0.5 - x, 0.5 - y, 0.5 + x, 0.5 + y], (F64(box.width), F64(box.height)), pins, :padded)
 }
 
@@ -205,12 +287,19 @@ fn android_center(text: Str) -> F64 {
 
 // WPF draws in a unit square, and sorts its stops.
 fn from_xaml(text: Str) -> Picture {
-  points = attribute(text, "StartPoint") + "," + attribute(text, "EndPoint")
   pins = text.split_text("<GradientStop ").list()[1..].map(tag => {
     Pin { shade: shade_of(attribute(tag, "Color"), :xaml), at: number(attribute(tag, "Offset")) }
   })
 
-  between(numbers(points), (1.0, 1.0), pins.sorted_by(pin => pin.at), beyond_of(text))
+  sorted = pins.sorted_by(pin => pin.at)
+  if text.contains("Radial") {
+    expect attribute(text, "GradientOrigin") == attribute(text, "Center")
+    radii = (number(attribute(text, "RadiusX")), number(attribute(text, "RadiusY")))
+    return around(numbers(attribute(text, "Center")), radii, sorted, beyond_of(text))
+  }
+
+  points = attribute(text, "StartPoint") + "," + attribute(text, "EndPoint")
+  between(numbers(points), (1.0, 1.0), sorted, beyond_of(text))
 }
 
 // Flutter draws in pixels, and spaces its colors evenly unless it's given stops.
@@ -222,7 +311,6 @@ fn from_flutter(text: Str, box: BoxSize) -> Picture {
     }
   }
 
-  points = inside(plain, "begin: Alignment(", ")") + "," + inside(plain, "end: Alignment(", ")")
   colors = inside(text, "colors: [", "]").split_text(", ").list()
   var pins = List<Pin>()
   for index, color in colors {
@@ -235,6 +323,14 @@ fn from_flutter(text: Str, box: BoxSize) -> Picture {
     pins.push(Pin { shade: shade_of(color, :flutter), at: max(at, pins.last()?.at else at) })
   }
 
+  if text.contains("Radial") {
+    named = plain.replace("Alignment.center", "Alignment(0, 0)")
+    center = numbers(inside(named, "center: Alignment(", ")"))
+    radii = by_shorter_side(number(inside(text, "radius: ", ",")), box)
+    return around(center.map(alignment => (alignment + 1.0) / 2.0), radii, pins, beyond_of(text))
+  }
+
+  points = inside(plain, "begin: Alignment(", ")") + "," + inside(plain, "end: Alignment(", ")")
   ends = numbers(points).map(alignment => (alignment + 1.0) / 2.0)
   between(ends, (F64(box.width), F64(box.height)), pins, beyond_of(text))
 }
