@@ -14,8 +14,9 @@ import ./dialects/source { Source }
 import ./dialects/xaml
 import ./gradient/direction { BoxSize, square }
 import ./gradient/draft { Form }
+import ./gradient/knots { has_edge }
 import ./gradient/resolve { resolve }
-import ./gradient/stops { Stop, is_resolved, step }
+import ./gradient/stops { Stop, is_resolved, step, whole }
 import ./outcome { Converted, Loss, Problem, Radial }
 
 pub data Options {
@@ -171,6 +172,15 @@ export fn Gradient.write(self, dialect: Dialect, max_stops: StopLimit? = none) -
   claim fails == @is_refused_by(dialect, max_stops)
   claim if succeeds {
     ends_with_stops(result.text, @form, written_for(@form, @resolved, dialect), dialect)
+  }
+
+  // A ring's hard edge is never given to Android, which would soften it, or squeezed into a circle.
+  claim if succeeds and @form is :radial(ray) {
+    every at in 1..whole, before: Color, after: Color {
+      if has_edge(@resolved, at, before, after) {
+        dialect != :android and (dialect != :flutter or ray.is_circle(@box_size))
+      }
+    }
   }
 
   claim if succeeds {

@@ -6,7 +6,7 @@ import ../gradient/direction { BoxSize, Direction }
 import ../gradient/draft { Draft, Form }
 import ../gradient/line { Point }
 import ../gradient/ray { Radii, Ray }
-import ../gradient/stops { Position, Stop, position, runs_forward, whole }
+import ../gradient/stops { Position, Stop, position, runs_forward, step, whole }
 import ../outcome { Loss, Problem }
 import ./color_text
 import ./position_text { spelled_offset }
@@ -180,7 +180,9 @@ fn write_radial(ray: Ray, stops: [Stop], box: BoxSize, edit losses: List<Loss>) 
 }
 
 // That's to 0.01% of `end`. Each of the two was read to the nearest position, which adds up to 2.
-fn is_halfway(at: Position, end: Position) -> Bool { (2 * at - end).abs() <= end / 5000 + 2 }
+fn is_halfway(at: Position, end: Position) -> Bool {
+  (2 * at - end).abs() <= end.floor_div(5000) + 2
+}
 
 // Whether a circle's middle stop is further from halfway out than 0.01% of its radius.
 pub spec fn is_off_halfway(form: Form, stops: [Stop]) -> Bool {
@@ -196,7 +198,8 @@ fn color_attribute(place: Str, stop: Stop) -> Text {
 }
 
 // The first and the last stop have no position in the text, so they have to be at the ends. A
-// circle ends at its last stop, and its middle one has no position either.
+// circle ends at its last stop, and its middle one has no position either, so that has to be
+// halfway out, to 0.01% and the rounding of the two.
 pub spec fn ends_with_stops(text: [u8], form: Form, stops: [Stop]) -> Bool {
   if stops.size is not 2 | 3 { return false }
 
@@ -214,6 +217,9 @@ pub spec fn ends_with_stops(text: [u8], form: Form, stops: [Stop]) -> Bool {
 
   start.at == 0
     and (form is :radial(_) or end.at == whole)
+    and (form is :linear(_)
+      or stops.size == 2
+      or 5000 * ((2 * center.at - end.at).abs() - 2 * step) <= end.at)
     and text.ends_with(
       spelled_color(" android:startColor", start)
         + middle
