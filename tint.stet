@@ -55,6 +55,7 @@ export fn convert(text: Str, from: Dialect, to: Dialect, options: Options = Opti
     ends_with_stops(result.text, gradient.form, written, to)
       and is_resolved(written)
       and source.has_its_edges_in(written, options.box_size else square)
+      and source.has_its_merged_stops_in(written)
   }
 
   claim if is_gradient(text) and succeeds {
@@ -113,6 +114,10 @@ export fn Gradient.read(text: Str, dialect: Dialect, box_size: BoxSize? = none) 
   claim if succeeds {
     Source.read(text.trim(), dialect, box_size).0
       .has_its_edges_in(result.resolved, box_size else square)
+  }
+
+  claim if succeeds {
+    Source.read(text.trim(), dialect, box_size).0.has_its_merged_stops_in(result.resolved)
   }
 
   claim if succeeds {

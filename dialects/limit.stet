@@ -3,7 +3,7 @@
 import ../color/color { Color }
 import ../gradient/direction { BoxSize }
 import ../gradient/draft { Form }
-import ../gradient/knots { has_edge }
+import ../gradient/knots { has_colors, has_edge }
 import ../gradient/stops { Stop, runs_forward, whole }
 import ../outcome { Problem }
 import ./android
@@ -53,6 +53,12 @@ pub fn stops_for(form: Form, stops: [Stop], dialect: Dialect, max_stops: StopLim
   claim if succeeds {
     every at in 1..whole, before: Color, after: Color {
       if has_edge(stops, at, before, after) { has_edge(result, at, before, after) }
+    }
+  }
+
+  claim if succeeds {
+    every at in 1..whole, before: Color, after: Color {
+      if has_colors(stops, at, before, after) { has_colors(result, at, before, after) }
     }
   }
 

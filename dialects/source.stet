@@ -3,7 +3,7 @@
 import ../color/color { Color }
 import ../gradient/direction { BoxSize, square }
 import ../gradient/draft { Draft }
-import ../gradient/knots { has_edge }
+import ../gradient/knots { has_colors, has_edge, rounds_to_run }
 import ../gradient/line { Line, Spread, draws_edge }
 import ../gradient/ray { Ray }
 import ../gradient/resolve { shows_edge }
@@ -26,6 +26,7 @@ pub type Source =
 pub fn Source.read(text: Str, dialect: Dialect, box_size: BoxSize?) -> (Source, List<Loss>)
     fails Problem {
   claim if succeeds { result.0.is_in_order() }
+  claim if succeeds and dialect == :css { result.0 is :across(_) }
 
   var losses = List<Loss>()
   source: Source = match dialect {
@@ -68,6 +69,15 @@ pub spec fn Source.has_its_edges_in(self, kept: [Stop], box: BoxSize) -> Bool {
     if @draws_edge(box, at, before, after) and 0 < nearest_step(at) < whole {
       has_edge(kept, nearest_step(at), before, after)
     }
+  }
+}
+
+// Whether the stops that round to one position inside the box have their outer two colors there.
+// This is about those that are measured across the box, as all of CSS's are, and don't repeat.
+pub spec fn Source.has_its_merged_stops_in(self, kept: [Stop]) -> Bool {
+  :across(draft) = self else return true
+  draft.is_repeating or every at in 1..whole, before: Color, after: Color {
+    if rounds_to_run(draft.stops, at, before, after) { has_colors(kept, at, before, after) }
   }
 }
 

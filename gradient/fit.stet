@@ -3,7 +3,7 @@
 import ../color/blend { Blend }
 import ../color/color { Color }
 import ../outcome { Loss }
-import ./knots { Knot, has_knot, rises }
+import ./knots { Knot, has_knot, knots_pass_over, rises }
 import ./stops { whole }
 
 // Returns the knots from 0 to `whole`, with one at each of those ends.
@@ -78,6 +78,12 @@ pub fn simplify(cropped: [Knot]) -> List<Knot> {
   // A gradient is never thinned out, and never refused for a knot that changes nothing.
   claim every index in 1..cropped.size - 1 {
     result.has(cropped[index]) == not is_in_one_color(cropped, index)
+  }
+
+  claim every index in 1..cropped.size - 1 {
+    if is_in_one_color(cropped, index) {
+      knots_pass_over(result, cropped[index].at, cropped[index].before)
+    }
   }
 
   last = cropped.size - 1

@@ -2,7 +2,7 @@
 // is then a single value, so cropping or repeating a gradient can't pull its two stops apart.
 
 import ../color/color { Color }
-import ./stops { Stop, runs_forward }
+import ./stops { Stop, nearest_step, runs_forward }
 
 // It's a hard edge if the two colors differ.
 pub data Knot { at: Int, before: Color, after: Color }
@@ -34,6 +34,59 @@ pub spec fn is_run(stops: [Stop], first: Int, last: Int) -> Bool {
     and (last == stops.size - 1 or stops[last].at < stops[last + 1].at)
 }
 
+// Whether some stops round to this step, and begin with `before` and end with `after`.
+pub spec fn rounds_to_run(stops: [Stop], at: Int, before: Color, after: Color) -> Bool {
+  any first in 0..stops.size, last in first..stops.size {
+    nearest_step(stops[first].at) == at
+      and nearest_step(stops[last].at) == at
+      and (first == 0 or nearest_step(stops[first - 1].at) < at)
+      and (last == stops.size - 1 or at < nearest_step(stops[last + 1].at))
+      and stops[first].color == before
+      and stops[last].color == after
+  }
+}
+
+// The same for knots.
+pub spec fn rounds_to_knot(knots: [Knot], at: Int, before: Color, after: Color) -> Bool {
+  any first in knots, last in knots {
+    nearest_step(first.at) == at
+      and nearest_step(last.at) == at
+      and first.before == before
+      and last.after == after
+      and every knot in knots {
+        if nearest_step(knot.at) == at { first.at <= knot.at <= last.at }
+      }
+  }
+}
+
+// Whether the color is `before` just up to this position and `after` just past it. Within a stretch
+// of one color, that takes no stop.
+pub spec fn has_colors(stops: [Stop], at: Int, before: Color, after: Color) -> Bool {
+  has_run(stops, at, before, after) or (before == after and stops_pass_over(stops, at, before))
+}
+
+// Whether no stop is at this position, and the nearest on each side has this color.
+pub spec fn stops_pass_over(stops: [Stop], at: Int, color: Color) -> Bool {
+  every i, stop in stops {
+    stop.at != at
+      and (if stop.at < at and (i == stops.size - 1 or at < stops[i + 1].at) {
+        stop.color == color
+      })
+      and (if at < stop.at and (i == 0 or stops[i - 1].at < at) { stop.color == color })
+  }
+}
+
+// The same for knots.
+pub spec fn knots_pass_over(knots: [Knot], at: Int, color: Color) -> Bool {
+  every i, knot in knots {
+    knot.at != at
+      and (if knot.at < at and (i == knots.size - 1 or at < knots[i + 1].at) {
+        knot.after == color
+      })
+      and (if at < knot.at and (i == 0 or knots[i - 1].at < at) { knot.before == color })
+  }
+}
+
 pub spec fn has_knot(knots: [Knot], at: Int, before: Color, after: Color) -> Bool {
   any knot in knots {
     knot.at == at and knot.before == before and knot.after == after
@@ -54,6 +107,10 @@ pub fn from_stops(stops: [Stop]) -> List<Knot> {
     any stop in stops { stop.at == knot.at }
   }
 
+  claim every at: Int, before: Color, after: Color {
+    if rounds_to_run(stops, at, before, after) { rounds_to_knot(result, at, before, after) }
+  }
+
   claim result.first()?.at == stops.first()?.at and result.last()?.at == stops.last()?.at
   claim result.first()?.before == stops.first()?.color
     and result.last()?.after == stops.last()?.color
@@ -62,6 +119,18 @@ pub fn from_stops(stops: [Stop]) -> List<Knot> {
   for index, stop in stops {
     invariant first == 0 or first == stops.size or stops[first - 1].at < stops[first].at
     invariant first == index or (index < stops.size and stops[first].at == stops[index].at)
+
+    invariant every i in 0..first {
+      if i == 0 or stops[i - 1].at < stops[i].at {
+        any knot in knots { knot.at == stops[i].at and knot.before == stops[i].color }
+      }
+    }
+
+    invariant every i in 0..first {
+      if i == stops.size - 1 or stops[i].at < stops[i + 1].at {
+        any knot in knots { knot.at == stops[i].at and knot.after == stops[i].color }
+      }
+    }
 
     if index + 1 < stops.size and stops[index + 1].at == stop.at { continue }
     knots.push(Knot { at: stop.at, before: stops[first].color, after: stop.color })
@@ -77,6 +146,10 @@ pub fn to_stops(knots: [Knot]) -> List<Stop> {
   claim every knot in knots { has_run(result, knot.at, knot.before, knot.after) }
   claim every stop in result {
     any knot in knots { knot.at == stop.at }
+  }
+
+  claim every at: Int, color: Color {
+    if knots_pass_over(knots, at, color) { stops_pass_over(result, at, color) }
   }
 
   var stops = List<Stop>()

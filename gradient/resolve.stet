@@ -6,7 +6,9 @@ import ../color/blend { Blend }
 import ../color/color { Color }
 import ../outcome { Loss, Problem }
 import ./fit { crop, simplify }
-import ./knots { Knot, from_stops, has_edge, has_knot, has_run, is_run, rises, to_stops }
+import ./knots {
+  Knot, from_stops, has_colors, has_edge, has_knot, has_run, is_run, rises, rounds_to_run, to_stops,
+}
 import ./rounding { is_alone, round_knots }
 import ./stops { Stop, is_resolved, nearest_step, runs_forward, step, whole }
 import ./unroll { repeats_at, unroll }
@@ -28,6 +30,13 @@ pub fn resolve(
       if shows_edge(stops, is_repeating, at, before, after) and 0 < nearest_step(at) < whole {
         has_edge(result, nearest_step(at), before, after)
       }
+    }
+  }
+
+  // Without repeats, that goes for stops that merge too, however close they are to others.
+  claim if succeeds and not is_repeating {
+    every at in 1..whole, before: Color, after: Color {
+      if rounds_to_run(stops, at, before, after) { has_colors(result, at, before, after) }
     }
   }
 
@@ -67,6 +76,10 @@ fn stops_in_box(knots: [Knot], blend: Blend, edit losses: List<Loss>) -> List<St
     if before != after and has_knot(knots, at, before, after) {
       has_edge(result, at, before, after)
     }
+  }
+
+  claim every at in 1..whole, before: Color, after: Color {
+    if has_knot(knots, at, before, after) { has_colors(result, at, before, after) }
   }
 
   to_stops(simplify(crop(knots, blend, edit losses)))

@@ -92,6 +92,14 @@ test "an edge between a percentage and pixels is hard" {
     == "to right, #ff0000 0.3906%, #0000ff 0.3906%"
 }
 
+test "stops that round to one position keep their outer two colors" {
+  expect rewritten(
+    "linear-gradient(#000, red 49.99996%, lime 50%, blue 50.00004%, #fff 50.00005%)"
+  ).0 == "to bottom, #000000 0%, #ff0000 50%, #0000ff 50%, #ffffff 50.0001%"
+  expect rewritten("linear-gradient(#000, red 49.99996%, lime 50%, red 50.00004%, #fff)").0
+    == "to bottom, #000000 0%, #ff0000 50%, #ffffff 100%"
+}
+
 test "a short repeat that's crowded with stops is still quick" {
   stops = List.filled_by(20_000, index => "{["red", "blue"][index % 2]} {F64(index) / 1e8}%")
   text = "repeating-linear-gradient({stops.join(", ")})"
