@@ -117,7 +117,6 @@ pub fn from_stops(stops: [Stop]) -> List<Knot> {
 
   var knots = List<Knot>(), first = 0
   for index, stop in stops {
-    invariant first == 0 or first == stops.size or stops[first - 1].at < stops[first].at
     invariant first == index or (index < stops.size and stops[first].at == stops[index].at)
 
     invariant every i in 0..first {

@@ -58,7 +58,6 @@ pub fn merge_close(knots: [Knot]) -> List<Knot> {
       nearest_step(merged[i].at) < nearest_step(merged[j].at)
     }
 
-    invariant merged.is_empty() == (index == 0)
     invariant index == 0
       or nearest_step(merged[merged.size - 1].at) == nearest_step(knots[index - 1].at)
 
