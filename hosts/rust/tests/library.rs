@@ -46,14 +46,36 @@ fn a_refusal_arrives_as_its_own_type() {
 /// The shortest repeat that a position can express gives the most stops that a gradient can have.
 #[test]
 fn the_largest_gradient_is_written_and_read_back() {
-    let source = "repeating-linear-gradient(red, blue 0.0001%)";
+    expect_largest("repeating-linear-gradient(red, blue 0.0001%)", &[]);
+}
+
+#[test]
+fn the_largest_radial_gradient_is_written_and_read_back() {
+    let source = "repeating-radial-gradient(red, blue 0.0001%)";
+    expect_largest(source, &[Loss::RadiiTiedToBox]);
+}
+
+fn expect_largest(source: &str, flutter_losses: &[Loss]) {
     let gradient = Gradient::read(source, Dialect::Css, None).unwrap();
     let stops = gradient.stops().unwrap();
     assert_eq!(stops.len(), 2_000_000);
     for dialect in [Dialect::Css, Dialect::Xaml, Dialect::Flutter] {
         let converted = gradient.write(dialect, None).unwrap();
-        assert_eq!(converted.losses, [Loss::Unrolled]);
+        let mut losses = vec![Loss::Unrolled];
+        if dialect == Dialect::Flutter {
+            losses.extend_from_slice(flutter_losses);
+        }
+        assert_eq!(converted.losses, losses);
         let back = Gradient::read(&converted.text, dialect, None).unwrap();
         assert!(back.stops().unwrap() == stops);
     }
+}
+
+#[test]
+fn a_radial_gradient_gives_its_center_and_radii() {
+    let source = "radial-gradient(closest-side at 25% 50%, red, blue)";
+    let gradient = Gradient::read(source, Dialect::Css, None).unwrap();
+    let radial = gradient.radial().unwrap().expect("it's radial");
+    assert_eq!((radial.center_x, radial.center_y), (0.25, 0.5));
+    assert_eq!((radial.radius_x, radial.radius_y), (0.25, 0.5));
 }

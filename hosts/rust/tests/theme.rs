@@ -54,6 +54,18 @@ fn losses_are_reported_by_name() {
 }
 
 #[test]
+fn a_glow_is_converted_and_an_ellipse_with_a_ring_says_why_not() {
+    let source = "brilho = radial-gradient(closest-side, red, blue)\n\
+                  anel = radial-gradient(closest-side, red 50%, blue 50%)\n";
+    let messages = "brilho: an ellipse became the circle of the same area and center\n\
+                    brilho: the radii only match in a box of the given shape, or else a square\n\
+                    anel: refused: the target draws only circles, \
+                    and this ellipse has a hard edge or repeats\n";
+    let ran = run("radial", source, "css", "android", &["--box", "400x100"]);
+    assert_eq!(ran, (1, "".into(), messages.into()));
+}
+
+#[test]
 fn a_gradient_over_the_limit_is_refused() {
     let source = "listras = repeating-linear-gradient(red, blue 25%)";
     let messages = "listras: refused: the gradient needs 8 stops, and the target allows 7\n";
