@@ -90,6 +90,9 @@
   CSS, and on Flutter and Android a circle whose radius is a share of the shorter side, if nothing
   beyond its ray was left out. CSS's `circle closest-side` is such a circle when its center is the
   same share of the box from the nearest side each way.
+- Positions are rounded on the given box's ray. So a circle that's converted for a box thinner than
+  about 140×1 can be off by over 0.01% in a squarer one, and a middle stop that's been written for
+  another platform may no longer count as halfway if the radius is under 1% of the ray.
 
 ### Platforms
 - A repeat is unrolled for every target, even one that could repeat it, such as CSS.
