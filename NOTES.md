@@ -1,20 +1,21 @@
 # Notes
 
 ## Open questions about the spec
-- **Is a circle between Flutter and Android still free of a loss when it's cut at the box's corner?**
-  A repeat is unrolled only that far, and the outer side of an edge at the ray's end is left out, so
-  a longer box would show the difference. The ticket lists no loss for such circles, but rule 6 asks
-  for one, so just these are listed as tied to the box's shape.
-- **Does a XAML stop beyond a radial brush's radius show in the corners?** I took it that it doesn't,
-  as with one beyond a line's end. So the fade is cut at the radius, and that's listed. CSS's stops
-  beyond 100% do show, and are kept.
+- **May a hard edge's fully transparent side be respelled?** In `red, transparent 50%, blue 50%`, and
+  where `red, transparent` repeats, it's also the end of a fade that has to be mended. I took all
+  fully transparent colors to be the same color for rule 4, since the edge looks just as it did. To
+  keep that side's bits, the fade would have to keep its fringe.
+- **Should a gradient be refused if mending puts it over the caller's limit?** `red, transparent,
+  blue` now needs four stops in XAML and Flutter, so a limit of three refuses it, by rule 5. It used
+  to be written with its fringe, and the loss listed.
 
 ## Rules that must always hold
-1. A color and its opacity come through a hexadecimal conversion with all eight bits of each.
+1. A color and its opacity come through a hexadecimal conversion with all eight bits of each. The
+   one exception is the unseen color at the transparent end of a fade that's mended for rule 10.
 2. The channel order is the declared dialect's, and is never guessed from the digits.
 3. Stops never run backward.
 4. A hard edge, straight or a ring's, stays hard, in the same place and between the same two colors,
-   or else the gradient is refused.
+   or else the gradient is refused. Where rule 10 mends a side, that's still fully transparent.
 5. A gradient that needs more stops than the target allows is refused, and never thinned out.
 6. What couldn't be carried over is listed as a loss, or else the value is refused.
 7. No other Android angle looks nearer to the gradient, in its box, than the one that's written.
@@ -22,6 +23,9 @@
    rounded.
 9. Unless a listed loss says otherwise, a radial gradient shows its source's colors everywhere in
    the box, corners included, to 0.01% of its ray.
+10. In XAML and Flutter, a fade from CSS or Android with one fully transparent end shows the colors
+    that it showed in its source.
+11. The loss about tint is listed exactly when some fade in the result is still tinted differently.
 
 ## Other rules
 ### Colors
@@ -65,10 +69,22 @@
 - A hard edge inside the box is always refused on Android. A straight one needs four stops, and a
   ring's either does too or has a middle stop that isn't halfway out.
 
+### Fades to transparent
+- CSS and Android are taken to premultiply opacity in a fade, and XAML and Flutter not to.
+- From CSS or Android to XAML or Flutter, a fade between a visible color and one whose eight-bit
+  opacity is zero is mended: that end is written as the visible color with no opacity. It's no loss.
+- Any other fade that the two kinds tint differently is left as it is, and listed.
+- A transparent stop between fades to two different colors is written twice, once for each. Both
+  count toward a limit, but they aren't a hard edge that an ellipse is refused for.
+- Two transparent stops at one position that are mended to the same color become one. No other stop
+  is left out because of mending, even if it's then in a stretch of one color.
+
 ### Radial gradients
 - The rules for stops hold along a ray from the center, in place of the line. It runs to the farthest
   corner, as measured in radii, or to the gradient's own radius if that's farther and the gradient
   doesn't repeat. The center may be outside the box.
+- A XAML stop beyond the brush's radius is cut there, and that's listed. CSS's stops beyond 100% show
+  in the corners, and are kept.
 - CSS's `at` takes one or two values. Its percentages and pixels along the ray are measured on the
   horizontal radius.
 - Android's radius is in `%p` of the box's shorter side, and its center color is halfway out. Its
@@ -90,6 +106,8 @@
   CSS, and on Flutter and Android a circle whose radius is a share of the shorter side, if nothing
   beyond its ray was left out. CSS's `circle closest-side` is such a circle when its center is the
   same share of the box from the nearest side each way.
+- A circle between Flutter and Android that was cut at the box's corner is listed as tied to the
+  box's shape. That's one that repeats, or has an edge at its ray's end.
 - Positions are rounded on the given box's ray. So a circle that's converted for a box thinner than
   about 140×1 can be off by over 0.01% in a squarer one, and a middle stop that's been written for
   another platform may no longer count as halfway if the radius is under 1% of the ray.
@@ -107,8 +125,6 @@
   square, is the midway one to nine decimal places.
 - The angle is listed as rounded when the turn between the source and what's written, on screen in
   the box, doesn't round to 0.000°. So `179.9996deg` counts as `to bottom`, even in 2560×1.
-- CSS and Android are taken to premultiply opacity in a fade, and XAML and Flutter not to. A fade
-  that this changes, such as red to `transparent`, is listed, and its colors are left as they are.
 - A setting that could change the look and can't be carried over is refused, such as a brush's
   opacity, a transform, absolute points or another color space for blending.
 - `xmlns`, `x:Key`, `x:Name` and XML's comments are passed over. A value is one gradient, with
