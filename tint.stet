@@ -1,6 +1,6 @@
 // Reads colors and gradients in one platform's notation, and writes them in another's.
 
-import ./color/blend { Blend, blends_disagree }
+import ./color/blend { Blend }
 import ./color/color { Color }
 import ./dialects/android
 import ./dialects/color_text { is_hex_for }
@@ -14,6 +14,7 @@ import ./dialects/source { Source }
 import ./dialects/xaml
 import ./gradient/direction { BoxSize, square }
 import ./gradient/draft { Form }
+import ./gradient/fringe { depends_on_blend, mend }
 import ./gradient/knots { has_edge }
 import ./gradient/resolve { resolve }
 import ./gradient/stops { Stop, is_resolved, step, whole }
@@ -193,17 +194,27 @@ export fn Gradient.write(self, dialect: Dialect, max_stops: StopLimit? = none) -
   }
 
   check_shape(@form, @resolved, dialect, @box_size)
-  stops = stops_for(@form, @resolved, dialect, max_stops)
+  stops = stops_for(@form, @stops_drawn_by(dialect), dialect, max_stops)
   var losses = copy @reading_losses
-  if dialect.blend != @blend and @depends_on_blend() { losses.push_unique(:blend_differs) }
+  if dialect.blend != @blend and depends_on_blend(stops) { losses.push_unique(:blend_differs) }
   text = match dialect {
     :css => css.write(@form, stops, @box_size, edit losses)
     :xaml => xaml.write(@form, stops, @box_size, edit losses)
     :android => android.write(@form, stops, @box_size, edit losses)
-    :flutter => flutter.write(@form, stops, @box_size, edit losses)
+    :flutter =>
+      flutter.write(@form, stops, @resolved[@resolved.size - 1].color, @box_size, edit losses)
   }
 
   Converted { text, losses }
+}
+
+// The stops, with any fade to transparent mended if this target would give it a fringe.
+fn Gradient.stops_drawn_by(self, dialect: Dialect) -> List<Stop> {
+  if @blend == :premultiplied and dialect.blend == :straight and depends_on_blend(@resolved) {
+    mend(@resolved)
+  } else {
+    @resolved
+  }
 }
 
 spec fn Gradient.is_refused_by(self, dialect: Dialect, max_stops: StopLimit?) -> Bool {
@@ -221,11 +232,4 @@ spec fn ends_with_stops(text: [u8], form: Form, stops: [Stop], dialect: Dialect)
     :android => android.ends_with_stops(text, form, stops)
     :flutter => flutter.ends_with_stops(text, stops)
   }
-}
-
-fn Gradient.depends_on_blend(self) -> Bool {
-  (@resolved.size - 1).any_below(index => {
-    (from, to) = (@resolved[index], @resolved[index + 1])
-    from.at < to.at and blends_disagree(from.color, to.color)
-  })
 }

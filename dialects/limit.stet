@@ -36,8 +36,12 @@ pub spec fn would_move_rings(form: Form, stops: [Stop], dialect: Dialect, box: B
 }
 
 // Returns the stops to write. None is ever left out to meet the limit.
-pub fn stops_for(form: Form, stops: [Stop], dialect: Dialect, max_stops: StopLimit?) -> List<Stop>
-    fails Problem {
+pub fn stops_for(
+  form: Form,
+  take stops: List<Stop>,
+  dialect: Dialect,
+  max_stops: StopLimit?,
+) -> List<Stop> fails Problem {
   require not stops.is_empty()
   proved require runs_forward(stops)
   claim fails == is_over_limit(form, stops, dialect, max_stops)
@@ -62,7 +66,7 @@ pub fn stops_for(form: Form, stops: [Stop], dialect: Dialect, max_stops: StopLim
     }
   }
 
-  needed = if dialect == :android { android.with_end_stops(form, stops) } else { copy stops }
+  needed = if dialect == :android { android.with_end_stops(form, stops) } else { stops }
   limit = if dialect == :android {
     min(max_stops else android.max_stops, android.max_stops)
   } else {

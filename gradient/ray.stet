@@ -109,7 +109,7 @@ pub fn Ray.is_circle(self, box: BoxSize) -> Bool {
 }
 
 // Returns the radius of the circle with the same area as the ray's end, as a share of the box's
-// shorter side. `last` is the color that's written last.
+// shorter side. `last` is the color that the last stop on the ray was read with.
 pub fn Ray.to_circle(self, last: Color, box: BoxSize, edit losses: List<Loss>) -> F64 {
   if not @is_circle(box) { losses.push_unique(:ellipse_made_circle) }
 

@@ -4,8 +4,9 @@
 import ../color/color { Color }
 import ../dialects/dialect { Dialect }
 import ../gradient/direction { BoxSize }
-import ../outcome { Converted }
+import ../outcome { Converted, Stop }
 import ../tint { Gradient, Options, convert, write_color }
+import ./mending { mended }
 
 type Side = Int where 40 <= it <= 400
 type AnySide = Int where 1 <= it <= 2000
@@ -224,7 +225,16 @@ test "a tie between two Android angles goes to the clockwise one" {
   expect android_angle(converted) == tied[0].0
 }
 
-test "stops come back exactly from every dialect" (written: Written, degrees: u16) {
+// Reading leaves out a stop that mending has put in a stretch of one color.
+fn as_read(stops: [Stop]) -> List<Stop> {
+  spelled = stops.map(stop => "{write_color(stop.color, :css)} {F64(stop.at) / 10_000.0}%")
+  Gradient.read("linear-gradient({spelled.join(", ")})", :css).stops()
+}
+
+test "stops come back exactly from every dialect, or else as mended" (
+  written: Written,
+  degrees: u16,
+) {
   var source = "linear-gradient({degrees}deg"
   for (color, percent) in written {
     source.add(", " + write_color(color, :css))
@@ -242,7 +252,8 @@ test "stops come back exactly from every dialect" (written: Written, degrees: u1
 
     converted = gradient.write(dialect)
     back = Gradient.read(converted.text, dialect)
-    expect back.stops() == stops
+    is_mended = dialect is :xaml | :flutter and mended(stops) != stops
+    expect back.stops() == if is_mended { as_read(mended(stops)) } else { stops }
     expect back.degrees().is_near(gradient.degrees(), 0.001) != converted.losses.has(:angle_rounded)
   }
 }

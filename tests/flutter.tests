@@ -81,8 +81,8 @@ test "a slanted line that's off the diagonals is only kept for one shape of box"
   expect convert(text, :flutter, :flutter).losses == [:slant_tied_to_box]
 }
 
-test "a fade to another color's transparent is listed as a loss" {
-  expect convert("linear-gradient(red, transparent)", :css, :flutter).losses == [:blend_differs]
+test "a fade to another color's transparent is listed as a loss only on the way out of Flutter" {
+  expect convert("linear-gradient(red, transparent)", :css, :flutter).losses.is_empty()
   expect to_css("colors: [Colors.white, Colors.transparent]").losses == [:blend_differs]
 
   stops = each("red, #f000", "red 50%, transparent 50%")
