@@ -2,8 +2,11 @@
 
 import ../color/color { Color }
 import ../dialects/dialect { Dialect }
+import ../gradient/direction { BoxSize }
 import ../outcome { Converted }
-import ../tint { Gradient, Options, convert }
+import ../tint { Gradient, convert, write_color }
+import ./mending { mended }
+import ./samples { Css, Glow, Shape }
 
 const glow = "linear-gradient(to right, #32bcad, transparent)"
 const rightward = "LinearGradient(begin: Alignment.centerLeft, end: Alignment.centerRight"
@@ -147,5 +150,33 @@ test "mending the end of a circle that covers the box doesn't tie it to the box"
     text: "RadialGradient(center: Alignment.center, radius: 1, "
       + "colors: [Color(0xff32bcad), Color(0x0032bcad)], stops: [0, 1])",
     losses: [],
+  }
+}
+
+fn expect_mended_as_modeled(gradient: Gradient) {
+  expected = mended(gradient.stops())
+  spelled = expected.map(stop => "{write_color(stop.color, :xaml)} {F64(stop.at) / 1e6}")
+  expect stops_in(gradient.write(:xaml, expected.size)) == spelled.join(", ")
+  if expected.size > 2 {
+    expect gradient.write(:xaml, expected.size - 1) fails :too_many_stops(_, _)
+  }
+}
+
+test "just the model's stops are written, and just those count toward a limit" (
+  css: Css,
+  shape: Shape,
+  rings: Glow,
+) {
+  box = BoxSize { width: 360, height: 48 }
+  for (text, from) in [
+    (css.text(), Dialect.css),
+    (rings.in_css(css), Dialect.css),
+    (shape.text(), Dialect.android),
+    (rings.on_android(shape), Dialect.android),
+  ] {
+    // losses.tests says just which are refused for these reasons.
+    expect_mended_as_modeled(Gradient.read(text, from, box) catch :empty_repeat | :bad_ray {
+      continue
+    })
   }
 }

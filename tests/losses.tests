@@ -92,9 +92,25 @@ fn expect_same_picture(source: Picture, written: Picture, tolerance: F64) {
   }
 }
 
+// Rules 10 and 11. The loss about tint never excuses a fade to transparent from CSS or Android.
+fn expect_tint_listed_exactly(source: Picture, written: Picture, losses: [Loss]) {
+  is_same_blend = source.is_premultiplied == written.is_premultiplied
+  tinted = written.tinted_fades().filter(_ => not is_same_blend)
+  expect losses.has(:blend_differs) == not tinted.is_empty()
+  if source.is_premultiplied {
+    expect tinted.all(((from, to)) => from[3] > 0.0 and to[3] > 0.0)
+  }
+}
+
 // Each loss excuses only its own kind of difference. Cropping and unrolling excuse none.
 fn expect_only_listed_losses(text: Str, from: Dialect, to: Dialect, boxes: Boxes) -> List<Loss> {
   Converted { text: written, losses } = convert(text, from, to, Options { box_size: boxes.given })
+  expect_tint_listed_exactly(
+    Picture.of(text, from, boxes.given),
+    Picture.of(written, to, boxes.given),
+    losses,
+  )
+
   if losses.has(:hint_approximated) or losses.has(:angle_rounded) { return losses }
 
   // A color can be rounded twice, at a hint or a line's end and then at the box's, and each time

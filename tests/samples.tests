@@ -9,6 +9,7 @@ pub table Paint | rgb: Str | alpha: Str {
   teal          | "32bcad" | "ff"
   smoke         | "141ec8" | "80"
   clear         | "000000" | "00"
+  clear_red     | "ff0000" | "00"
 }
 
 pub fn Paint.text(self, dialect: Dialect) -> Text {

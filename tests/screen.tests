@@ -56,12 +56,11 @@ pub fn Picture.range(self) -> (F64, F64) {
 // The shares of the line where the color may jump or turn, in order, from before the box to after.
 pub fn Picture.breaks(self) -> List<F64> {
   (low, high) = @range()
+  turns = (@pins.map(pin => pin.at) + @peaks()).filter(at => 0.0 < at < 1.0)
   var shares = List<F64>(), start = low.floor() - 1.0
   while start <= high + 1.0 {
     shares.push(start)
-    for pin in @pins.filter(pin => 0.0 < pin.at < 1.0) {
-      shares.extend([start + pin.at, start + 1.0 - pin.at])
-    }
+    for at in turns { shares.extend([start + at, start + 1.0 - at]) }
 
     // A ray may be thousands of radii long, and nothing changes out there unless it repeats.
     is_past_stops = @rings is not none and @beyond == :padded and start >= 1.0
@@ -71,6 +70,22 @@ pub fn Picture.breaks(self) -> List<F64> {
   shares = shares.map(share => share.round_to(10)).sorted_by(share => share)
   shares.dedup()
   shares
+}
+
+// In a straight fade, a channel's light is a parabola, which may be brightest between the two ends.
+fn Picture.peaks(self) -> List<F64> {
+  var peaks = List<F64>()
+  if @is_premultiplied { return peaks }
+  for index in 1..@pins.size {
+    (from, to) = (@pins[index - 1], @pins[index])
+    for channel in 0..3 {
+      roots = [channel, 3].map(i => from.shade[i] / (from.shade[i] - to.shade[i]))
+      done = (roots[0] + roots[1]) / 2.0
+      if 0.0 < done < 1.0 { peaks.push(from.at + done * (to.at - from.at)) }
+    }
+  }
+
+  peaks
 }
 
 // The color at a share of the line, which mustn't be just on a hard edge.
@@ -101,6 +116,24 @@ pub fn Picture.shade_at(self, share: F64) -> Shade {
   [red, green, blue, alpha] = fade(light(from.shade), light(to.shade), done)
   scale = if alpha > 0.0 { 255.0 / alpha } else { 0.0 }
   [red * scale, green * scale, blue * scale, alpha]
+}
+
+// The ends of each fade that would look different with the other kind of blend.
+pub fn Picture.tinted_fades(self) -> List<(Shade, Shade)> {
+  var fades = List<(Shade, Shade)>()
+  for index in 1..@pins.size {
+    (from, to) = (@pins[index - 1], @pins[index])
+    straight = light(fade(from.shade, to.shade, 0.5))
+    premultiplied = fade(light(from.shade), light(to.shade), 0.5)
+
+    // A float's noise can part the two sides of a hard edge.
+    if to.at - from.at > 1e-9
+        and (3).any_below(i => not straight[i].is_near(premultiplied[i], 1e-6)) {
+      fades.push((from.shade, to.shade))
+    }
+  }
+
+  fades
 }
 
 // What a shade adds to the screen, and how much of the background it hides.
