@@ -14,7 +14,7 @@ import ./dialects/source { Source }
 import ./dialects/xaml
 import ./gradient/direction { BoxSize, square }
 import ./gradient/draft { Form }
-import ./gradient/fringe { depends_on_blend, mend }
+import ./gradient/fringe { depends_on_blend, has_tinted_fade, is_mending_of, mend }
 import ./gradient/knots { has_edge }
 import ./gradient/resolve { resolve }
 import ./gradient/stops { Stop, is_resolved, step, whole }
@@ -45,18 +45,34 @@ export fn convert(text: Str, from: Dialect, to: Dialect, options: Options = Opti
   // A gradient that can be read is refused just when it's over the target's limit, or has a shape
   // that the target can't draw.
   claim if is_gradient(text) and Gradient.read(text, from, options.box_size) returns gradient {
-    fails == gradient.is_refused_by(to, options.max_stops)
+    fails == gradient.is_refused_by(gradient.stops_drawn_by(to), to, options.max_stops)
   }
 
   // Otherwise the text has all of its stops, and among them each hard edge that the source draws.
+  // On the way from CSS or Android to XAML or Flutter, its fades to transparent are mended.
   claim if is_gradient(text) and succeeds {
     gradient = Gradient.read(text, from, options.box_size)
-    written = written_for(gradient.form, gradient.resolved, to)
+    plain = written_for(gradient.form, gradient.resolved, to)
+    written = written_for(gradient.form, gradient.stops_drawn_by(to), to)
     (source, _) = Source.read(text.trim(), from, options.box_size)
     ends_with_stops(result.text, gradient.form, written, to)
       and is_resolved(written)
-      and source.has_its_edges_in(written, options.box_size else square)
-      and source.has_its_merged_stops_in(written)
+      and source.has_its_edges_in(plain, options.box_size else square)
+      and source.has_its_merged_stops_in(plain)
+      and if from is :css | :android and to is :xaml | :flutter {
+        is_mending_of(plain, written)
+      } else {
+        written == plain
+      }
+  }
+
+  // The loss about tint is added just when a fade that's written still looks different. No reader
+  // notes that loss, but that's only tested.
+  claim if is_gradient(text) and succeeds {
+    gradient = Gradient.read(text, from, options.box_size)
+    is_other_blend = (from is :css | :android) != (to is :css | :android)
+    is_tinted = is_other_blend and has_tinted_fade(gradient.stops_drawn_by(to))
+    result.losses.has(:blend_differs) == (is_tinted or gradient.reading_losses.has(:blend_differs))
   }
 
   claim if is_gradient(text) and succeeds {
@@ -125,6 +141,8 @@ export fn Gradient.read(text: Str, dialect: Dialect, box_size: BoxSize? = none) 
     every loss in Source.read(text.trim(), dialect, box_size).1 { result.reading_losses.has(loss) }
   }
 
+  claim if succeeds { result.blend == dialect.blend }
+
   box = box_size else square
   (source, found_losses) = Source.read(text.trim(), dialect, box_size)
   var losses = found_losses
@@ -175,9 +193,15 @@ export fn Gradient.radial(self) -> Radial? {
 // Writes the gradient, and lists the losses of both reading and writing it.
 export fn Gradient.write(self, dialect: Dialect, max_stops: StopLimit? = none) -> Converted
     fails Problem {
-  claim fails == @is_refused_by(dialect, max_stops)
+  claim fails == @is_refused_by(@stops_drawn_by(dialect), dialect, max_stops)
   claim if succeeds {
-    ends_with_stops(result.text, @form, written_for(@form, @resolved, dialect), dialect)
+    written = written_for(@form, @stops_drawn_by(dialect), dialect)
+    ends_with_stops(result.text, @form, written, dialect)
+  }
+
+  claim if succeeds {
+    is_tinted = dialect.blend != @blend and has_tinted_fade(@stops_drawn_by(dialect))
+    result.losses.has(:blend_differs) == (is_tinted or @reading_losses.has(:blend_differs))
   }
 
   // A ring's hard edge is never given to Android, which would soften it, or squeezed into a circle.
@@ -210,6 +234,13 @@ export fn Gradient.write(self, dialect: Dialect, max_stops: StopLimit? = none) -
 
 // The stops, with any fade to transparent mended if this target would give it a fringe.
 fn Gradient.stops_drawn_by(self, dialect: Dialect) -> List<Stop> {
+  claim is_resolved(result)
+  claim if @blend == :premultiplied and dialect is :xaml | :flutter {
+    is_mending_of(@resolved, result)
+  } else {
+    result == @resolved
+  }
+
   if @blend == :premultiplied and dialect.blend == :straight and depends_on_blend(@resolved) {
     mend(@resolved)
   } else {
@@ -217,8 +248,14 @@ fn Gradient.stops_drawn_by(self, dialect: Dialect) -> List<Stop> {
   }
 }
 
-spec fn Gradient.is_refused_by(self, dialect: Dialect, max_stops: StopLimit?) -> Bool {
-  is_over_limit(@form, @resolved, dialect, max_stops)
+// The limit is on the stops as they're drawn. Mending makes no edge that would have to be refused.
+spec fn Gradient.is_refused_by(
+  self,
+  drawn: [Stop],
+  dialect: Dialect,
+  max_stops: StopLimit?,
+) -> Bool {
+  is_over_limit(@form, drawn, dialect, max_stops)
     or would_move_rings(@form, @resolved, dialect, @box_size)
     or (dialect == :android
       and android.is_off_halfway(@form, written_for(@form, @resolved, dialect)))

@@ -24,7 +24,23 @@ pub fn Blend.mix(self, from: Color, to: Color, share: F64, edit losses: List<Los
 
 // Whether the two blends give different fades between these colors.
 pub fn blends_disagree(from: Color, to: Color) -> Bool {
+  claim result == not looks_the_same(from, to, from, to)
+
   from.alpha != to.alpha and Color { ..from, alpha: to.alpha } != to
+}
+
+// Whether a straight fade from `start` to `end` shows just what a premultiplied one from `from` to
+// `to` does, all the way along.
+pub spec fn looks_the_same(from: Color, to: Color, start: Color, end: Color) -> Bool {
+  start.alpha == from.alpha and end.alpha == to.alpha and every done: Size, left: Size {
+    alpha = left * start.alpha + done * end.alpha
+    (left * start.red + done * end.red) * alpha
+        == (left + done) * (left * from.red * from.alpha + done * to.red * to.alpha)
+      and (left * start.green + done * end.green) * alpha
+        == (left + done) * (left * from.green * from.alpha + done * to.green * to.alpha)
+      and (left * start.blue + done * end.blue) * alpha
+        == (left + done) * (left * from.blue * from.alpha + done * to.blue * to.alpha)
+  }
 }
 
 fn part_way(from: u8, to: u8, share: F64) -> F64 {

@@ -14,7 +14,13 @@ pub type StopLimit = Int where it >= 2
 
 // Flutter and Android draw only circles. A glow survives that, but an ellipse's rings would move.
 pub fn check_shape(form: Form, stops: [Stop], dialect: Dialect, box: BoxSize) fails Problem {
+  proved require runs_forward(stops)
   claim fails == would_move_rings(form, stops, dialect, box)
+  claim if succeeds and form is :radial(ray) and dialect == :flutter {
+    every at in 1..whole, before: Color, after: Color {
+      if has_edge(stops, at, before, after) { ray.is_circle(box) }
+    }
+  }
 
   :radial(ray) = form else return
   if dialect is :css | :xaml or ray.is_circle(box) { return }
