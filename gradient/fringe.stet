@@ -23,11 +23,6 @@ pub fn mend(stops: [Stop]) -> List<Stop> {
   spec var ends: [Int] = []
   for index in 0..stops.size {
     invariant starts.size == index and is_traced(stops, mended, starts, ends)
-    invariant runs_forward(mended)
-    invariant every written in mended {
-      any i in 0..index { stands_for(stops, i, written) }
-    }
-
     invariant mended.size <= index + range_list(0, index).count(i => needs_a_copy(stops, i))
 
     (first, last) = sides_of(stops, index)

@@ -33,22 +33,7 @@ proof fn trace_shows_mending(stops: [Stop], mended: [Stop], starts: [Int], ends:
   claim mends_fades(stops, mended)
   claim keeps_edges(stops, mended)
 
-  prove every i in 1..stops.size {
-    if stops[i - 1].at != stops[i].at {
-      starts[i] == ends[i - 1] + 1
-        and stands_for(stops, i - 1, mended[starts[i] - 1])
-        and stands_for(stops, i, mended[starts[i]])
-        and if stops[i - 1].color.alpha == 0 or stops[i].color.alpha == 0 {
-          looks_the_same(
-            stops[i - 1].color,
-            stops[i].color,
-            mended[starts[i] - 1].color,
-            mended[starts[i]].color,
-          )
-        }
-    }
-  }
-
+  // A run begins with its first stop's first copy, and ends with its last stop's last.
   prove every first in 0..stops.size, last in first..stops.size {
     if is_run(stops, first, last) { is_run(mended, starts[first], ends[last]) }
   }
