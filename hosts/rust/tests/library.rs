@@ -55,6 +55,24 @@ fn the_largest_radial_gradient_is_written_and_read_back() {
     expect_largest(source, &[Loss::RadiiTiedToBox]);
 }
 
+/// Every repeat ends in a transparent stop, which XAML and Flutter get in red.
+#[test]
+fn the_largest_fade_to_transparent_is_mended() {
+    let source = "repeating-linear-gradient(red, transparent 0.0001%)";
+    let gradient = Gradient::read(source, Dialect::Css, None).unwrap();
+    let mut expected = gradient.stops().unwrap();
+    assert_eq!(expected.len(), 2_000_000);
+    for stop in &mut expected {
+        stop.color.red = 255;
+    }
+    for dialect in [Dialect::Xaml, Dialect::Flutter] {
+        let converted = gradient.write(dialect, None).unwrap();
+        assert_eq!(converted.losses, [Loss::Unrolled]);
+        let back = Gradient::read(&converted.text, dialect, None).unwrap();
+        assert!(back.stops().unwrap() == expected);
+    }
+}
+
 fn expect_largest(source: &str, flutter_losses: &[Loss]) {
     let gradient = Gradient::read(source, Dialect::Css, None).unwrap();
     let stops = gradient.stops().unwrap();
