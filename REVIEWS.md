@@ -52,3 +52,48 @@ README.md now says what's proved of each of these. The program itself does what 
 - "Hard edges stay hard" didn't except an edge beyond the end of a XAML brush's line or radius. With
   a line from `0,0.5` to `0.5,0.5`, an edge at offset 1.5 is 75% across the box. It's cut off, and
   that's listed.
+
+## 2027-01-09, at cc04472
+**No bug found.**
+
+### What I tried
+I looked where the review above didn't, again through the Rust crate, from a caller that isn't
+committed.
+- 90,000 random linear and radial gradients from CSS, XAML and Flutter, against a new model that
+  works in exact fractions. `stops`, `degrees` and `radial` all matched it.
+- Each of those went to all four dialects, half of the time with `max_stops` at or just under its
+  need. All 103,000 refusals had the model's reason and count, and nothing else was refused.
+- Among the results were 17,000 Android angles, 11,000 ellipses made circles and 8,000 with an
+  approximated hint. The angles and radii were right, and so were the losses for those three, for
+  cuts and for repeats. Every result could be converted again within its own dialect.
+- 147 color names in CSS and XAML, against Vim's list, since the tests only have std's.
+- 20,000 respellings with tabs, line breaks and, in CSS, mixed case. None changed an answer. By hand:
+  decimal commas, stops that are commented out, Dart expressions, and one gradient inside another.
+- The boundary with Rust. A box with a side under 1, or a limit under 2, is rejected with an error.
+  Memory didn't grow over 400,000 reads, writes and refusals, or 9,000 `Gradient`s handed between
+  threads. A thread with 64 KiB of stack sorted 500,000 tied XAML stops. The largest gradient peaks
+  at about 300 MB.
+- `stet release`, and on that crate README.md's sample theme, the theme piped through all four
+  dialects and back, and a theme that's empty, cut short or in Latin-1.
+
+No real platform drew anything this time either. I didn't check README.md's "What's proved" again.
+
+### For the owner to decide
+These follow NOTES.md, but could hurt a user. The worst is first.
+1. **A decimal comma in a color can pass as a fourth number, and so as an opacity.** A team that
+   writes Portuguese could easily type one. `hsl(173, 58%, 46.7%)` is the opaque `#32bcac`, but
+   `hsl(173, 58%, 46,7%)` gives `#31b9a912`, which is almost invisible. `hsl(173, 58,5%, 47%)` gives
+   a translucent near-black, `#05141278`, and `rgb(19,6%, 74%, 68%)` a translucent blue, `#130fbdad`.
+   The only loss is "rounded to eight bits". CSS allows none of the three: with commas, `hsl` needs
+   `%` on its saturation and lightness, and `rgb` needs it on all three channels or none. Should a
+   color with commas be refused when it has `%` on only some of those?
+2. **A ring with a smoothed edge isn't refused as a hard one is.** In 360×48,
+   `radial-gradient(#32bcad 50%, white 50%)` is refused for Flutter, since its ring would move. With
+   `49.5%` for the first position, a usual way to avoid a jagged edge, it's written as a circle. The
+   oval of about 255×34 pixels becomes a disc 93 across, which the box cuts off. That's listed only
+   as "an ellipse became the circle", just as for a soft glow.
+3. **Android takes or refuses one picture by how it's spelled.** In 200×200,
+   `radial-gradient(circle 170px, red, lime, blue)` is written with a radius of `85%p`. The same
+   picture as `radial-gradient(circle, red, lime 85px, blue 170px)` is refused, since "the middle
+   stop isn't halfway out", though 85 is half of 170. Its last fade is first cut at the corner, 141
+   pixels out, and the refusal doesn't say so.
