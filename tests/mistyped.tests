@@ -2,6 +2,7 @@
 
 import ../dialects/dialect { Dialect }
 import ../tint { convert }
+import ./samples { Shape }
 
 fn in_css(color: Str) -> Text { convert(color, :css, :css).text }
 
@@ -23,4 +24,62 @@ test in_css {
   "hsl(173, 58%, 47%, 50%)" => "#32bdad80"
   "rgb(50, 188, 173, 50%)"  => "#32bcad80"
   "hsl(0, 0, 100%)"         => "#ffffff"
+}
+
+type Function = rgb | rgba | hsl | hsla | hsv | hsva | hsb | hsba | hwb
+
+fn Function.has_hue(self) -> Bool { self is not :rgb | :rgba }
+
+type Separator = comma | comma_and_space | space
+
+// A fourth number is the opacity.
+fn Function.text(self, numbers: [Text], separator: Separator) -> Text {
+  inside = match separator {
+    :comma => numbers.join(",")
+    :comma_and_space => numbers.join(", ")
+    :space => ([numbers[..3].join(" ")] + numbers[3..]).join(" / ")
+  }
+
+  "{@name}({inside})"
+}
+
+// The color by itself and as a gradient's stop, in each dialect.
+fn uses_of(color: Str) -> List<(Text, Dialect)> {
+  shape = Shape { eighth: 0, start: :red, center: none, end: :teal }
+  Dialect.all.flat_map(dialect => {
+    gradient = convert(shape.text(), :android, dialect).text
+    teal = convert("#32bcad", :css, dialect).text
+    [("{color}", dialect), (gradient.replace(teal, color), dialect)]
+  })
+}
+
+fn expect_refused(color: Str) {
+  for (text, from) in uses_of(color) { expect convert(text, from, :css) fails :bad_color(_) }
+}
+
+fn expect_read_as(color: Str, meant: Str) {
+  for (text, from) in uses_of(color) {
+    expect convert(text, from, :css).text.contains(in_css(meant))
+  }
+}
+
+type Percent = Int where 0 <= it <= 100
+
+test "a color in percentages is refused if any of its numbers has a decimal comma" (
+  function: Function,
+  separator: Separator,
+  parts: [(Percent, u8); 4],
+) {
+  for count in 3..=4 {
+    for commas in 0..(1 << count) {
+      numbers = List.filled_by(count, index => {
+        mark = if (commas >> index) % 2 == 1 { "," } else { "." }
+        unit = if index == 0 and function.has_hue() { "" } else { "%" }
+        "{parts[index].0}{mark}{parts[index].1}{unit}"
+      })
+
+      color = function.text(numbers, separator)
+      if commas == 0 { expect_read_as(color, color) } else { expect_refused(color) }
+    }
+  }
 }
