@@ -26,6 +26,7 @@
 10. In XAML and Flutter, a fade from CSS or Android with one fully transparent end shows the colors
     that it showed in its source.
 11. The loss about tint is listed exactly when some fade in the result is still tinted differently.
+12. A color that's written in percentages is refused if any of its numbers has a decimal comma.
 
 ## Other rules
 ### Colors
@@ -38,7 +39,9 @@
 - CSS's color names are read in CSS and XAML, where `Transparent` is an invisible white. Flutter has
   `Colors.white`, `Colors.black` and `Colors.transparent`. Other names, variables, references to
   resources, `none`, `calc`, and wider spaces such as `oklch` are refused.
-- Numbers have a decimal point, and never a decimal comma.
+- Numbers have a decimal point, and never a decimal comma. So a color with four numbers between
+  commas is refused if `%` is on only some of its three channels, or on only one of the two numbers
+  after its hue.
 
 ### Stops
 - Positions are written to the nearest 0.0001% of the line, points to six places and CSS's angles to

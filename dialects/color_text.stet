@@ -122,6 +122,8 @@ fn read_byte(text: Str) -> u8? { u8.of(try text.to_int()) }
 // Reads `rgb(1, 2, 3, 0.5)`, `hsl(120 50% 50% / 50%)` and the like, in lower case.
 fn read_function(text: Str, edit losses: List<Loss>) -> Color? {
   call = try syntax.call(text)
+  if has_decimal_comma(call) { return none }
+
   (parts, opacity) = try split_opacity(call.arguments)
   [red, green, blue] = try read_shares(call.name, parts, edit losses)
   Color {
@@ -131,6 +133,17 @@ fn read_function(text: Str, edit losses: List<Loss>) -> Color? {
     alpha: to_channel(try read_share(opacity, 1.0, edit losses), edit losses),
   }
 }
+
+// `hsl(173, 58%, 46,7%)` has four numbers, and would be almost invisible. The comma shows by
+// leaving one channel without the `%` that the others have. A hue never has one.
+fn has_decimal_comma(call: syntax.Call) -> Bool {
+  if call.arguments.size != 4 { return false }
+
+  channels = call.arguments[if is_rgb(call.name) { 0 } else { 1 }..3]
+  0 < channels.count(channel => channel.ends_with("%")) < channels.size
+}
+
+fn is_rgb(function: Str) -> Bool { function is "rgb" | "rgba" }
 
 fn split_opacity(arguments: [Str]) -> (List<Str>, Str)? {
   match arguments {
@@ -146,7 +159,7 @@ fn split_opacity(arguments: [Str]) -> (List<Str>, Str)? {
 
 fn read_shares(function: Str, parts: [Str], edit losses: List<Loss>) -> [F64; 3]? {
   [first, second, third] = parts else return none
-  if function is "rgb" | "rgba" {
+  if is_rgb(function) {
     red = try read_share(first, 255.0, edit losses)
     green = try read_share(second, 255.0, edit losses)
     return [red, green, try read_share(third, 255.0, edit losses)]

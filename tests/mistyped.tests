@@ -83,3 +83,26 @@ test "a color in percentages is refused if any of its numbers has a decimal comm
     }
   }
 }
+
+test "mixing percentages with plain numbers is refused only with four numbers between commas" {
+  (function, separator) = (each(Function.all), each(Separator.all))
+  marked = each("...", "%..", ".%.", "..%", "%%.", "%.%", ".%%", "%%%")
+  if function.has_hue() and marked.starts_with("%") { return }
+
+  channels: List<Text> = marked.char_list().map(mark => if mark == '%' { "20%" } else { "20" })
+  opacity = each("0.5", "50%")
+  expect in_css(function.text(channels, separator)) succeeds
+
+  is_mixed = if function.has_hue() { marked is ".%." | "..%" } else { marked is not "..." | "%%%" }
+  color = function.text(channels + [opacity], separator)
+  if is_mixed and separator != :space {
+    expect_refused(color)
+  } else {
+    expect in_css(color) succeeds
+  }
+}
+
+test "a decimal comma that makes good CSS is read as that" {
+  expect in_css("rgb(50, 188, 172,5)") == "#32bcac"
+  expect in_css("linear-gradient(red 0,5%, blue)") == in_css("linear-gradient(red 0, 5%, blue)")
+}
