@@ -106,3 +106,27 @@ test "a decimal comma that makes good CSS is read as that" {
   expect in_css("rgb(50, 188, 172,5)") == "#32bcac"
   expect in_css("linear-gradient(red 0,5%, blue)") == in_css("linear-gradient(red 0, 5%, blue)")
 }
+
+test "fractions of one after a hue aren't read as a near black" {
+  expect_refused(
+    each(
+      "hsv(174, 0.73, 0.74)",
+      "hsb(0, 1, 1)",
+      "hsv(0, 0, 1)",
+      "hsl(174 0.58 0.47 / 0.5)",
+      "hwb(174 0.2 0.26)",
+    )
+  )
+}
+
+test "other small or plain numbers are read as they were written" {
+  (color, expected) = each(
+    ("hsv(174, 73, 74)", "#33bdaf"),
+    ("hsv(174, 0.73%, 0.74%)", "#020202"),
+    ("hsl(0 0 0)", "#000000"),
+    ("hwb(120 0 0)", "#00ff00"),
+    ("rgb(1, 1, 1)", "#010101"),
+    ("rgb(0.2, 0.74, 0.68)", "#000101"),
+  )
+  expect in_css(color) == expected
+}
