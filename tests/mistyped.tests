@@ -130,3 +130,37 @@ test "other small or plain numbers are read as they were written" {
   )
   expect in_css(color) == expected
 }
+
+// A number is 0, 1 or a fraction, or else out of 100.
+type Amount = zero | one | hundredths(Percent) | other(i16)
+
+fn Amount.value(self) -> F64 {
+  match self {
+    :zero => 0.0
+    :one => 1.0
+    :hundredths(count) => F64(count) / 100.0
+    :other(count) => F64(count) / 100.0
+  }
+}
+
+test "plain numbers after a hue are out of 100, unless fractions of one could be meant" (
+  function: Function,
+  separator: Separator,
+  degrees: i16,
+  amounts: [Amount; 2],
+) {
+  if not function.has_hue() { return }
+
+  (second, third) = (amounts[0].value(), amounts[1].value())
+  is_ambiguous = min(second, third) >= 0.0 and 0.0 < max(second, third) <= 1.0
+  for opacity in [List<Text>(), ["0.5"]] {
+    plain = function.text(["{degrees}", "{second}", "{third}"] + opacity, separator)
+    marked = function.text(["{degrees}", "{second}%", "{third}%"] + opacity, separator)
+    if is_ambiguous { expect_refused(plain) } else { expect_read_as(plain, marked) }
+
+    // One `%` shows what both are out of.
+    for pair in [["{second}%", "{third}"], ["{second}", "{third}%"]] {
+      expect in_css(function.text(["{degrees}"] + pair + opacity, :space)) == in_css(marked)
+    }
+  }
+}
