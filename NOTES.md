@@ -35,7 +35,8 @@
 - A channel or an opacity that's out of range is clamped, as in CSS, and that's listed. Halves round
   up, so an opacity of 0.5 is `80`. Flutter's whole-number channels have to be decimal, and are
   refused outside 0 to 255.
-- A saturation, lightness, value, whiteness or blackness without `%` is out of 100.
+- A saturation, lightness, value, whiteness or blackness without `%` is out of 100. But if both
+  numbers after the hue lack `%` and are from 0 to 1, the color is refused, unless both are zero.
 - CSS's color names are read in CSS and XAML, where `Transparent` is an invisible white. Flutter has
   `Colors.white`, `Colors.black` and `Colors.transparent`. Other names, variables, references to
   resources, `none`, `calc`, and wider spaces such as `oklch` are refused.

@@ -165,6 +165,8 @@ fn read_shares(function: Str, parts: [Str], edit losses: List<Loss>) -> [F64; 3]
     return [red, green, try read_share(third, 255.0, edit losses)]
   }
 
+  if are_fractions(second, third) { return none }
+
   angle = syntax.degrees(first) else (try first.to_float()).floor_mod(360.0)
   second_share = try read_share(second, 100.0, edit losses)
   third_share = try read_share(third, 100.0, edit losses)
@@ -174,6 +176,13 @@ fn read_shares(function: Str, parts: [Str], edit losses: List<Loss>) -> [F64; 3]
     "hwb" => hue.from_hwb(angle, second_share, third_share)
     else => none
   }
+}
+
+// Some tools give the two numbers after a hue out of 1, and here they'd be out of 100. Two zeros
+// are the same either way.
+fn are_fractions(second: Str, third: Str) -> Bool {
+  (some(x), some(y)) = (second.to_float(), third.to_float()) else return false
+  0.0 <= x <= 1.0 and 0.0 <= y <= 1.0 and (x > 0.0 or y > 0.0)
 }
 
 // Reads a percentage, or a plain number that's out of `full`.
