@@ -2,8 +2,10 @@
 
 import ../dialects/dialect { Dialect }
 import ../gradient/direction { BoxSize }
-import ../outcome { Converted }
+import ../outcome { Converted, Loss, Problem, Stop }
 import ../tint { Gradient, Options, convert }
+import ./mending { joined }
+import ./samples { Glow, Paint, Painted, Stroke }
 
 const button = Options { box_size: BoxSize { width: 360, height: 48 } }
 
@@ -60,4 +62,78 @@ test "an edge with a visible side, or a gap between two fades, is still refused"
   expect to_android("red, transparent 40%, transparent 60%, blue") fails :too_many_stops(4, 3)
   ellipse = "radial-gradient(red, transparent 50%, blue 50%)"
   expect convert(ellipse, :css, :flutter, button) fails :ellipse_with_rings
+}
+
+// The reason for refusing, or else the losses other than tint.
+type Verdict = refused(Problem) | written(List<Loss>)
+
+fn verdict(gradient: Gradient, to: Dialect, limit: Int) -> Verdict {
+  converted = gradient.write(to, limit) catch problem { return :refused(problem) }
+  :written(converted.losses.filter(loss => loss != :blend_differs))
+}
+
+// A line, a circle and an ellipse with these stops. Each one's ray ends at its radius.
+fn forms_of(stops: Painted) -> List<Gradient> {
+  stroke = Stroke { ends: [0, 2, 4, 2], stops, beyond: :padded, is_spaced_evenly: false }
+  glow = Glow {
+    center: [2, 2],
+    radii: [8, 12],
+    extent: :given,
+    is_circle: false,
+    is_placed_in_pixels: false,
+  }
+
+  [
+    Gradient.read(stroke.text(:flutter), :flutter),
+    Gradient.read(glow.in_flutter(stroke), :flutter),
+    Gradient.read(glow.in_xaml(stroke), :xaml),
+  ]
+}
+
+fn fits_android(stops: [Stop], is_radial: Bool, limit: Int) -> Bool {
+  outer = stops.map(stop => stop.at).filter(at => at > 0)
+  if not is_radial { return outer.count(at => at < 1_000_000) <= limit - 2 }
+  outer.size == 1 or (limit == 3 and outer is [middle, end] and 2 * middle == end)
+}
+
+fn expect_android_ignores_spelling(gradient: Gradient, alike: Gradient, limit: Int) {
+  stops = gradient.stops()
+  fits = fits_android(stops, gradient.radial() is not none, limit)
+  if not fits {
+    expect verdict(gradient, :android, limit) == verdict(alike, :android, limit)
+  }
+
+  if verdict(alike, :android, limit) is :refused(_) { return }
+
+  converted = gradient.write(:android, limit)
+  expect Gradient.read(converted.text, :android).stops().map(stop => stop.color)
+    == (if fits { stops } else { joined(stops) }).map(stop => stop.color)
+  expect converted.losses.has(:blend_differs) == gradient.write(:css).losses.has(:blend_differs)
+}
+
+fn expect_spelling_refuses_nothing(stops: Painted) {
+  respelled =
+    stops.map(((paint, at)) => (if paint == :clear_red { Paint.clear } else { paint }, at))
+  alike = forms_of(respelled)
+  for index, gradient in forms_of(stops) {
+    for limit in 2..=3 {
+      expect_android_ignores_spelling(gradient, alike[index], limit)
+    }
+
+    expect (verdict(gradient, :flutter, 9) is :refused(_))
+      == (verdict(alike[index], :flutter, 9) is :refused(_))
+  }
+}
+
+test "how transparent stops are spelled never decides whether a gradient is refused" (
+  stops: Painted,
+) {
+  expect_spelling_refuses_nothing(stops.map(((paint, fifths)) => (paint, fifths.clamp(0, 5))))
+}
+
+test "that goes for every four stops, with and without edges, gaps and a middle that's halfway" {
+  paints = List.filled_by(4, _ => each(Paint.red, :clear, :clear_red))
+  places = List.filled_by(4, _ => each(0, 2, 4, 5))
+  if not places.is_sorted() { return }
+  expect_spelling_refuses_nothing(List.filled_by(4, index => (paints[index], places[index])))
 }

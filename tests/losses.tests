@@ -255,6 +255,33 @@ test "a relative ellipse and a circle lose nothing between the platforms that ha
   }
 }
 
+fn expect_comes_back_to_android(text: Str, box: BoxSize) {
+  options = Options { box_size: box }
+  for dialect in [Dialect.css, :xaml, :flutter] {
+    there = convert(text, :android, dialect, options)
+    if not there.losses.is_empty() { continue }
+
+    back = convert(there.text, dialect, :android, options)
+    expect_same_picture(
+      Picture.of(text, :android, box),
+      Picture.of(back.text, :android, box),
+      0.001,
+    )
+  }
+}
+
+test "what leaves Android with no loss comes back, and shows the same colors" (
+  shape: Shape,
+  glow: Glow,
+  sides: [Side; 4],
+) {
+  for center in Paint.all {
+    centered = Shape { ..shape, center: shape.center.map(((_, fifths)) => (center, fifths)) }
+    expect_comes_back_to_android(centered.text(), Boxes(sides).given)
+    expect_comes_back_to_android(glow.on_android(centered), Boxes(sides).given)
+  }
+}
+
 test "a stop beyond 100% that shows in a corner is kept" {
   text = "radial-gradient(ellipse closest-side at 50% 50%, #ff0000 120%, #0000ff 120%)"
   boxes = Boxes([200, 200, 400, 40])
