@@ -1,21 +1,17 @@
 # Notes
 
 ## Open questions about the spec
-- **May a hard edge's fully transparent side be respelled?** In `red, transparent 50%, blue 50%`, and
-  where `red, transparent` repeats, it's also the end of a fade that has to be mended. I took all
-  fully transparent colors to be the same color for rule 4, since the edge looks just as it did. To
-  keep that side's bits, the fade would have to keep its fringe.
-- **Should a gradient be refused if mending puts it over the caller's limit?** `red, transparent,
-  blue` now needs four stops in XAML and Flutter, so a limit of three refuses it, by rule 5. It used
-  to be written with its fringe, and the loss listed.
+None.
 
 ## Rules that must always hold
 1. A color and its opacity come through a hexadecimal conversion with all eight bits of each. The
-   one exception is the unseen color at the transparent end of a fade that's mended for rule 10.
+   one exception is the unseen color of a gradient's fully transparent stop, where a fade is mended
+   for rule 10, or where transparent neighbors are joined for Android.
 2. The channel order is the declared dialect's, and is never guessed from the digits.
 3. Stops never run backward.
-4. A hard edge, straight or a ring's, stays hard, in the same place and between the same two colors,
-   or else the gradient is refused. Where rule 10 mends a side, that's still fully transparent.
+4. A hard edge with a visible color on either side, straight or a ring's, stays hard, in the same
+   place and between the same two colors, or else the gradient is refused. A fully transparent side
+   may be respelled.
 5. A gradient that needs more stops than the target allows is refused, and never thinned out.
 6. What couldn't be carried over is listed as a loss, or else the value is refused.
 7. No other Android angle looks nearer to the gradient, in its box, than the one that's written.
@@ -27,6 +23,8 @@
     that it showed in its source.
 11. The loss about tint is listed exactly when some fade in the result is still tinted differently.
 12. A color that's written in percentages is refused if any of its numbers has a decimal comma.
+13. An Android gradient that goes to another dialect with no loss comes back to Android in the same
+    box, showing the same colors.
 
 ## Other rules
 ### Colors
@@ -72,6 +70,12 @@
   stops.
 - A hard edge inside the box is always refused on Android. A straight one needs four stops, and a
   ring's either does too or has a middle stop that isn't halfway out.
+- Where only fully transparent stops meet, that's no hard edge to refuse an ellipse or an Android
+  gradient for.
+- If Android would refuse a gradient, for its count of stops or its middle one, neighbors that are
+  fully transparent are joined: they count as one color, with the first one's spelling inside the
+  box. That's no loss, and the loss about tint still follows the source's fades. If it's refused
+  even so, the reason and the count are those after joining. The other targets get, and count, both.
 
 ### Fades to transparent
 - CSS and Android are taken to premultiply opacity in a fade, and XAML and Flutter not to.
@@ -79,7 +83,7 @@
   opacity is zero is mended: that end is written as the visible color with no opacity. It's no loss.
 - Any other fade that the two kinds tint differently is left as it is, and listed.
 - A transparent stop between fades to two different colors is written twice, once for each. Both
-  count toward a limit, but they aren't a hard edge that an ellipse is refused for.
+  count toward a limit, so a gradient that mending puts over the caller's limit is refused.
 - Two transparent stops at one position that are mended to the same color become one. No other stop
   is left out because of mending, even if it's then in a stretch of one color.
 
@@ -100,7 +104,8 @@
   places, or to four as CSS's percentages.
 - Flutter and Android draw only circles, and radii within 0.01% of each other on screen count as one.
   Any other ellipse becomes the circle of the same area and center, and that's listed. It's refused
-  instead if it has a hard edge inside the box, or is declared to repeat.
+  instead if it has a hard edge inside the box, or is declared to repeat. A ring whose edge is
+  smoothed, however narrowly, is a fade, so its ellipse becomes a circle and that's listed.
 - Android's radius ends at the last stop, and a stop is added at the center if there's none. A middle
   stop has to be halfway out, to 0.01% of that radius, before the positions are rounded.
 - Of several reasons to refuse, the ellipse is given first, and then the count of stops.

@@ -8,10 +8,11 @@ import ./dialects/css
 import ./dialects/dialect { Dialect }
 import ./dialects/flutter
 import ./dialects/limit {
-  StopLimit, check_shape, is_over_limit, stops_for, would_move_rings, written_for,
+  StopLimit, check_shape, fits_android, misfits, stops_for, would_move_rings, written_for,
 }
 import ./dialects/source { Source }
 import ./dialects/xaml
+import ./gradient/clear { is_joining_of, join }
 import ./gradient/direction { BoxSize, square }
 import ./gradient/draft { Form }
 import ./gradient/fringe { depends_on_blend, has_tinted_fade, is_mending_of, mend }
@@ -45,15 +46,22 @@ export fn convert(text: Str, from: Dialect, to: Dialect, options: Options = Opti
   // A gradient that can be read is refused just when it's over the target's limit, or has a shape
   // that the target can't draw.
   claim if is_gradient(text) and Gradient.read(text, from, options.box_size) returns gradient {
-    fails == gradient.is_refused_by(gradient.stops_drawn_by(to), to, options.max_stops)
+    fails == gradient.is_refused_by(
+      gradient.stops_drawn_by(to, options.max_stops),
+      to,
+      options.max_stops,
+    )
   }
 
   // Otherwise the text has all of its stops, and among them each hard edge that the source draws.
-  // On the way from CSS or Android to XAML or Flutter, its fades to transparent are mended.
+  // On the way from CSS or Android to XAML or Flutter, its fades to transparent are mended. Where
+  // Android would refuse it, its transparent neighbors are joined.
   claim if is_gradient(text) and succeeds {
     gradient = Gradient.read(text, from, options.box_size)
     plain = written_for(gradient.form, gradient.resolved, to)
-    written = written_for(gradient.form, gradient.stops_drawn_by(to), to)
+    drawn = gradient.stops_drawn_by(to, options.max_stops)
+    written = written_for(gradient.form, drawn, to)
+    is_misfit = misfits(gradient.form, gradient.resolved, to, options.max_stops)
     (source, _) = Source.read(text.trim(), from, options.box_size)
     ends_with_stops(result.text, gradient.form, written, to)
       and is_resolved(written)
@@ -61,17 +69,25 @@ export fn convert(text: Str, from: Dialect, to: Dialect, options: Options = Opti
       and source.has_its_merged_stops_in(plain)
       and if from is :css | :android and to is :xaml | :flutter {
         is_mending_of(plain, written)
+      } else if to == :android and is_misfit {
+        is_joining_of(gradient.resolved, drawn)
       } else {
         written == plain
       }
   }
 
-  // The loss about tint is added just when a fade that's written still looks different. No reader
-  // notes that loss, but that's only tested.
+  // The loss about tint is added just when a fade still looks different, after any mending. No
+  // reader notes that loss, but that's only tested.
   claim if is_gradient(text) and succeeds {
     gradient = Gradient.read(text, from, options.box_size)
     is_other_blend = (from is :css | :android) != (to is :css | :android)
-    is_tinted = is_other_blend and has_tinted_fade(gradient.stops_drawn_by(to))
+    fades = if to == :android {
+      gradient.resolved
+    } else {
+      gradient.stops_drawn_by(to, options.max_stops)
+    }
+
+    is_tinted = is_other_blend and has_tinted_fade(fades)
     result.losses.has(:blend_differs) == (is_tinted or gradient.reading_losses.has(:blend_differs))
   }
 
@@ -193,22 +209,25 @@ export fn Gradient.radial(self) -> Radial? {
 // Writes the gradient, and lists the losses of both reading and writing it.
 export fn Gradient.write(self, dialect: Dialect, max_stops: StopLimit? = none) -> Converted
     fails Problem {
-  claim fails == @is_refused_by(@stops_drawn_by(dialect), dialect, max_stops)
+  claim fails == @is_refused_by(@stops_drawn_by(dialect, max_stops), dialect, max_stops)
   claim if succeeds {
-    written = written_for(@form, @stops_drawn_by(dialect), dialect)
+    written = written_for(@form, @stops_drawn_by(dialect, max_stops), dialect)
     ends_with_stops(result.text, @form, written, dialect)
   }
 
   claim if succeeds {
-    is_tinted = dialect.blend != @blend and has_tinted_fade(@stops_drawn_by(dialect))
+    fades = if dialect == :android { @resolved } else { @stops_drawn_by(dialect, max_stops) }
+    is_tinted = dialect.blend != @blend and has_tinted_fade(fades)
     result.losses.has(:blend_differs) == (is_tinted or @reading_losses.has(:blend_differs))
   }
 
-  // A ring's hard edge is never given to Android, which would soften it, or squeezed into a circle.
-  claim if succeeds and @form is :radial(ray) {
+  // A hard edge with a visible side is never given to Android, which would soften it. Nor is a
+  // ring's squeezed into a circle.
+  claim if succeeds {
     every at in 1..whole, before: Color, after: Color {
-      if has_edge(@resolved, at, before, after) {
-        dialect != :android and (dialect != :flutter or ray.is_circle(@box_size))
+      if has_edge(@resolved, at, before, after) and (before.alpha > 0 or after.alpha > 0) {
+        dialect != :android
+          and (if dialect == :flutter and @form is :radial(ray) { ray.is_circle(@box_size) })
       }
     }
   }
@@ -218,13 +237,20 @@ export fn Gradient.write(self, dialect: Dialect, max_stops: StopLimit? = none) -
   }
 
   check_shape(@form, @resolved, dialect, @box_size)
-  stops = stops_for(@form, @stops_drawn_by(dialect), dialect, max_stops)
+  stops = stops_for(@form, @stops_drawn_by(dialect, max_stops), dialect, max_stops)
   var losses = copy @reading_losses
-  if dialect.blend != @blend and depends_on_blend(stops) { losses.push_unique(:blend_differs) }
+
+  // A joined stop's spelling says nothing about how the source tinted its fades.
+  is_joined = @is_joined_for(dialect, max_stops)
+  if dialect.blend != @blend
+      and depends_on_blend(if is_joined { @resolved[..] } else { stops[..] }) {
+    losses.push_unique(:blend_differs)
+  }
+
   text = match dialect {
     :css => css.write(@form, stops, @box_size, edit losses)
     :xaml => xaml.write(@form, stops, @box_size, edit losses)
-    :android => android.write(@form, stops, @box_size, edit losses)
+    :android => android.write(@form, stops, is_joined, @box_size, edit losses)
     :flutter =>
       flutter.write(@form, stops, @resolved[@resolved.size - 1].color, @box_size, edit losses)
   }
@@ -232,20 +258,29 @@ export fn Gradient.write(self, dialect: Dialect, max_stops: StopLimit? = none) -
   Converted { text, losses }
 }
 
-// The stops, with any fade to transparent mended if this target would give it a fringe.
-fn Gradient.stops_drawn_by(self, dialect: Dialect) -> List<Stop> {
+// The stops, with any fade to transparent mended if this target would give it a fringe, and with
+// transparent neighbors joined if it would refuse them.
+fn Gradient.stops_drawn_by(self, dialect: Dialect, max_stops: StopLimit?) -> List<Stop> {
   claim is_resolved(result)
   claim if @blend == :premultiplied and dialect is :xaml | :flutter {
     is_mending_of(@resolved, result)
+  } else if dialect == :android and misfits(@form, @resolved, dialect, max_stops) {
+    is_joining_of(@resolved, result)
   } else {
     result == @resolved
   }
 
   if @blend == :premultiplied and dialect.blend == :straight and depends_on_blend(@resolved) {
     mend(@resolved)
+  } else if @is_joined_for(dialect, max_stops) {
+    join(@resolved)
   } else {
     @resolved
   }
+}
+
+fn Gradient.is_joined_for(self, dialect: Dialect, max_stops: StopLimit?) -> Bool {
+  dialect == :android and not fits_android(@form, @resolved, max_stops)
 }
 
 // The limit is on the stops as they're drawn. Mending makes no edge that would have to be refused.
@@ -255,10 +290,8 @@ spec fn Gradient.is_refused_by(
   dialect: Dialect,
   max_stops: StopLimit?,
 ) -> Bool {
-  is_over_limit(@form, drawn, dialect, max_stops)
+  misfits(@form, drawn, dialect, max_stops)
     or would_move_rings(@form, @resolved, dialect, @box_size)
-    or (dialect == :android
-      and android.is_off_halfway(@form, written_for(@form, @resolved, dialect)))
 }
 
 // Whether the text ends with just these stops, in order, each with its exact color and position.

@@ -125,17 +125,23 @@ pub fn with_end_stops(form: Form, stops: [Stop]) -> List<Stop> {
   padded
 }
 
-// The stops have to be those from `with_end_stops`.
-pub fn write(form: Form, stops: [Stop], box: BoxSize, edit losses: List<Loss>) -> Text
-    fails Problem {
+// The stops have to be those from `with_end_stops`. `is_joined` is as in `Ray.to_circle`.
+pub fn write(
+  form: Form,
+  stops: [Stop],
+  is_joined: Bool,
+  box: BoxSize,
+  edit losses: List<Loss>,
+) -> Text fails Problem {
   proved require 2 <= stops.size <= max_stops
   proved require stops[0].at == 0 and (form is :radial(_) or stops[stops.size - 1].at == whole)
   claim fails == is_off_halfway(form, stops)
   claim if succeeds { ends_with_stops(result, form, stops) }
 
+  if not can_place(form, stops) { fail :not_halfway }
   match form {
     :linear(direction) => write_linear(direction, stops, box, edit losses)
-    :radial(ray) => write_radial(ray, stops, box, edit losses)
+    :radial(ray) => write_radial(ray, stops, is_joined, box, edit losses)
   }
 }
 
@@ -160,16 +166,16 @@ fn write_linear(
   text + color_attribute("end", stops[stops.size - 1]) + "/>"
 }
 
-// In a small circle a step is more than 0.01% of the radius, so this goes by unrounded positions.
-fn write_radial(ray: Ray, stops: [Stop], box: BoxSize, edit losses: List<Loss>) -> Text
-    fails Problem {
+fn write_radial(
+  ray: Ray,
+  stops: [Stop],
+  is_joined: Bool,
+  box: BoxSize,
+  edit losses: List<Loss>,
+) -> Text {
   last = stops[stops.size - 1]
   end = ray.before_rounding(last.at)
-  if stops is [_, middle, _] and not is_halfway(ray.before_rounding(middle.at), end) {
-    fail :not_halfway
-  }
-
-  percent = 100.0 * ray.to_circle(last.color, box, edit losses) * F64(end) / F64(whole)
+  percent = 100.0 * ray.to_circle(last.color, box, edit losses, is_joined) * F64(end) / F64(whole)
   (x, y) = ray.center.shares()
   var text = "<gradient android:type=\"radial\" android:centerX=\"{syntax.decimal(x, 6)}\""
   text.add(" android:centerY=\"{syntax.decimal(y, 6)}\"")
@@ -177,6 +183,16 @@ fn write_radial(ray: Ray, stops: [Stop], box: BoxSize, edit losses: List<Loss>) 
   text.add(color_attribute("start", stops[0]))
   if stops is [_, middle, _] { text.add(color_attribute("center", middle)) }
   text + color_attribute("end", last) + "/>"
+}
+
+// A circle's middle stop has to be halfway out. In a small circle a step is more than 0.01% of the
+// radius, so this goes by unrounded positions.
+pub fn can_place(form: Form, stops: [Stop]) -> Bool {
+  claim result == not is_off_halfway(form, stops)
+
+  :radial(ray) = form else return true
+  [_, middle, last] = stops else return true
+  is_halfway(ray.before_rounding(middle.at), ray.before_rounding(last.at))
 }
 
 // That's to 0.01% of `end`. Each of the two was read to the nearest position, which adds up to 2.

@@ -109,13 +109,23 @@ pub fn Ray.is_circle(self, box: BoxSize) -> Bool {
 }
 
 // Returns the radius of the circle with the same area as the ray's end, as a share of the box's
-// shorter side. `last` is the color that the last stop on the ray was read with.
-pub fn Ray.to_circle(self, last: Color, box: BoxSize, edit losses: List<Loss>) -> F64 {
+// shorter side. `last` is the color that the last stop on the ray was read with. If transparent
+// stops were joined, any spelling of it will do.
+pub fn Ray.to_circle(
+  self,
+  last: Color,
+  box: BoxSize,
+  edit losses: List<Loss>,
+  is_joined: Bool = false,
+) -> F64 {
   if not @is_circle(box) { losses.push_unique(:ellipse_made_circle) }
 
   // The ray ends at this box's corner, so what was left out beyond it could show in a longer box.
-  is_cut =
-    @is_repeating or @unrounded.any(stop => nearest_step(stop.at) >= whole and stop.color != last)
+  is_cut = @is_repeating or @unrounded.any(stop => {
+    is_same = if is_joined { stop.color.looks_like(last) } else { stop.color == last }
+    nearest_step(stop.at) >= whole and not is_same
+  })
+
   if is_cut or @sizing != :shorter_side { note_tie(edit losses) }
   (@end().x * @end().y * box.ratio()).sqrt() / min(box.ratio(), 1.0)
 }

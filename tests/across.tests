@@ -6,7 +6,7 @@ import ../dialects/dialect { Dialect }
 import ../gradient/direction { BoxSize }
 import ../outcome { Converted, Stop }
 import ../tint { Gradient, Options, convert, write_color }
-import ./mending { mended }
+import ./mending { joined, mended }
 
 type Side = Int where 40 <= it <= 400
 type AnySide = Int where 1 <= it <= 2000
@@ -231,7 +231,11 @@ fn as_read(stops: [Stop]) -> List<Stop> {
   Gradient.read("linear-gradient({spelled.join(", ")})", :css).stops()
 }
 
-test "stops come back exactly from every dialect, or else as mended" (
+fn is_too_long_for_android(stops: [Stop]) -> Bool {
+  stops.count(stop => 0 < stop.at < 1_000_000) > 1
+}
+
+test "stops come back exactly from every dialect, or else as mended or joined" (
   written: Written,
   degrees: u16,
 ) {
@@ -243,9 +247,8 @@ test "stops come back exactly from every dialect, or else as mended" (
 
   gradient = Gradient.read(source + ")", :css)
   stops = gradient.stops()
-  is_too_long_for_android = stops.count(stop => 0 < stop.at < 1_000_000) > 1
   for dialect in Dialect.all {
-    if dialect == :android and is_too_long_for_android {
+    if dialect == :android and is_too_long_for_android(joined(stops)) {
       expect gradient.write(dialect) fails :too_many_stops(_, 3)
       continue
     }
@@ -253,7 +256,9 @@ test "stops come back exactly from every dialect, or else as mended" (
     converted = gradient.write(dialect)
     back = Gradient.read(converted.text, dialect)
     is_mended = dialect is :xaml | :flutter and mended(stops) != stops
-    expect back.stops() == if is_mended { as_read(mended(stops)) } else { stops }
+    is_joined = dialect == :android and is_too_long_for_android(stops)
+    expect back.stops()
+      == if is_mended { as_read(mended(stops)) } else if is_joined { joined(stops) } else { stops }
     expect back.degrees().is_near(gradient.degrees(), 0.001) != converted.losses.has(:angle_rounded)
   }
 }

@@ -5,6 +5,7 @@ import ../dialects/dialect { Dialect }
 import ../gradient/direction { BoxSize }
 import ../outcome { Converted, Loss }
 import ../tint { Gradient, Options, convert, read_color, write_color }
+import ./mending { joined }
 import ./samples { Css, CssStop, Glow, Heading, Paint, Shape, Stroke }
 import ./screen { Picture, corners, light, shade_of }
 
@@ -102,12 +103,26 @@ fn expect_tint_listed_exactly(source: Picture, written: Picture, losses: [Loss])
   }
 }
 
+fn premultiplied(text: Str, dialect: Dialect, box: BoxSize) -> Picture {
+  Picture { ..Picture.of(text, dialect, box), is_premultiplied: true }
+}
+
 // Each loss excuses only its own kind of difference. Cropping and unrolling excuse none.
 fn expect_only_listed_losses(text: Str, from: Dialect, to: Dialect, boxes: Boxes) -> List<Loss> {
   Converted { text: written, losses } = convert(text, from, to, Options { box_size: boxes.given })
+
+  // Android may respell a fade's transparent end. Then the fades inside the box are taken from the
+  // source's own dialect, which is checked against the source when it's the target.
+  stops = Gradient.read(text, from, boxes.given).stops()
+  may_be_joined = to == :android and from is :xaml | :flutter and joined(stops) != stops
+  own = convert(text, from, from, Options { box_size: boxes.given }).text
   expect_tint_listed_exactly(
     Picture.of(text, from, boxes.given),
-    Picture.of(written, to, boxes.given),
+    if may_be_joined {
+      premultiplied(own, from, boxes.given)
+    } else {
+      Picture.of(written, to, boxes.given)
+    },
     losses,
   )
 
@@ -120,7 +135,13 @@ fn expect_only_listed_losses(text: Str, from: Dialect, to: Dialect, boxes: Boxes
     or losses.has(:pixels_tied_to_box)
     or losses.has(:radii_tied_to_box)
   for box in [boxes.given, if is_tied { boxes.given } else { boxes.other }] {
-    var source = Picture.of(text, from, box)
+    is_retinted = may_be_joined and losses.has(:blend_differs)
+    var source = if is_retinted {
+      premultiplied(own, from, box)
+    } else {
+      Picture.of(text, from, box)
+    }
+
     if losses.has(:ellipse_made_circle) { source = as_circle(source, box) }
     var picture = Picture.of(written, to, box)
     if losses.has(:blend_differs) { picture.is_premultiplied = source.is_premultiplied }
@@ -132,7 +153,7 @@ fn expect_only_listed_losses(text: Str, from: Dialect, to: Dialect, boxes: Boxes
 
 // Only Android may refuse, and only for want of room.
 fn expect_faithful_everywhere(text: Str, from: Dialect, boxes: Boxes) {
-  stops = Gradient.read(text, from, boxes.given).stops()
+  stops = joined(Gradient.read(text, from, boxes.given).stops())
   for to in Dialect.all {
     if to == :android and stops.count(stop => 0 < stop.at < 1_000_000) > 1 {
       expect expect_only_listed_losses(text, from, to, boxes) fails :too_many_stops(_, 3)
@@ -174,7 +195,7 @@ fn expect_radial_faithful_everywhere(text: Str, from: Dialect, boxes: Boxes) {
   picture = Picture.of(text, from, boxes.given)
   ratio = picture.across / F64(boxes.given.width) / (picture.down / F64(boxes.given.height))
   is_ellipse = min(ratio, 1.0 / ratio) < 0.9999
-  at = Gradient.read(text, from, boxes.given).stops().map(stop => stop.at)
+  at = joined(Gradient.read(text, from, boxes.given).stops()).map(stop => stop.at)
   has_rings = picture.beyond != :padded or Set.of(at).size < at.size
   outer = at.filter(position => position > 0)
   for to in Dialect.all {
