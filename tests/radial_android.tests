@@ -103,3 +103,43 @@ test "what else can't be converted is refused" {
   )
   expect from_android("android:gradientRadius='5%p' android:useLevel='true'") fails :unsupported(_)
 }
+
+const square = Options { box_size: BoxSize { width: 200, height: 200 } }
+
+fn refusal(text: Str, from: Dialect = :css) -> Text {
+  (convert(text, from, :android, square) catch problem { return "{problem}" }).text
+}
+
+const after_cut = "the last fade was cut, and the middle stop isn't halfway to the cut, "
+  + "which is where Android draws it"
+
+const without_cut = "the middle stop isn't halfway out, which is where Android draws it"
+
+test "a refusal says so if the last fade was cut" {
+  stops = each("red, lime 85px, blue 170px", "red, lime 60%, blue 120%")
+  expect refusal("radial-gradient(circle, {stops})") == after_cut
+
+  // XAML's fade is cut at its radius, and a repeat at the corner.
+  brush =
+    "<RadialGradientBrush><GradientStop Color='Red'/><GradientStop Color='Lime' Offset='0.6'/>"
+      + "<GradientStop Color='Blue' Offset='1.2'/></RadialGradientBrush>"
+  expect refusal(brush, :xaml) == after_cut
+  expect refusal("repeating-radial-gradient(circle, red, lime 60%, red 120%)") == after_cut
+}
+
+test "it doesn't if the circle ends at one of its own stops, whatever else was cut" {
+  stops = each(
+    "red, lime 30%, blue",
+    "red -20%, lime 30%, blue",
+    "red, lime 30%, blue 100%, blue 120%",
+    "red, lime 30%, blue 100%, white 120%",
+    "red, lime 30%, blue 80% 110%, white 120%",
+  )
+  expect refusal("radial-gradient(circle, {stops})") == without_cut
+  expect refusal("repeating-radial-gradient(circle, red -100%, lime -70%, red 0)") == without_cut
+}
+
+test "a fade that's inside the circle's own radius isn't cut" {
+  expect from_css("circle 170px, red, lime, blue", square).text
+    == circle("0.5", "85%p", three_colors.replace("#ffffff", "#00ff00"))
+}
