@@ -68,6 +68,7 @@ pub type Problem =
   | ellipse_with_rings
   | not_halfway
   | no_direction
+  | not_halfway_to_cut
 
 pub Problem is Shown {
   fn text(self) -> Text {
@@ -90,6 +91,8 @@ pub Problem is Shown {
         "the target draws only circles, and this ellipse has a hard edge or repeats"
       :not_halfway => "the middle stop isn't halfway out, which is where Android draws it"
       :no_direction => "a radial gradient has no direction"
+      :not_halfway_to_cut => "the last fade was cut, and the middle stop isn't halfway to the cut, "
+        + "which is where Android draws it"
     }
   }
 }

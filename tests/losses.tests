@@ -6,8 +6,8 @@ import ../gradient/direction { BoxSize }
 import ../outcome { Converted, Loss }
 import ../tint { Gradient, Options, convert, read_color, write_color }
 import ./mending { joined }
-import ./samples { Css, CssStop, Glow, Heading, Paint, Shape, Stroke }
-import ./screen { Picture, corners, light, shade_of }
+import ./samples { Css, CssStop, Extent, Fifths, Glow, Heading, Paint, Painted, Shape, Stroke }
+import ./screen { Beyond, Picture, corners, light, shade_of }
 
 type Side = Int where 40 <= it <= 400
 
@@ -190,6 +190,20 @@ test "a shape from Android draws the same, apart from its losses" (shape: Shape,
   expect_faithful_everywhere(shape.text(), :android, boxes)
 }
 
+// Whether the source has no stop or hint of its own at these millionths of the ray, in any repeat.
+fn is_within_a_fade(picture: Picture, millionths: Int) -> Bool {
+  (low, high) = picture.range()
+  share = low + F64(millionths) / 1e6 * (high - low)
+  own = picture.pins.map(pin => pin.at) + picture.pins.filter_map(pin => pin.hint)
+  copies = own.flat_map(at => match picture.beyond {
+    :padded => [at, at]
+    :repeated => [at + (share - at).round(), at]
+    :reflected => [at, -at].map(first => first + 2.0 * ((share - first) / 2.0).round())
+  })
+
+  not copies.any(at => at.is_near(share, 0.51e-6 * (high - low)))
+}
+
 // Says from the model's radii, and the stops that were read, just which targets have to refuse.
 fn expect_radial_faithful_everywhere(text: Str, from: Dialect, boxes: Boxes) {
   picture = Picture.of(text, from, boxes.given)
@@ -205,7 +219,11 @@ fn expect_radial_faithful_everywhere(text: Str, from: Dialect, boxes: Boxes) {
     } else if to == :android and outer.size > 2 {
       expect expect_only_listed_losses(text, from, to, boxes) fails :too_many_stops(_, 3)
     } else if to == :android and outer is [middle, end] and 5000 * (2 * middle - end).abs() > end {
-      expect expect_only_listed_losses(text, from, to, boxes) fails :not_halfway
+      if is_within_a_fade(picture, end) {
+        expect expect_only_listed_losses(text, from, to, boxes) fails :not_halfway_to_cut
+      } else {
+        expect expect_only_listed_losses(text, from, to, boxes) fails :not_halfway
+      }
     } else {
       expect expect_only_listed_losses(text, from, to, boxes).has(:ellipse_made_circle)
         == is_squeezed
@@ -238,6 +256,31 @@ test "a radial gradient from the others draws the same, apart from its losses" (
   expect_radial_faithful_everywhere(glow.in_xaml(stroke), :xaml, Boxes(sides))
   expect_radial_faithful_everywhere(glow.in_flutter(stroke), :flutter, Boxes(sides))
   expect_radial_faithful_everywhere(glow.on_android(shape), :android, Boxes(sides))
+}
+
+test "a refused circle's reason tells of a cut just when its last fade has one" (
+  glow: Glow,
+  places: [Fifths; 3],
+  beyond: Beyond,
+  sides: [Side; 4],
+) {
+  boxes = Boxes([sides[0], sides[0], sides[2], sides[3]])
+  circle = Glow { ..glow, radii: [glow.radii[0]; 2], extent: :given, is_circle: true }
+  at = places.sorted()
+  stops: Painted = [(:red, min(at[0], 0)), (:teal, at[1]), (:smoke, max(at[2], 1))]
+  stroke = Stroke { ends: [0; 4], stops, beyond, is_spaced_evenly: false }
+  expect_radial_faithful_everywhere(circle.in_xaml(stroke), :xaml, boxes)
+  expect_radial_faithful_everywhere(circle.in_flutter(stroke), :flutter, boxes)
+
+  css = Css {
+    heading: :angle(0),
+    stops: stops.map(((paint, fifths)) => CssStop { paint, spot: :percent(fifths), hint: none }),
+    is_repeating: beyond == :repeated,
+  }
+
+  for extent in [Extent.given, :farthest_corner] {
+    expect_radial_faithful_everywhere(Glow { ..circle, extent }.in_css(css), :css, boxes)
+  }
 }
 
 test "a radial gradient is drawn the same in a box as thin as 3000 by 1" (
