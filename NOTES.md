@@ -108,6 +108,9 @@ None.
   smoothed, however narrowly, is a fade, so its ellipse becomes a circle and that's listed.
 - Android's radius ends at the last stop, and a stop is added at the center if there's none. A middle
   stop has to be halfway out, to 0.01% of that radius, before the positions are rounded.
+- If the last stop is where a fade was cut, at the ray's end or a XAML brush's radius, the refusal
+  says so, and that the middle stop isn't halfway to the cut. It doesn't if the circle ends at one of
+  its own stops, whatever was cut off beyond that.
 - Of several reasons to refuse, the ellipse is given first, and then the count of stops.
 - Without a box, a square is assumed and pixels are refused. A result that matches only in a box of
   that shape is listed, unless its pixels are, since those tie it to the size too.

@@ -138,7 +138,11 @@ pub fn write(
   claim fails == is_off_halfway(form, stops)
   claim if succeeds { ends_with_stops(result, form, stops) }
 
-  if not can_place(form, stops) { fail :not_halfway }
+  if not can_place(form, stops) {
+    is_cut = form is :radial(ray) and ray.is_cut_at(stops[stops.size - 1].at)
+    fail if is_cut { Problem.not_halfway_to_cut } else { Problem.not_halfway }
+  }
+
   match form {
     :linear(direction) => write_linear(direction, stops, box, edit losses)
     :radial(ray) => write_radial(ray, stops, is_joined, box, edit losses)

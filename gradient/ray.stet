@@ -28,8 +28,10 @@ pub data Ray {
   length: F64,
   // Where the gradient's own radius falls on it.
   rim: Position,
-  // The stops on it as they were read, before any was repeated, rounded or cut off.
+  // The stops on it as they were read, before any was repeated, rounded or cut off at its end.
   unrounded: List<Stop> = [],
+  // Whether a fade ran past the radius, and was cut there, as XAML's are.
+  is_cut_at_rim: Bool = false,
 } where rim >= 0
 
 // The ray reaches the farthest corner. Without repeats it also covers the gradient's own radius.
@@ -63,8 +65,10 @@ pub fn Ray.draft(
   if stops.size < 2 { fail :too_few_stops }
 
   laid = lay_out(stops, spread, @span(), blend, edit losses)
+  is_cut_at_rim = stops.first_where(stop => nearest_step(stop.at) >= whole) is some(next)
+    and nearest_step(next.at) > whole
   Draft {
-    form: :radial(Ray { ..self, unrounded: laid }),
+    form: :radial(Ray { ..self, unrounded: laid, is_cut_at_rim }),
     stops: laid,
     is_repeating: spread != :pad,
   }
@@ -98,6 +102,20 @@ fn Ray.end(self) -> Radii { @radii.times(@length) }
 // Where the stop that was rounded to this step was read to be. A stop that was added is just there.
 pub fn Ray.before_rounding(self, at: Position) -> Position {
   @unrounded.first_where(stop => nearest_step(stop.at) == at)?.at else at
+}
+
+// Whether the resolved stop at this step is where a fade was cut, and not one that was read.
+pub fn Ray.is_cut_at(self, at: Position) -> Bool {
+  if @is_cut_at_rim and at == nearest_step(@rim) { return true }
+  at == whole and not @unrounded.any(stop => nearest_step(@copy_near_end(stop.at)) == whole)
+}
+
+// Where a stop falls in the repeat that brings it nearest to the ray's end.
+fn Ray.copy_near_end(self, at: Position) -> Int {
+  if not @is_repeating { return at }
+
+  period = @unrounded[@unrounded.size - 1].at - @unrounded[0].at
+  at + (whole - at + period / 2).floor_div(period) * period
 }
 
 // Whether its radii are within 0.01% of each other on screen.
