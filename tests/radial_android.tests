@@ -143,3 +143,28 @@ test "a fade that's inside the circle's own radius isn't cut" {
   expect from_css("circle 170px, red, lime, blue", square).text
     == circle("0.5", "85%p", three_colors.replace("#ffffff", "#00ff00"))
 }
+
+const strip = Options { box_size: BoxSize { width: 1920, height: 8 } }
+
+fn from_strip(middle: Str) -> Converted {
+  call = "RadialGradient(radius: 120.001042, colors: [Color(0xffff0000), Color(0xff00ff00), "
+    + "Color(0xff0000ff)], stops: [0, {middle}, 0.004167])"
+  convert(call, :flutter, :android, strip)
+}
+
+test "a middle stop within 0.0001% of the ray from halfway counts as being there" {
+  expect from_strip(each("0.002083", "0.0020825", "0.0020845")) == Converted {
+    text: circle("0.5", "50.004434%p", three_colors.replace("#ffffff", "#00ff00")),
+    losses: [],
+  }
+
+  expect from_strip(each("0.00208", "0.00208249", "0.00208451")) fails :not_halfway
+}
+
+test "every whole radius comes back from Flutter in a thin box" {
+  options = each(strip, Options { box_size: BoxSize { width: 360, height: 4 } })
+  there = convert(circle("0.5", "{each(1..=100)}%p", three_colors), :android, :flutter, options)
+  back = convert(there.text, :flutter, :android, options)
+  expect there.losses.is_empty() and back.losses.is_empty()
+  expect back.text.ends_with(three_colors + "/>")
+}
