@@ -204,13 +204,15 @@ fn is_halfway(at: Position, end: Position) -> Bool {
   (2 * at - end).abs() <= end.floor_div(5000) + 2
 }
 
-// Whether a circle's middle stop is further from halfway out than 0.01% of its radius.
+// Whether a circle's middle stop is further from halfway out than both 0.01% of its radius and
+// 0.0001% of its ray. One that's on the last stop never counts as halfway.
 pub spec fn is_off_halfway(form: Form, stops: [Stop]) -> Bool {
   :radial(ray) = form else return false
   if stops.size != 3 { return false }
 
   (middle, end) = (ray.before_rounding(stops[1].at), ray.before_rounding(stops[2].at))
-  10_000 * ((2 * middle - end).abs() - 2) > 2 * end
+  twice_off = (2 * middle - end).abs() - 2
+  stops[1].at >= stops[2].at or (10_000 * twice_off > 2 * end and 1_000_000 * twice_off > 2 * whole)
 }
 
 fn color_attribute(place: Str, stop: Stop) -> Text {

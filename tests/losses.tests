@@ -3,7 +3,7 @@
 
 import ../dialects/dialect { Dialect }
 import ../gradient/direction { BoxSize }
-import ../outcome { Converted, Loss }
+import ../outcome { Converted, Loss, Problem }
 import ../tint { Gradient, Options, convert, read_color, write_color }
 import ./mending { joined }
 import ./samples { Css, CssStop, Extent, Fifths, Glow, Heading, Paint, Painted, Shape, Stroke }
@@ -343,6 +343,33 @@ test "what leaves Android with no loss comes back, and shows the same colors" (
     centered = Shape { ..shape, center: shape.center.map(((_, fifths)) => (center, fifths)) }
     expect_comes_back_to_android(centered.text(), Boxes(sides).given)
     expect_comes_back_to_android(glow.on_android(centered), Boxes(sides).given)
+  }
+}
+
+type Hundredths = Int where 1 <= it <= 20_000
+
+test "a circle of any size comes back to Android in a long, thin box" (
+  shape: Shape,
+  glow: Glow,
+  radius: Hundredths,
+  long: Long,
+  thin: Thin,
+) {
+  smallest = Glow { ..glow, radii: [1; 2] }
+  for center in Paint.all {
+    text = smallest.on_android(Shape { ..shape, center: (center, 0) })
+      .replace("12.5%p", "{F64(radius) / 100.0}%p")
+    for box in [BoxSize { width: long, height: thin }, BoxSize { width: thin, height: long }] {
+      // A radius of about one step leaves Android with a hard edge, which can't go back.
+      steps = 1e6 / Picture.of(text, :android, box).range().1
+      at = joined(Gradient.read(text, :android, box).stops()).map(stop => stop.at)
+      if 0.999 < steps < 1.501 and Set.of(at).size < at.size {
+        there = convert(text, :android, :flutter, Options { box_size: box }).text
+        expect convert(there, :flutter, :android, Options { box_size: box }) fails Problem
+      } else {
+        expect_comes_back_to_android(text, box)
+      }
+    }
   }
 }
 
