@@ -1,7 +1,11 @@
 # Notes
 
 ## Open questions about the spec
-None.
+- **May a circle whose radius is about 0.0001% of its ray stay away from Android?** Rules 4 and 13
+  clash when an Android circle with a center color has a radius from 0.0001% to 0.00015% of the ray,
+  which is about a thousandth of a pixel in 1920×8. Rounding puts its last two stops at one position,
+  so it reaches Flutter, with no loss, as a hard edge. I kept rule 4, and refuse it on the way back.
+  To keep both, the way out would have to list a loss, or write another text than it does today.
 
 ## Rules that must always hold
 1. A color and its opacity come through a hexadecimal conversion with all eight bits of each. The
@@ -24,7 +28,7 @@ None.
 11. The loss about tint is listed exactly when some fade in the result is still tinted differently.
 12. A color that's written in percentages is refused if any of its numbers has a decimal comma.
 13. An Android gradient that goes to another dialect with no loss comes back to Android in the same
-    box, showing the same colors.
+    box, showing the same colors. Rule 4 comes first, in the one case above where they clash.
 
 ## Other rules
 ### Colors
@@ -107,7 +111,8 @@ None.
   instead if it has a hard edge inside the box, or is declared to repeat. A ring whose edge is
   smoothed, however narrowly, is a fade, so its ellipse becomes a circle and that's listed.
 - Android's radius ends at the last stop, and a stop is added at the center if there's none. A middle
-  stop has to be halfway out, to 0.01% of that radius, before the positions are rounded.
+  stop has to be halfway out, to 0.01% of that radius or 0.0001% of the ray, whichever is more,
+  before the positions are rounded. One that rounds to the last stop's position never is.
 - If the last stop is where a fade was cut, at the ray's end or a XAML brush's radius, the refusal
   says so, and that the middle stop isn't halfway to the cut. It doesn't if the circle ends at one of
   its own stops, whatever was cut off beyond that.
@@ -121,8 +126,7 @@ None.
 - A circle between Flutter and Android that was cut at the box's corner is listed as tied to the
   box's shape. That's one that repeats, or has an edge at its ray's end.
 - Positions are rounded on the given box's ray. So a circle that's converted for a box thinner than
-  about 140×1 can be off by over 0.01% in a squarer one, and a middle stop that's been written for
-  another platform may no longer count as halfway if the radius is under 1% of the ray.
+  about 100×1 can be off by over 0.01% in a squarer one.
 
 ### Platforms
 - A repeat is unrolled for every target, even one that could repeat it, such as CSS.

@@ -196,12 +196,15 @@ pub fn can_place(form: Form, stops: [Stop]) -> Bool {
 
   :radial(ray) = form else return true
   [_, middle, last] = stops else return true
-  is_halfway(ray.before_rounding(middle.at), ray.before_rounding(last.at))
+
+  // A hard edge by the center is within a step of halfway, and Android would soften it.
+  middle.at < last.at and is_halfway(ray.before_rounding(middle.at), ray.before_rounding(last.at))
 }
 
-// That's to 0.01% of `end`. Each of the two was read to the nearest position, which adds up to 2.
+// That's to 0.01% of `end`, or to a step, since the two may have been rounded for another platform.
+// Each of them was read to the nearest position, which adds up to 2.
 fn is_halfway(at: Position, end: Position) -> Bool {
-  (2 * at - end).abs() <= end.floor_div(5000) + 2
+  (2 * at - end).abs() <= max(end.floor_div(5000), 2 * step) + 2
 }
 
 // Whether a circle's middle stop is further from halfway out than both 0.01% of its radius and
@@ -221,7 +224,7 @@ fn color_attribute(place: Str, stop: Stop) -> Text {
 
 // The first and the last stop have no position in the text, so they have to be at the ends. A
 // circle ends at its last stop, and its middle one has no position either, so that has to be
-// halfway out, to 0.01% and the rounding of the two.
+// halfway out, to 0.01% or a step, and the rounding of the two.
 pub spec fn ends_with_stops(text: [u8], form: Form, stops: [Stop]) -> Bool {
   if stops.size is not 2 | 3 { return false }
 
@@ -241,7 +244,8 @@ pub spec fn ends_with_stops(text: [u8], form: Form, stops: [Stop]) -> Bool {
     and (form is :radial(_) or end.at == whole)
     and (form is :linear(_)
       or stops.size == 2
-      or 5000 * ((2 * center.at - end.at).abs() - 2 * step) <= end.at)
+      or (center.at < end.at
+        and 5000 * ((2 * center.at - end.at).abs() - 2 * step) <= max(end.at, 10_000 * step)))
     and text.ends_with(
       spelled_color(" android:startColor", start)
         + middle

@@ -190,6 +190,11 @@ test "a shape from Android draws the same, apart from its losses" (shape: Shape,
   expect_faithful_everywhere(shape.text(), :android, boxes)
 }
 
+// Both are in millionths of the ray.
+fn is_halfway(middle: Int, end: Int) -> Bool {
+  middle < end and (F64(middle) - F64(end) / 2.0).abs() <= max(0.0001 * F64(end), 1.0)
+}
+
 // Whether the source has no stop or hint of its own at these millionths of the ray, in any repeat.
 fn is_within_a_fade(picture: Picture, millionths: Int) -> Bool {
   (low, high) = picture.range()
@@ -218,7 +223,7 @@ fn expect_radial_faithful_everywhere(text: Str, from: Dialect, boxes: Boxes) {
       expect expect_only_listed_losses(text, from, to, boxes) fails :ellipse_with_rings
     } else if to == :android and outer.size > 2 {
       expect expect_only_listed_losses(text, from, to, boxes) fails :too_many_stops(_, 3)
-    } else if to == :android and outer is [middle, end] and 5000 * (2 * middle - end).abs() > end {
+    } else if to == :android and outer is [middle, end] and not is_halfway(middle, end) {
       if is_within_a_fade(picture, end) {
         expect expect_only_listed_losses(text, from, to, boxes) fails :not_halfway_to_cut
       } else {

@@ -30,10 +30,16 @@ test "a circle's middle stop has to be halfway out" {
   expect from_css("circle closest-side at 25% 50%, red, white 30%, blue") fails :not_halfway
 }
 
-test "halfway is to 0.01% of the radius, however small the circle" {
-  size = each("900px", "50px", "1px", "0.013px")
-  expect from_css("{size}, red, white {each("49.99%", "50%", "50.01%")}, blue") succeeds
-  expect from_css("{size}, red, white {each("49.9899%", "50.0101%")}, blue") fails :not_halfway
+// The ray is 206.155 pixels long.
+test "halfway is to 0.01% of the radius, or to 0.0001% of the ray if that's more" {
+  (size, near, far) = each(
+    ("900px", 0.01, 0.0101),
+    ("50px", 0.01, 0.0101),
+    ("1px", 0.0206, 0.0207),
+    ("0.013px", 1.5858, 1.5859),
+  )
+  expect from_css("{size}, red, white {50.0 + each(-near, 0.0, near)}%, blue") succeeds
+  expect from_css("{size}, red, white {50.0 + each(-far, far)}%, blue") fails :not_halfway
 }
 
 test "the radius ends at the last stop, and a stop is added at the center" {
@@ -48,8 +54,8 @@ test "more than three stops are refused, counting the center" {
 }
 
 test "a ring's hard edge is refused, and not softened" {
-  expect from_css("circle, red {each("50%", "0.0001%")}, blue 0") fails :not_halfway
-  expect from_css("circle, lime, red 50%, blue 0") fails :not_halfway
+  expect from_css("circle, red {each("50%", "0.0001%", "0.0002%")}, blue 0") fails :not_halfway
+  expect from_css("circle, lime, red {each("50%", "0.0001%")}, blue 0") fails :not_halfway
   expect from_css("circle, red 50%, blue 0, lime") fails :too_many_stops(4, 3)
 }
 
