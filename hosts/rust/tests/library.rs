@@ -73,6 +73,18 @@ fn the_largest_fade_to_transparent_is_mended() {
     }
 }
 
+/// Nothing shows anywhere, so Android can take all 2,000,000 stops as one color.
+#[test]
+fn the_largest_transparent_gradient_is_joined_for_android() {
+    let source = "repeating-linear-gradient(#ff000000, transparent 0.0001%)";
+    let gradient = Gradient::read(source, Dialect::Css, None).unwrap();
+    assert_eq!(gradient.stops().unwrap().len(), 2_000_000);
+    let converted = gradient.write(Dialect::Android, None).unwrap();
+    let colors = r##"android:startColor="#00ff0000" android:endColor="#00ff0000"/>"##;
+    assert!(converted.text.ends_with(colors));
+    assert_eq!(converted.losses, [Loss::Unrolled]);
+}
+
 fn expect_largest(source: &str, flutter_losses: &[Loss]) {
     let gradient = Gradient::read(source, Dialect::Css, None).unwrap();
     let stops = gradient.stops().unwrap();
