@@ -212,7 +212,7 @@ export fn Gradient.write(self, dialect: Dialect, max_stops: StopLimit? = none) -
   claim fails == @is_refused_by(@stops_drawn_by(dialect, max_stops), dialect, max_stops)
   claim if succeeds {
     written = written_for(@form, @stops_drawn_by(dialect, max_stops), dialect)
-    ends_with_stops(result.text, @form, written, dialect)
+    ends_with_stops(result.text, @form, written, dialect) and is_resolved(written)
   }
 
   claim if succeeds {

@@ -24,11 +24,14 @@ pub fn join(stops: [Stop]) -> List<Stop> {
     }
 
     invariant has_visible_pairs_of(stops[..index], joined) and has_visible_pairs_of(joined, stops)
+
+    // A transparent one was kept for the visible stop before it, or for the one that comes next.
     invariant if joined.size > 0 and joined[joined.size - 1].color.alpha == 0 {
       color == joined[joined.size - 1].color
         and (is_visible(stops, index) or is_visible(joined, joined.size - 2))
     }
 
+    // Only the last gap may still be waiting for the visible stop after it.
     invariant every j in 1..joined.size {
       if is_gap(joined, j) {
         is_between_colors(joined, j)
@@ -38,9 +41,6 @@ pub fn join(stops: [Stop]) -> List<Stop> {
             and joined[j - 1].at < joined[j].at)
       }
     }
-
-    invariant joined.size != 1
-      or (index < stops.size and (is_visible(stops, index - 1) or is_visible(stops, index)))
 
     if not color.looks_like(stop.color) { color = stop.color }
 
