@@ -1,11 +1,11 @@
 # Notes
 
 ## Open questions about the spec
-- **May a circle whose radius is about 0.0001% of its ray stay away from Android?** Rules 4 and 13
-  clash when an Android circle with a center color has a radius from 0.0001% to 0.00015% of the ray,
-  which is about a thousandth of a pixel in 1920×8. Rounding puts its last two stops at one position,
-  so it reaches Flutter, with no loss, as a hard edge. I kept rule 4, and refuse it on the way back.
-  To keep both, the way out would have to list a loss, or write another text than it does today.
+- **May a circle whose radius is about 0.0001% of its ray be refused on its way back?** Rules 4 and
+  13 clash if an Android circle with a center color has a radius of 0.0001% to 0.00015% of the ray,
+  which is about a thousandth of a pixel in 1920×8. Rounding puts its last two stops at one
+  position, so it reaches Flutter, with no loss, as a hard edge. I kept rule 4, and refuse it on the
+  way back. To keep both, the way out would have to list a loss, or write another text.
 
 ## Rules that must always hold
 1. A color and its opacity come through a hexadecimal conversion with all eight bits of each. The
