@@ -1,12 +1,5 @@
 # Notes
 
-## Open questions about the spec
-- **May a circle whose radius is about 0.0001% of its ray be refused on its way back?** Rules 4 and
-  13 clash if an Android circle with a center color has a radius of 0.0001% to 0.00015% of the ray,
-  which is about a thousandth of a pixel in 1920×8. Rounding puts its last two stops at one
-  position, so it reaches Flutter, with no loss, as a hard edge. I kept rule 4, and refuse it on the
-  way back. To keep both, the way out would have to list a loss, or write another text.
-
 ## Rules that must always hold
 1. A color and its opacity come through a hexadecimal conversion with all eight bits of each. The
    one exception is the unseen color of a gradient's fully transparent stop, where a fade is mended
@@ -28,7 +21,9 @@
 11. The loss about tint is listed exactly when some fade in the result is still tinted differently.
 12. A color that's written in percentages is refused if any of its numbers has a decimal comma.
 13. An Android gradient that goes to another dialect with no loss comes back to Android in the same
-    box, showing the same colors. Rule 4 comes first, in the one case above where they clash.
+    box, showing the same colors. The exception is a circle with a center color whose radius is
+    0.0001% to 0.00015% of its ray, about a thousandth of a pixel in 1920×8. Rounding gives it a hard
+    edge on the way out, and the hard edge comes first, so it's refused on the way back.
 
 ## Other rules
 ### Colors
