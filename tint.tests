@@ -34,3 +34,11 @@ test "a caller can tell a radial gradient from a linear one" {
   expect gradient.degrees() fails :no_direction
   expect Gradient.read("linear-gradient(red, blue)", :css).radial() is none
 }
+
+test "losses are listed in the order in which they arise" {
+  text = "linear-gradient(100deg, rgb(300 0 0 / 0.5), blue)"
+  expect convert(text, :css, :android).losses
+    == [:color_clamped, :color_rounded, :slant_tied_to_box, :angle_rounded]
+  expect convert(text, :css, :flutter).losses
+    == [:color_clamped, :color_rounded, :blend_differs, :slant_tied_to_box]
+}

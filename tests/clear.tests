@@ -57,6 +57,37 @@ test "transparent stops take the first one's spelling only where Android would r
     == Converted { text: shape(270, "#00ff0000", "#00000000"), losses: [] }
 }
 
+test "a circle's transparent end is joined only if its middle stop isn't halfway" {
+  (middle, radius, colors) = each(
+    (0.3, "30%p", `android:endColor="#00ff0000"`),
+    (0.5, "100%p", `android:centerColor="#00ff0000" android:endColor="#000000ff"`),
+  )
+  call = "RadialGradient(radius: 1, colors: [Color(0xffff0000), Color(0x00ff0000), "
+    + "Color(0x000000ff)], stops: [0, {middle}, 1])"
+  expect convert(call, :flutter, :android) == Converted {
+    text: `<gradient android:type="radial" android:centerX="0.5" android:centerY="0.5"`
+      + " android:gradientRadius=\"{radius}\" android:startColor=\"#ff0000\" {colors}/>",
+    losses: [],
+  }
+}
+
+test "a gradient that shows nothing is joined only if it's over the limit" {
+  gradient = Gradient.read("linear-gradient(#ff000000, transparent, #0000ff00)", :css)
+  start = `<gradient android:angle="270" android:startColor="#00ff0000"`
+  center = ` android:centerColor="#00000000" android:centerX="0.5"`
+  expect gradient.write(:android)
+    == Converted { text: start + center + ` android:endColor="#000000ff"/>`, losses: [] }
+  expect gradient.write(:android, 2)
+    == Converted { text: start + ` android:endColor="#00ff0000"/>`, losses: [] }
+}
+
+test "a refusal after joining gives the count after joining" {
+  text = "linear-gradient(red, #ff000000 50%, transparent 50%, blue 75%, lime)"
+  gradient = Gradient.read(text, :css)
+  expect gradient.write(:android, 3) fails :too_many_stops(4, 3)
+  expect gradient.write(each(Dialect.css, :flutter), 3) fails :too_many_stops(5, 3)
+}
+
 test "an edge with a visible side, or a gap between two fades, is still refused" {
   expect to_android("red, transparent 50%, blue 50%") fails :too_many_stops(4, 3)
   expect to_android("red, transparent 40%, transparent 60%, blue") fails :too_many_stops(4, 3)

@@ -74,6 +74,12 @@ test "an ellipse becomes the circle of the same area, unless it has rings" {
   ) fails :ellipse_with_rings
 }
 
+test "an ellipse's rings are given as the reason before the count of stops" {
+  stops = "red, lime 30%, blue 30%, white"
+  expect from_css(stops, button) fails :ellipse_with_rings
+  expect from_css("circle, {stops}", button) fails :too_many_stops(4, 3)
+}
+
 test "the center color is halfway out, wherever the center is" {
   // The farthest corner is 288.9983 pixels away, so white is at 24 and blue at 48.
   expect from_android(`android:centerX="0.2" android:gradientRadius="100%p" ` + three_colors)
@@ -150,6 +156,17 @@ test "a fade that's inside the circle's own radius isn't cut" {
     == circle("0.5", "85%p", three_colors.replace("#ffffff", "#00ff00"))
 }
 
+test "a fade that's cut at a brush's radius is written if its middle stop is halfway to the cut" {
+  brush =
+    `<RadialGradientBrush><GradientStop Color="Red"/><GradientStop Color="Lime" Offset="0.5"/>`
+      + `<GradientStop Color="Blue" Offset="1.5"/></RadialGradientBrush>`
+  colors = `android:startColor="#ff0000" android:centerColor="#00ff00" android:endColor="#008080"`
+  expect convert(brush, :xaml, :android) == Converted {
+    text: circle("0.5", "50%p", colors),
+    losses: [:cropped, :color_rounded, :radii_tied_to_box],
+  }
+}
+
 const strip = Options { box_size: BoxSize { width: 1920, height: 8 } }
 
 fn from_strip(middle: Str) -> Converted {
@@ -173,4 +190,16 @@ test "every whole radius comes back from Flutter in a thin box" {
   back = convert(there.text, :flutter, :android, options)
   expect there.losses.is_empty() and back.losses.is_empty()
   expect back.text.ends_with(three_colors + "/>")
+}
+
+test "a circle so tiny that rounding gives it a hard edge doesn't come back" {
+  tiny = circle("0.5", "0.015%p", three_colors.replace("#ffffff", "#00ff00"))
+  there = convert(tiny, :android, :flutter, strip)
+  expect there == Converted {
+    text: "RadialGradient(center: Alignment.center, radius: 120.001042, colors: [Color(0xffff0000), "
+      + "Color(0xff00ff00), Color(0xff0000ff)], stops: [0, 0.000001, 0.000001])",
+    losses: [],
+  }
+
+  expect convert(there.text, :flutter, :android, strip) fails :not_halfway
 }

@@ -60,6 +60,16 @@ test "an ellipse with a hard edge or repeats is refused" {
   expect convert(source, :css, :flutter, in_box(100, 100)) succeeds
 }
 
+test "an ellipse whose ring is smoothed, however narrowly, becomes a circle" {
+  expect from_css("#32bcad 49.5%, white 50%", in_box(360, 48)) == Converted {
+    text: "RadialGradient(center: Alignment.center, radius: 1.936492, "
+      + "colors: [Color(0xff32bcad), Color(0xffffffff)], stops: [0.495, 0.5])",
+    losses: [:ellipse_made_circle, :radii_tied_to_box],
+  }
+
+  expect from_css("#32bcad 50%, white 50%", in_box(360, 48)) fails :ellipse_with_rings
+}
+
 test "an edge that doesn't show in the box doesn't stop an ellipse" {
   expect from_css("lime 0, red 0, blue 100%, lime 100%", in_box(400, 100)) succeeds
 }
