@@ -4,7 +4,7 @@
 import ../color/color { Color }
 import ../gradient/direction { BoxSize, Direction }
 import ../gradient/draft { Draft, Form }
-import ../gradient/line { Point }
+import ../gradient/point { Point }
 import ../gradient/ray { Radii, Ray }
 import ../gradient/stops { Position, Stop, position, runs_forward, step, whole }
 import ../outcome { Loss, Problem }

@@ -1,7 +1,7 @@
 // The shape, the size and the center of a radial gradient in CSS.
 
 import ../gradient/direction { BoxSize, square }
-import ../gradient/line { Point }
+import ../gradient/point { Point }
 import ../gradient/ray { Radii, Ray, Sizing, closest_sides, farthest_sides }
 import ../outcome { Loss, Problem }
 import ./css { read_share, starts_with_number }

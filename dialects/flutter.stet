@@ -3,8 +3,10 @@
 import ../color/color { Color }
 import ../gradient/direction { BoxSize, Direction }
 import ../gradient/draft { Form }
-import ../gradient/line { Line, Point, Spread }
+import ../gradient/line { Line }
+import ../gradient/point { Point }
 import ../gradient/ray { Radii, Ray }
+import ../gradient/spread { Spread }
 import ../gradient/stops { Mark, Position, Stop, place, position, runs_forward, whole }
 import ../outcome { Loss, Problem }
 import ./color_text

@@ -4,10 +4,11 @@ import ../color/color { Color }
 import ../gradient/direction { BoxSize, square }
 import ../gradient/draft { Draft }
 import ../gradient/knots { has_colors, has_edge, rounds_to_run }
-import ../gradient/line { Line, Spread, draws_edge }
+import ../gradient/line { Line }
 import ../gradient/ray { Ray }
 import ../gradient/resolve { shows_edge }
 import ../gradient/span { Span }
+import ../gradient/spread { Spread, draws_edge }
 import ../gradient/stops { Stop, nearest_step, runs_forward, step, whole }
 import ../outcome { Loss, Problem }
 import ./android

@@ -2,8 +2,10 @@
 
 import ../gradient/direction { BoxSize, Direction }
 import ../gradient/draft { Form }
-import ../gradient/line { Line, Point, Spread }
+import ../gradient/line { Line }
+import ../gradient/point { Point }
 import ../gradient/ray { Radii, Ray }
+import ../gradient/spread { Spread }
 import ../gradient/stops { Mark, Stop, place, runs_forward }
 import ../outcome { Loss, Problem }
 import ./color_text

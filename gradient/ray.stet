@@ -5,8 +5,9 @@ import ../color/color { Color }
 import ../outcome { Loss, Problem }
 import ./direction { BoxSize }
 import ./draft { Draft }
-import ./line { Point, Spread, lay_out }
+import ./point { Point }
 import ./span { Span }
+import ./spread { Spread, lay_out }
 import ./stops { Position, Stop, nearest_step, position, runs_forward, whole }
 
 // In shares of the box's width and of its height.

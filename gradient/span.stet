@@ -1,4 +1,4 @@
-// Where a line between two points lies on the one that runs from corner to corner.
+// Where a gradient's own line lies on the one that runs from corner to corner, or on its ray.
 
 import ../outcome { Problem }
 import ./stops { Position, Stop, far, runs_forward, step, whole }

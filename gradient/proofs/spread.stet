@@ -1,6 +1,6 @@
 // Why a line's hard edges are still there once one period of it is laid across the box.
 
-part of line
+part of spread
 
 // What `one_period` keeps of a line's stops.
 spec fn is_period_of(period: [Stop], stops: [Stop], spread: Spread) -> Bool {
