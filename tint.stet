@@ -7,15 +7,13 @@ import ./dialects/color_text { is_hex_for }
 import ./dialects/css
 import ./dialects/dialect { Dialect }
 import ./dialects/flutter
-import ./dialects/limit {
-  StopLimit, check_shape, fits_android, misfits, stops_for, would_move_rings, written_for,
-}
 import ./dialects/source { Source }
+import ./dialects/target { StopLimit, Target, written_for }
 import ./dialects/xaml
-import ./gradient/clear { is_joining_of, join }
+import ./gradient/clear { is_joining_of }
 import ./gradient/direction { BoxSize, square }
 import ./gradient/draft { Form }
-import ./gradient/fringe { depends_on_blend, has_tinted_fade, is_mending_of, mend }
+import ./gradient/fringe { has_tinted_fade, is_mending_of }
 import ./gradient/knots { has_edge }
 import ./gradient/resolve { resolve }
 import ./gradient/stops { Stop, is_resolved, step, whole }
@@ -46,11 +44,9 @@ export fn convert(text: Str, from: Dialect, to: Dialect, options: Options = Opti
   // A gradient that can be read is refused just when it's over the target's limit, or has a shape
   // that the target can't draw.
   claim if is_gradient(text) and Gradient.read(text, from, options.box_size) returns gradient {
-    fails == gradient.is_refused_by(
-      gradient.stops_drawn_by(to, options.max_stops),
-      to,
-      options.max_stops,
-    )
+    target = Target { dialect: to, max_stops: options.max_stops }
+    drawn = target.respell(gradient.form, gradient.resolved, gradient.blend).stops
+    fails == target.refuses(gradient.form, gradient.resolved, drawn, gradient.box_size)
   }
 
   // Otherwise the text has all of its stops, and among them each hard edge that the source draws.
@@ -58,10 +54,11 @@ export fn convert(text: Str, from: Dialect, to: Dialect, options: Options = Opti
   // Android would refuse it, its transparent neighbors are joined.
   claim if is_gradient(text) and succeeds {
     gradient = Gradient.read(text, from, options.box_size)
+    target = Target { dialect: to, max_stops: options.max_stops }
     plain = written_for(gradient.form, gradient.resolved, to)
-    drawn = gradient.stops_drawn_by(to, options.max_stops)
+    drawn = target.respell(gradient.form, gradient.resolved, gradient.blend).stops
     written = written_for(gradient.form, drawn, to)
-    is_misfit = misfits(gradient.form, gradient.resolved, to, options.max_stops)
+    is_misfit = target.misfits(gradient.form, gradient.resolved)
     (source, _) = Source.read(text.trim(), from, options.box_size)
     ends_with_stops(result.text, gradient.form, written, to)
       and is_resolved(written)
@@ -80,11 +77,12 @@ export fn convert(text: Str, from: Dialect, to: Dialect, options: Options = Opti
   // reader notes that loss, but that's only tested.
   claim if is_gradient(text) and succeeds {
     gradient = Gradient.read(text, from, options.box_size)
+    target = Target { dialect: to, max_stops: options.max_stops }
     is_other_blend = (from is :css | :android) != (to is :css | :android)
     fades = if to == :android {
       gradient.resolved
     } else {
-      gradient.stops_drawn_by(to, options.max_stops)
+      target.respell(gradient.form, gradient.resolved, gradient.blend).stops
     }
 
     is_tinted = is_other_blend and has_tinted_fade(fades)
@@ -209,14 +207,15 @@ export fn Gradient.radial(self) -> Radial? {
 // Writes the gradient, and lists the losses of both reading and writing it.
 export fn Gradient.write(self, dialect: Dialect, max_stops: StopLimit? = none) -> Converted
     fails Problem {
-  claim fails == @is_refused_by(@stops_drawn_by(dialect, max_stops), dialect, max_stops)
+  spec drawn = Target { dialect, max_stops }.respell(@form, @resolved, @blend).stops
+  claim fails == Target { dialect, max_stops }.refuses(@form, @resolved, drawn, @box_size)
   claim if succeeds {
-    written = written_for(@form, @stops_drawn_by(dialect, max_stops), dialect)
+    written = written_for(@form, drawn, dialect)
     ends_with_stops(result.text, @form, written, dialect) and is_resolved(written)
   }
 
   claim if succeeds {
-    fades = if dialect == :android { @resolved } else { @stops_drawn_by(dialect, max_stops) }
+    fades = if dialect == :android { @resolved } else { drawn }
     is_tinted = dialect.blend != @blend and has_tinted_fade(fades)
     result.losses.has(:blend_differs) == (is_tinted or @reading_losses.has(:blend_differs))
   }
@@ -236,62 +235,17 @@ export fn Gradient.write(self, dialect: Dialect, max_stops: StopLimit? = none) -
     every loss in @reading_losses { result.losses.has(loss) }
   }
 
-  check_shape(@form, @resolved, dialect, @box_size)
-  stops = stops_for(@form, @stops_drawn_by(dialect, max_stops), dialect, max_stops)
   var losses = copy @reading_losses
-
-  // A joined stop's spelling says nothing about how the source tinted its fades.
-  is_joined = @is_joined_for(dialect, max_stops)
-  if dialect.blend != @blend
-      and depends_on_blend(if is_joined { @resolved[..] } else { stops[..] }) {
-    losses.push_unique(:blend_differs)
-  }
-
+  target = Target { dialect, max_stops }
+  stops = target.stops_for(@form, @resolved, @blend, @box_size, edit losses)
   text = match dialect {
     :css => css.write(@form, stops, @box_size, edit losses)
     :xaml => xaml.write(@form, stops, @box_size, edit losses)
-    :android => android.write(@form, stops, is_joined, @box_size, edit losses)
-    :flutter =>
-      flutter.write(@form, stops, @resolved[@resolved.size - 1].color, @box_size, edit losses)
+    :android => android.write(@form, stops, @box_size, edit losses)
+    :flutter => flutter.write(@form, stops, @box_size, edit losses)
   }
 
   Converted { text, losses }
-}
-
-// The stops, with any fade to transparent mended if this target would give it a fringe, and with
-// transparent neighbors joined if it would refuse them.
-fn Gradient.stops_drawn_by(self, dialect: Dialect, max_stops: StopLimit?) -> List<Stop> {
-  claim is_resolved(result)
-  claim if @blend == :premultiplied and dialect is :xaml | :flutter {
-    is_mending_of(@resolved, result)
-  } else if dialect == :android and misfits(@form, @resolved, dialect, max_stops) {
-    is_joining_of(@resolved, result)
-  } else {
-    result == @resolved
-  }
-
-  if @blend == :premultiplied and dialect.blend == :straight and depends_on_blend(@resolved) {
-    mend(@resolved)
-  } else if @is_joined_for(dialect, max_stops) {
-    join(@resolved)
-  } else {
-    @resolved
-  }
-}
-
-fn Gradient.is_joined_for(self, dialect: Dialect, max_stops: StopLimit?) -> Bool {
-  dialect == :android and not fits_android(@form, @resolved, max_stops)
-}
-
-// The limit is on the stops as they're drawn. Mending makes no edge that would have to be refused.
-spec fn Gradient.is_refused_by(
-  self,
-  drawn: [Stop],
-  dialect: Dialect,
-  max_stops: StopLimit?,
-) -> Bool {
-  misfits(@form, drawn, dialect, max_stops)
-    or would_move_rings(@form, @resolved, dialect, @box_size)
 }
 
 // Whether the text ends with just these stops, in order, each with its exact color and position.

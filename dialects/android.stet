@@ -111,41 +111,15 @@ fn read_angle(text: Str) -> Direction fails Problem {
   Direction(90.0 - degrees.floor_mod(360.0), :anchored)
 }
 
-// Adds a stop at each end that lacks one, since a shape's first and last colors can't be moved. A
-// circle needs none at the far end, since its radius ends at its last stop.
-pub fn with_end_stops(form: Form, stops: [Stop]) -> List<Stop> {
-  require not stops.is_empty()
-
-  var padded = copy stops
-  if form is :linear(_) and stops[stops.size - 1].at < whole {
-    padded.push(Stop { ..stops[stops.size - 1], at: whole })
-  }
-
-  if stops[0].at > 0 { padded.insert(0, Stop { ..stops[0], at: 0 }) }
-  padded
-}
-
-// The stops have to be those from `with_end_stops`. `is_joined` is as in `Ray.to_circle`.
-pub fn write(
-  form: Form,
-  stops: [Stop],
-  is_joined: Bool,
-  box: BoxSize,
-  edit losses: List<Loss>,
-) -> Text fails Problem {
+pub fn write(form: Form, stops: [Stop], box: BoxSize, edit losses: List<Loss>) -> Text {
   proved require 2 <= stops.size <= max_stops
   proved require stops[0].at == 0 and (form is :radial(_) or stops[stops.size - 1].at == whole)
-  claim fails == is_off_halfway(form, stops)
-  claim if succeeds { ends_with_stops(result, form, stops) }
-
-  if not can_place(form, stops) {
-    is_cut = form is :radial(ray) and ray.is_cut_at(stops[stops.size - 1].at)
-    fail if is_cut { Problem.not_halfway_to_cut } else { Problem.not_halfway }
-  }
+  proved require not is_off_halfway(form, stops)
+  claim ends_with_stops(result, form, stops)
 
   match form {
     :linear(direction) => write_linear(direction, stops, box, edit losses)
-    :radial(ray) => write_radial(ray, stops, is_joined, box, edit losses)
+    :radial(ray) => write_radial(ray, stops, box)
   }
 }
 
@@ -170,16 +144,10 @@ fn write_linear(
   text + color_attribute("end", stops[stops.size - 1]) + "/>"
 }
 
-fn write_radial(
-  ray: Ray,
-  stops: [Stop],
-  is_joined: Bool,
-  box: BoxSize,
-  edit losses: List<Loss>,
-) -> Text {
+fn write_radial(ray: Ray, stops: [Stop], box: BoxSize) -> Text {
   last = stops[stops.size - 1]
   end = ray.before_rounding(last.at)
-  percent = 100.0 * ray.to_circle(last.color, box, edit losses, is_joined) * F64(end) / F64(whole)
+  percent = 100.0 * ray.to_circle(box) * F64(end) / F64(whole)
   (x, y) = ray.center.shares()
   var text = "<gradient android:type=\"radial\" android:centerX=\"{syntax.decimal(x, 6)}\""
   text.add(" android:centerY=\"{syntax.decimal(y, 6)}\"")
@@ -187,24 +155,6 @@ fn write_radial(
   text.add(color_attribute("start", stops[0]))
   if stops is [_, middle, _] { text.add(color_attribute("center", middle)) }
   text + color_attribute("end", last) + "/>"
-}
-
-// A circle's middle stop has to be halfway out. In a small circle a step is more than 0.01% of the
-// radius, so this goes by unrounded positions.
-pub fn can_place(form: Form, stops: [Stop]) -> Bool {
-  claim result == not is_off_halfway(form, stops)
-
-  :radial(ray) = form else return true
-  [_, middle, last] = stops else return true
-
-  // A hard edge by the center is within a step of halfway, and Android would soften it.
-  middle.at < last.at and is_halfway(ray.before_rounding(middle.at), ray.before_rounding(last.at))
-}
-
-// That's to 0.01% of `end`, or to a step, since the two may have been rounded for another platform.
-// Each of them was read to the nearest position, which adds up to 2.
-fn is_halfway(at: Position, end: Position) -> Bool {
-  (2 * at - end).abs() <= max(end.floor_div(5000), 2 * step) + 2
 }
 
 // Whether a circle's middle stop is further from halfway out than both 0.01% of its radius and

@@ -1,6 +1,5 @@
 // Flutter's `LinearGradient` and `RadialGradient`, with a literal for each argument.
 
-import ../color/color { Color }
 import ../gradient/direction { BoxSize, Direction }
 import ../gradient/draft { Form }
 import ../gradient/line { Line }
@@ -117,19 +116,12 @@ fn read_spread(text: Str) -> Spread fails Problem {
   }
 }
 
-// `last` is the last stop's color as it was read, before any fade was mended.
-pub fn write(
-  form: Form,
-  stops: [Stop],
-  last: Color,
-  box: BoxSize,
-  edit losses: List<Loss>,
-) -> Text {
+pub fn write(form: Form, stops: [Stop], box: BoxSize, edit losses: List<Loss>) -> Text {
   claim ends_with_stops(result, stops)
 
   start = match form {
     :linear(direction) => open_linear(direction, box, edit losses)
-    :radial(ray) => open_radial(ray, last, box, edit losses)
+    :radial(ray) => open_radial(ray, box)
   }
 
   colors = stops.map(stop => color_text.write(stop.color, :flutter)).join(", ")
@@ -144,8 +136,8 @@ fn open_linear(direction: Direction, box: BoxSize, edit losses: List<Loss>) -> T
   "LinearGradient(begin: {begin}, end: {end}"
 }
 
-fn open_radial(ray: Ray, last: Color, box: BoxSize, edit losses: List<Loss>) -> Text {
-  radius = ray.to_circle(last, box, edit losses)
+fn open_radial(ray: Ray, box: BoxSize) -> Text {
+  radius = ray.to_circle(box)
   "RadialGradient(center: {write_alignment(ray.center, 6)}, radius: {syntax.decimal(radius, 6)}"
 }
 

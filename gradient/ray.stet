@@ -119,6 +119,12 @@ fn Ray.copy_near_end(self, at: Position) -> Int {
   at + (whole - at + period / 2).floor_div(period) * period
 }
 
+// The ray ends at this box's corner, so what was left out beyond it could show in a longer box.
+pub fn Ray.goes_on_past_end(self, is_last_color: fn(Color) -> Bool) -> Bool {
+  @is_repeating
+    or @unrounded.any(stop => nearest_step(stop.at) >= whole and not is_last_color(stop.color))
+}
+
 // Whether its radii are within 0.01% of each other on screen.
 pub fn Ray.is_circle(self, box: BoxSize) -> Bool {
   (across, down) = (@radii.x * box.ratio(), @radii.y)
@@ -128,24 +134,8 @@ pub fn Ray.is_circle(self, box: BoxSize) -> Bool {
 }
 
 // Returns the radius of the circle with the same area as the ray's end, as a share of the box's
-// shorter side. `last` is the color that the last stop on the ray was read with. If transparent
-// stops were joined, any spelling of it will do.
-pub fn Ray.to_circle(
-  self,
-  last: Color,
-  box: BoxSize,
-  edit losses: List<Loss>,
-  is_joined: Bool = false,
-) -> F64 {
-  if not @is_circle(box) { losses.push_unique(:ellipse_made_circle) }
-
-  // The ray ends at this box's corner, so what was left out beyond it could show in a longer box.
-  is_cut = @is_repeating or @unrounded.any(stop => {
-    is_same = if is_joined { stop.color.looks_like(last) } else { stop.color == last }
-    nearest_step(stop.at) >= whole and not is_same
-  })
-
-  if is_cut or @sizing != :shorter_side { note_tie(edit losses) }
+// shorter side.
+pub fn Ray.to_circle(self, box: BoxSize) -> F64 {
   (@end().x * @end().y * box.ratio()).sqrt() / min(box.ratio(), 1.0)
 }
 
@@ -155,7 +145,7 @@ pub fn Ray.to_ellipse(self, edit losses: List<Loss>) -> Radii {
   @end()
 }
 
-fn note_tie(edit losses: List<Loss>) {
+pub fn note_tie(edit losses: List<Loss>) {
   // Pixels tie a result to the box's size, which includes its shape.
   if not losses.has(:pixels_tied_to_box) { losses.push_unique(:radii_tied_to_box) }
 }
