@@ -12,7 +12,7 @@ import ./dialects/target { StopLimit, Target, written_for }
 import ./dialects/xaml
 import ./gradient/clear { is_joining_of }
 import ./gradient/direction { BoxSize, square }
-import ./gradient/draft { Form }
+import ./gradient/draft { Draft, Form }
 import ./gradient/fringe { has_tinted_fade, is_mending_of }
 import ./gradient/knots { has_edge }
 import ./gradient/resolve { resolve }
@@ -45,8 +45,8 @@ export fn convert(text: Str, from: Dialect, to: Dialect, options: Options = Opti
   // that the target can't draw.
   claim if is_gradient(text) and Gradient.read(text, from, options.box_size) returns gradient {
     target = Target { dialect: to, max_stops: options.max_stops }
-    drawn = target.respell(gradient.form, gradient.resolved, gradient.blend).stops
-    fails == target.refuses(gradient.form, gradient.resolved, drawn, gradient.box_size)
+    drawn = target.respell(gradient.draft, gradient.resolved, gradient.blend).stops
+    fails == target.refuses(gradient.draft, gradient.resolved, drawn, gradient.box_size)
   }
 
   // Otherwise the text has all of its stops, and among them each hard edge that the source draws.
@@ -55,12 +55,12 @@ export fn convert(text: Str, from: Dialect, to: Dialect, options: Options = Opti
   claim if is_gradient(text) and succeeds {
     gradient = Gradient.read(text, from, options.box_size)
     target = Target { dialect: to, max_stops: options.max_stops }
-    plain = written_for(gradient.form, gradient.resolved, to)
-    drawn = target.respell(gradient.form, gradient.resolved, gradient.blend).stops
-    written = written_for(gradient.form, drawn, to)
-    is_misfit = target.misfits(gradient.form, gradient.resolved)
+    plain = written_for(gradient.draft.form, gradient.resolved, to)
+    drawn = target.respell(gradient.draft, gradient.resolved, gradient.blend).stops
+    written = written_for(gradient.draft.form, drawn, to)
+    is_misfit = target.misfits(gradient.draft, gradient.resolved)
     (source, _) = Source.read(text.trim(), from, options.box_size)
-    ends_with_stops(result.text, gradient.form, written, to)
+    ends_with_stops(result.text, gradient.draft.form, written, to)
       and is_resolved(written)
       and source.has_its_edges_in(plain, options.box_size else square)
       and source.has_its_merged_stops_in(plain)
@@ -82,7 +82,7 @@ export fn convert(text: Str, from: Dialect, to: Dialect, options: Options = Opti
     fades = if to == :android {
       gradient.resolved
     } else {
-      target.respell(gradient.form, gradient.resolved, gradient.blend).stops
+      target.respell(gradient.draft, gradient.resolved, gradient.blend).stops
     }
 
     is_tinted = is_other_blend and has_tinted_fade(fades)
@@ -127,7 +127,7 @@ export fn write_color(color: Color, dialect: Dialect) -> Text {
 
 // A gradient that doesn't repeat, with a position inside the box for every stop.
 pub type Gradient {
-  form: Form,
+  draft: Draft,
   resolved: List<Stop>,
   blend: Blend,
   box_size: BoxSize,
@@ -163,17 +163,11 @@ export fn Gradient.read(text: Str, dialect: Dialect, box_size: BoxSize? = none) 
   draft = match take source {
     :across(found) => found
     :between(line, stops, spread) => line.draft(stops, spread, dialect.blend, box, edit losses)
-    :around(ray, stops, spread) => ray.draft(stops, spread, dialect.blend, edit losses)
+    :around(ray, stops, spread) => Draft.around(ray, stops, spread, dialect.blend, edit losses)
   }
 
   resolved = resolve(draft.stops, draft.is_repeating, dialect.blend, edit losses)
-  Gradient {
-    form: draft.form,
-    resolved,
-    blend: dialect.blend,
-    box_size: box,
-    reading_losses: losses,
-  }
+  Gradient { draft, resolved, blend: dialect.blend, box_size: box, reading_losses: losses }
 }
 
 // The stops, at positions from 0 to 1,000,000. Two at the same position are a hard edge.
@@ -187,13 +181,13 @@ export fn Gradient.stops(self) -> List<outcome.Stop> {
 
 // The direction on screen, in degrees clockwise from straight up.
 export fn Gradient.degrees(self) -> F64 fails Problem {
-  :linear(direction) = @form else fail :no_direction
+  :linear(direction) = @draft.form else fail :no_direction
   direction.on_screen(@box_size).degrees
 }
 
 // The center and the radii, or none if the gradient is linear.
 export fn Gradient.radial(self) -> Radial? {
-  :radial(ray) = @form else return none
+  :radial(ray) = @draft.form else return none
   (center_x, center_y) = ray.center.shares()
   Radial {
     center_x,
@@ -207,11 +201,11 @@ export fn Gradient.radial(self) -> Radial? {
 // Writes the gradient, and lists the losses of both reading and writing it.
 export fn Gradient.write(self, dialect: Dialect, max_stops: StopLimit? = none) -> Converted
     fails Problem {
-  spec drawn = Target { dialect, max_stops }.respell(@form, @resolved, @blend).stops
-  claim fails == Target { dialect, max_stops }.refuses(@form, @resolved, drawn, @box_size)
+  spec drawn = Target { dialect, max_stops }.respell(@draft, @resolved, @blend).stops
+  claim fails == Target { dialect, max_stops }.refuses(@draft, @resolved, drawn, @box_size)
   claim if succeeds {
-    written = written_for(@form, drawn, dialect)
-    ends_with_stops(result.text, @form, written, dialect) and is_resolved(written)
+    written = written_for(@draft.form, drawn, dialect)
+    ends_with_stops(result.text, @draft.form, written, dialect) and is_resolved(written)
   }
 
   claim if succeeds {
@@ -226,7 +220,7 @@ export fn Gradient.write(self, dialect: Dialect, max_stops: StopLimit? = none) -
     every at in 1..whole, before: Color, after: Color {
       if has_edge(@resolved, at, before, after) and (before.alpha > 0 or after.alpha > 0) {
         dialect != :android
-          and (if dialect == :flutter and @form is :radial(ray) { ray.is_circle(@box_size) })
+          and (if dialect == :flutter and @draft.form is :radial(ray) { ray.is_circle(@box_size) })
       }
     }
   }
@@ -237,12 +231,12 @@ export fn Gradient.write(self, dialect: Dialect, max_stops: StopLimit? = none) -
 
   var losses = copy @reading_losses
   target = Target { dialect, max_stops }
-  stops = target.stops_for(@form, @resolved, @blend, @box_size, edit losses)
+  stops = target.stops_for(@draft, @resolved, @blend, @box_size, edit losses)
   text = match dialect {
-    :css => css.write(@form, stops, @box_size, edit losses)
-    :xaml => xaml.write(@form, stops, @box_size, edit losses)
-    :android => android.write(@form, stops, @box_size, edit losses)
-    :flutter => flutter.write(@form, stops, @box_size, edit losses)
+    :css => css.write(@draft.form, stops, @box_size, edit losses)
+    :xaml => xaml.write(@draft.form, stops, @box_size, edit losses)
+    :android => android.write(@draft, stops, @box_size, edit losses)
+    :flutter => flutter.write(@draft.form, stops, @box_size, edit losses)
   }
 
   Converted { text, losses }

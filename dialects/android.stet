@@ -32,7 +32,7 @@ pub fn read(text: Str, box: BoxSize, edit losses: List<Loss>) -> Source fails Pr
   check_settings(fields, [])
   stops = read_stops(fields, is_radial: false, edit losses)
   direction = read_angle(fields.get("android:angle") else "0")
-  :across(Draft { form: :linear(direction), stops, is_repeating: false })
+  :across(Draft { form: :linear(direction), stops, is_repeating: false, is_cut_at_rim: false })
 }
 
 // Android passes over a radial gradient's angle.
@@ -111,15 +111,16 @@ fn read_angle(text: Str) -> Direction fails Problem {
   Direction(90.0 - degrees.floor_mod(360.0), :anchored)
 }
 
-pub fn write(form: Form, stops: [Stop], box: BoxSize, edit losses: List<Loss>) -> Text {
+pub fn write(draft: Draft, stops: [Stop], box: BoxSize, edit losses: List<Loss>) -> Text {
   proved require 2 <= stops.size <= max_stops
-  proved require stops[0].at == 0 and (form is :radial(_) or stops[stops.size - 1].at == whole)
-  proved require not is_off_halfway(form, stops)
-  claim ends_with_stops(result, form, stops)
+  proved require stops[0].at == 0
+    and (draft.form is :radial(_) or stops[stops.size - 1].at == whole)
+  proved require not is_off_halfway(draft, stops)
+  claim ends_with_stops(result, draft.form, stops)
 
-  match form {
+  match draft.form {
     :linear(direction) => write_linear(direction, stops, box, edit losses)
-    :radial(ray) => write_radial(ray, stops, box)
+    :radial(ray) => write_radial(ray, draft.before_rounding(stops[stops.size - 1].at), stops, box)
   }
 }
 
@@ -144,9 +145,8 @@ fn write_linear(
   text + color_attribute("end", stops[stops.size - 1]) + "/>"
 }
 
-fn write_radial(ray: Ray, stops: [Stop], box: BoxSize) -> Text {
-  last = stops[stops.size - 1]
-  end = ray.before_rounding(last.at)
+// `end` is where the radius ends on the ray.
+fn write_radial(ray: Ray, end: Position, stops: [Stop], box: BoxSize) -> Text {
   percent = 100.0 * ray.to_circle(box) * F64(end) / F64(whole)
   (x, y) = ray.center.shares()
   var text = "<gradient android:type=\"radial\" android:centerX=\"{syntax.decimal(x, 6)}\""
@@ -154,16 +154,15 @@ fn write_radial(ray: Ray, stops: [Stop], box: BoxSize) -> Text {
   text.add(" android:gradientRadius=\"{syntax.decimal(percent, 6)}%p\"")
   text.add(color_attribute("start", stops[0]))
   if stops is [_, middle, _] { text.add(color_attribute("center", middle)) }
-  text + color_attribute("end", last) + "/>"
+  text + color_attribute("end", stops[stops.size - 1]) + "/>"
 }
 
 // Whether a circle's middle stop is further from halfway out than both 0.01% of its radius and
 // 0.0001% of its ray. One that's on the last stop never counts as halfway.
-pub spec fn is_off_halfway(form: Form, stops: [Stop]) -> Bool {
-  :radial(ray) = form else return false
-  if stops.size != 3 { return false }
+pub spec fn is_off_halfway(draft: Draft, stops: [Stop]) -> Bool {
+  if draft.form is not :radial(_) or stops.size != 3 { return false }
 
-  (middle, end) = (ray.before_rounding(stops[1].at), ray.before_rounding(stops[2].at))
+  (middle, end) = (draft.before_rounding(stops[1].at), draft.before_rounding(stops[2].at))
   twice_off = (2 * middle - end).abs() - 2
   stops[1].at >= stops[2].at or (10_000 * twice_off > 2 * end and 1_000_000 * twice_off > 2 * whole)
 }

@@ -3,7 +3,6 @@
 import ../color/color { Color }
 import ../gradient/direction { BoxSize, Direction, square }
 import ../gradient/draft { Draft, Form }
-import ../gradient/ray { Ray }
 import ../gradient/stops {
   Mark, Position, Stop, nearest_step, place, position, runs_forward, whole,
 }
@@ -51,7 +50,7 @@ fn read_linear(
   direction = written else Direction(180.0, :fixed)
   ruler = Ruler { pixels: box.map(size => direction.length_in(size)) }
   stops = read_stops(arguments[if written is none { 0 } else { 1 }..], ruler, edit losses)
-  Draft { form: :linear(direction), stops, is_repeating }
+  Draft { form: :linear(direction), stops, is_repeating, is_cut_at_rim: false }
 }
 
 fn read_radial(
@@ -65,7 +64,7 @@ fn read_radial(
   pixels = box.map(size => ray.radii.x * F64(size.width))
   ruler = Ruler { pixels, length: ray.length, end: ray.rim }
   stops = read_stops(arguments[if has_shape { 1 } else { 0 }..], ruler, edit losses)
-  Draft { form: :radial(Ray { ..ray, unrounded: stops }), stops, is_repeating }
+  Draft { form: :radial(ray), stops, is_repeating, is_cut_at_rim: false }
 }
 
 // Returns none if this argument is a stop.

@@ -5,10 +5,10 @@ import ../color/blend { Blend }
 import ../color/color { Color, looks_alike }
 import ../gradient/clear { is_joining_of, join }
 import ../gradient/direction { BoxSize }
-import ../gradient/draft { Form }
+import ../gradient/draft { Draft, Form }
 import ../gradient/fringe { depends_on_blend, has_tinted_fade, is_mending_of, mend }
 import ../gradient/knots { has_colors, has_edge }
-import ../gradient/ray { Ray, note_tie }
+import ../gradient/ray { note_tie }
 import ../gradient/stops { Position, Stop, is_resolved, runs_forward, step, whole }
 import ../outcome { Loss, Problem }
 import ./android
@@ -24,43 +24,46 @@ pub data Target { dialect: Dialect, max_stops: StopLimit? }
 // left out to make room. `blend` is the source's.
 pub fn Target.stops_for(
   self,
-  form: Form,
+  draft: Draft,
   resolved: [Stop],
   blend: Blend,
   box: BoxSize,
   edit losses: List<Loss>,
 ) -> List<Stop> fails Problem {
   proved require is_resolved(resolved)
-  claim fails == @refuses(form, resolved, @respell(form, resolved, blend).stops, box)
+  claim fails == @refuses(draft, resolved, @respell(draft, resolved, blend).stops, box)
   claim if succeeds {
-    result == written_for(form, @respell(form, resolved, blend).stops, @dialect)
+    result == written_for(draft.form, @respell(draft, resolved, blend).stops, @dialect)
   }
 
-  @check_shape(form, resolved, box)
-  Respelled { stops, is_joined } = @respell(form, resolved, blend)
-  if @misfit(form, stops) is some(problem) { fail problem }
+  @check_shape(draft, resolved, box)
+  Respelled { stops, is_joined } = @respell(draft, resolved, blend)
+  if @misfit(draft, stops) is some(problem) { fail problem }
 
   // Tint is judged after mending, and before joining, which only Android does.
   fades = if @dialect == :android { resolved } else { stops[..] }
   if @dialect.blend != blend and depends_on_blend(fades) { losses.push_unique(:blend_differs) }
 
-  if @draws_only_circles() and form is :radial(ray) {
+  if @draws_only_circles() and draft.form is :radial(ray) {
     if not ray.is_circle(box) { losses.push_unique(:ellipse_made_circle) }
-    if is_tied_as_circle(ray, resolved[resolved.size - 1].color, is_joined) {
-      note_tie(edit losses)
-    }
+
+    // Once transparent stops are joined, any spelling of the last color will do.
+    last = resolved[resolved.size - 1].color
+    is_tied = ray.sizing != :shorter_side
+      or draft.goes_on_past_end(color => color == last or (is_joined and color.looks_like(last)))
+    if is_tied { note_tie(edit losses) }
   }
 
-  @with_end_stops(form, stops)
+  @with_end_stops(draft.form, stops)
 }
 
 fn Target.draws_only_circles(self) -> Bool { @dialect is :android | :flutter }
 
 // A glow survives being made a circle, but an ellipse's rings would move.
-fn Target.check_shape(self, form: Form, stops: [Stop], box: BoxSize) fails Problem {
+fn Target.check_shape(self, draft: Draft, stops: [Stop], box: BoxSize) fails Problem {
   proved require runs_forward(stops)
-  claim fails == would_move_rings(form, stops, @dialect, box)
-  claim if succeeds and form is :radial(ray) and @dialect == :flutter {
+  claim fails == would_move_rings(draft, stops, @dialect, box)
+  claim if succeeds and draft.form is :radial(ray) and @dialect == :flutter {
     every at in 1..whole, before: Color, after: Color {
       if has_edge(stops, at, before, after) and not looks_alike(before, after) {
         ray.is_circle(box)
@@ -68,9 +71,9 @@ fn Target.check_shape(self, form: Form, stops: [Stop], box: BoxSize) fails Probl
     }
   }
 
-  :radial(ray) = form else return
+  :radial(ray) = draft.form else return
   if not @draws_only_circles() or ray.is_circle(box) { return }
-  if ray.is_repeating
+  if draft.is_repeating
       or (stops.size - 1).any_below(index => is_edge(stops[index], stops[index + 1])) {
     fail :ellipse_with_rings
   }
@@ -84,12 +87,12 @@ pub data Respelled { stops: List<Stop>, is_joined: Bool }
 
 // Mends the fades to transparent if this target would give them a fringe, and joins transparent
 // neighbors if it's Android and would refuse them.
-pub fn Target.respell(self, form: Form, resolved: [Stop], blend: Blend) -> Respelled {
+pub fn Target.respell(self, draft: Draft, resolved: [Stop], blend: Blend) -> Respelled {
   proved require is_resolved(resolved)
   claim is_resolved(result.stops)
   claim if blend == :premultiplied and @dialect is :xaml | :flutter {
     is_mending_of(resolved, result.stops)
-  } else if @dialect == :android and @misfits(form, resolved) {
+  } else if @dialect == :android and @misfits(draft, resolved) {
     is_joining_of(resolved, result.stops)
   } else {
     result.stops == resolved
@@ -97,7 +100,7 @@ pub fn Target.respell(self, form: Form, resolved: [Stop], blend: Blend) -> Respe
 
   if blend == :premultiplied and @dialect.blend == :straight and depends_on_blend(resolved) {
     Respelled { stops: mend(resolved), is_joined: false }
-  } else if @dialect == :android and @misfit(form, resolved) is not none {
+  } else if @dialect == :android and @misfit(draft, resolved) is not none {
     Respelled { stops: join(resolved), is_joined: true }
   } else {
     Respelled { stops: resolved, is_joined: false }
@@ -105,20 +108,19 @@ pub fn Target.respell(self, form: Form, resolved: [Stop], blend: Blend) -> Respe
 }
 
 // Why the target can't take these stops as they're spelled, or none if it can.
-fn Target.misfit(self, form: Form, stops: [Stop]) -> Problem? {
+fn Target.misfit(self, draft: Draft, stops: [Stop]) -> Problem? {
   require not stops.is_empty()
-  claim (result is not none) == @misfits(form, stops)
-  claim (result is some(:too_many_stops(_, _))) == @is_over_limit(form, stops)
+  claim (result is not none) == @misfits(draft, stops)
+  claim (result is some(:too_many_stops(_, _))) == @is_over_limit(draft.form, stops)
 
-  needed = stops.size + [@lacks_start(stops), @lacks_end(form, stops)].count(lacks => lacks)
+  needed = stops.size + [@lacks_start(stops), @lacks_end(draft.form, stops)].count(lacks => lacks)
   if @limit() is some(allowed) and needed > allowed { return :too_many_stops(needed, allowed) }
 
-  :radial(ray) = form else return none
-  if @dialect != :android or needed != 3 { return none }
+  if @dialect != :android or draft.form is :linear(_) or needed != 3 { return none }
 
   (middle, last) = (stops[stops.size - 2], stops[stops.size - 1])
-  if is_halfway(ray, middle.at, last.at) { return none }
-  if ray.is_cut_at(last.at) { :not_halfway_to_cut } else { :not_halfway }
+  if is_halfway(draft, middle.at, last.at) { return none }
+  if draft.is_fade_cut_at(last.at) { :not_halfway_to_cut } else { :not_halfway }
 }
 
 fn Target.limit(self) -> Int? {
@@ -128,21 +130,14 @@ fn Target.limit(self) -> Int? {
 
 // Android draws a circle's middle stop halfway out. That's to 0.01% of the radius, or to a step,
 // since the two may have been rounded for another platform.
-fn is_halfway(ray: Ray, middle: Position, last: Position) -> Bool {
+fn is_halfway(draft: Draft, middle: Position, last: Position) -> Bool {
   // A hard edge by the center is within a step of halfway, and Android would soften it.
   if middle >= last { return false }
 
   // In a small circle a step is more than 0.01% of the radius, so this goes by unrounded positions.
   // Each of them was read to the nearest position, which adds up to 2.
-  (at, end) = (ray.before_rounding(middle), ray.before_rounding(last))
+  (at, end) = (draft.before_rounding(middle), draft.before_rounding(last))
   (2 * at - end).abs() <= max(end.floor_div(5000), 2 * step) + 2
-}
-
-// Whether the circle that's written would match only in a box of this shape. `last` is the color at
-// the ray's end, and once transparent stops are joined, any spelling of it will do.
-fn is_tied_as_circle(ray: Ray, last: Color, is_joined: Bool) -> Bool {
-  ray.sizing != :shorter_side
-    or ray.goes_on_past_end(color => if is_joined { color.looks_like(last) } else { color == last })
 }
 
 // Android's first and last colors can't be moved, so an end that lacks a stop gets one.
@@ -177,27 +172,28 @@ fn Target.lacks_end(self, form: Form, stops: [Stop]) -> Bool {
 // refused.
 pub spec fn Target.refuses(
   self,
-  form: Form,
+  draft: Draft,
   resolved: [Stop],
   respelled: [Stop],
   box: BoxSize,
 ) -> Bool {
-  @misfits(form, respelled) or would_move_rings(form, resolved, @dialect, box)
+  @misfits(draft, respelled) or would_move_rings(draft, resolved, @dialect, box)
 }
 
-spec fn would_move_rings(form: Form, stops: [Stop], dialect: Dialect, box: BoxSize) -> Bool {
-  form is :radial(ray)
+spec fn would_move_rings(draft: Draft, stops: [Stop], dialect: Dialect, box: BoxSize) -> Bool {
+  draft.form is :radial(ray)
     and dialect is :android | :flutter
     and not ray.is_circle(box)
-    and (ray.is_repeating or any i in 1..stops.size {
+    and (draft.is_repeating or any i in 1..stops.size {
       stops[i - 1].at == stops[i].at and not looks_alike(stops[i - 1].color, stops[i].color)
     })
 }
 
 // Whether the target has no room for these stops, or would draw one in the wrong place.
-pub spec fn Target.misfits(self, form: Form, stops: [Stop]) -> Bool {
-  @is_over_limit(form, stops)
-    or (@dialect == :android and android.is_off_halfway(form, written_for(form, stops, @dialect)))
+pub spec fn Target.misfits(self, draft: Draft, stops: [Stop]) -> Bool {
+  @is_over_limit(draft.form, stops)
+    or (@dialect == :android
+      and android.is_off_halfway(draft, written_for(draft.form, stops, @dialect)))
 }
 
 spec fn Target.is_over_limit(self, form: Form, stops: [Stop]) -> Bool {

@@ -78,7 +78,12 @@ pub fn Line.draft(
   }
 
   laid = lay_out(stops, spread, span, blend, edit losses)
-  Draft { form: :linear(direction), stops: laid, is_repeating: spread != :pad }
+  Draft {
+    form: :linear(direction),
+    stops: laid,
+    is_repeating: spread != :pad,
+    is_cut_at_rim: false,
+  }
 }
 
 fn Line.is_on_a_diagonal(self) -> Bool {

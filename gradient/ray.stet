@@ -1,14 +1,11 @@
-// A radial gradient. Its stops lie along a ray from its center, as a linear one's do along a line.
+// A radial gradient's shape. Its stops lie along a ray from its center, as a linear one's do along
+// a line.
 
-import ../color/blend { Blend }
-import ../color/color { Color }
 import ../outcome { Loss, Problem }
 import ./direction { BoxSize }
-import ./draft { Draft }
 import ./point { Point }
 import ./span { Span }
-import ./spread { Spread, lay_out }
-import ./stops { Position, Stop, nearest_step, position, runs_forward, whole }
+import ./stops { Position, position }
 
 // In shares of the box's width and of its height.
 pub data Radii { x: F64, y: F64 }
@@ -24,15 +21,10 @@ pub data Ray {
   center: Point,
   radii: Radii,
   sizing: Sizing,
-  is_repeating: Bool,
   // How far the ray runs, in radii.
   length: F64,
   // Where the gradient's own radius falls on it.
   rim: Position,
-  // The stops on it as they were read, before any was repeated, rounded or cut off at its end.
-  unrounded: List<Stop> = [],
-  // Whether a fade ran past the radius, and was cut there, as XAML's are.
-  is_cut_at_rim: Bool = false,
 } where rim >= 0
 
 // The ray reaches the farthest corner. Without repeats it also covers the gradient's own radius.
@@ -50,29 +42,7 @@ pub fn Ray.new(center: Point, radii: Radii, sizing: Sizing, is_repeating: Bool) 
   }
 
   rim = position(1.0 / length) else panic("twice as far is a position")
-  Ray { center, radii, sizing, is_repeating, length, rim }
-}
-
-// Moves stops that were measured from the center to the gradient's own radius onto the ray.
-pub fn Ray.draft(
-  self,
-  stops: [Stop],
-  spread: Spread,
-  blend: Blend,
-  edit losses: List<Loss>,
-) -> Draft fails Problem {
-  proved require runs_forward(stops)
-
-  if stops.size < 2 { fail :too_few_stops }
-
-  laid = lay_out(stops, spread, @span(), blend, edit losses)
-  is_cut_at_rim = stops.first_where(stop => nearest_step(stop.at) >= whole) is some(next)
-    and nearest_step(next.at) > whole
-  Draft {
-    form: :radial(Ray { ..self, unrounded: laid, is_cut_at_rim }),
-    stops: laid,
-    is_repeating: spread != :pad,
-  }
+  Ray { center, radii, sizing, length, rim }
 }
 
 pub fn Ray.span(self) -> Span { Span { start: 0, end: @rim } }
@@ -99,31 +69,6 @@ pub fn Radii.times(self, factor: F64) -> Radii { Radii { x: @x * factor, y: @y *
 
 // The ellipse on which the ray ends.
 fn Ray.end(self) -> Radii { @radii.times(@length) }
-
-// Where the stop that was rounded to this step was read to be. A stop that was added is just there.
-pub fn Ray.before_rounding(self, at: Position) -> Position {
-  @unrounded.first_where(stop => nearest_step(stop.at) == at)?.at else at
-}
-
-// Whether the resolved stop at this step is where a fade was cut, and not one that was read.
-pub fn Ray.is_cut_at(self, at: Position) -> Bool {
-  if @is_cut_at_rim and at == nearest_step(@rim) { return true }
-  at == whole and not @unrounded.any(stop => nearest_step(@copy_near_end(stop.at)) == whole)
-}
-
-// Where a stop falls in the repeat that brings it nearest to the ray's end.
-fn Ray.copy_near_end(self, at: Position) -> Int {
-  if not @is_repeating { return at }
-
-  period = @unrounded[@unrounded.size - 1].at - @unrounded[0].at
-  at + (whole - at + period / 2).floor_div(period) * period
-}
-
-// The ray ends at this box's corner, so what was left out beyond it could show in a longer box.
-pub fn Ray.goes_on_past_end(self, is_last_color: fn(Color) -> Bool) -> Bool {
-  @is_repeating
-    or @unrounded.any(stop => nearest_step(stop.at) >= whole and not is_last_color(stop.color))
-}
 
 // Whether its radii are within 0.01% of each other on screen.
 pub fn Ray.is_circle(self, box: BoxSize) -> Bool {
