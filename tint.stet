@@ -10,11 +10,11 @@ import ./dialects/flutter
 import ./dialects/source { Source }
 import ./dialects/target { StopLimit, Target, written_for }
 import ./dialects/xaml
-import ./gradient/clear { is_joining_of }
 import ./gradient/direction { BoxSize, square }
 import ./gradient/draft { Draft, Form }
-import ./gradient/fringe { has_tinted_fade, is_mending_of }
+import ./gradient/joining { is_joining_of }
 import ./gradient/knots { has_edge }
+import ./gradient/mending { has_tinted_fade, is_mending_of }
 import ./gradient/resolve { resolve }
 import ./gradient/stops { Stop, is_resolved, step, whole }
 import ./outcome { Converted, Loss, Problem, Radial }

@@ -3,11 +3,11 @@
 
 import ../color/blend { Blend }
 import ../color/color { Color, looks_alike }
-import ../gradient/clear { is_joining_of, join }
 import ../gradient/direction { BoxSize }
 import ../gradient/draft { Draft, Form }
-import ../gradient/fringe { depends_on_blend, has_tinted_fade, is_mending_of, mend }
+import ../gradient/joining { is_joining_of, join }
 import ../gradient/knots { has_colors, has_edge }
+import ../gradient/mending { depends_on_blend, has_tinted_fade, is_mending_of, mend }
 import ../gradient/ray { note_tie }
 import ../gradient/stops { Position, Stop, is_resolved, runs_forward, step, whole }
 import ../outcome { Loss, Problem }

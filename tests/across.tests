@@ -6,7 +6,8 @@ import ../dialects/dialect { Dialect }
 import ../gradient/direction { BoxSize }
 import ../outcome { Converted, Stop }
 import ../tint { Gradient, Options, convert, write_color }
-import ./mending { joined, mended }
+import ./joining_model { joined }
+import ./mending_model { mended }
 
 type Side = Int where 40 <= it <= 400
 type AnySide = Int where 1 <= it <= 2000

@@ -4,7 +4,7 @@ import ../dialects/dialect { Dialect }
 import ../gradient/direction { BoxSize }
 import ../outcome { Converted, Loss, Problem, Stop }
 import ../tint { Gradient, Options, convert }
-import ./mending { joined }
+import ./joining_model { joined }
 import ./samples { Glow, Paint, Painted, Stroke }
 
 const button = Options { box_size: BoxSize { width: 360, height: 48 } }

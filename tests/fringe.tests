@@ -5,7 +5,7 @@ import ../dialects/dialect { Dialect }
 import ../gradient/direction { BoxSize }
 import ../outcome { Converted }
 import ../tint { Gradient, convert, write_color }
-import ./mending { mended }
+import ./mending_model { mended }
 import ./samples { Css, Glow, Shape }
 
 const glow = "linear-gradient(to right, #32bcad, transparent)"

@@ -5,7 +5,7 @@ import ../dialects/dialect { Dialect }
 import ../gradient/direction { BoxSize }
 import ../outcome { Converted, Loss, Problem }
 import ../tint { Gradient, Options, convert, read_color, write_color }
-import ./mending { joined }
+import ./joining_model { joined }
 import ./samples { Css, CssStop, Extent, Fifths, Glow, Heading, Paint, Painted, Shape, Stroke }
 import ./screen { Beyond, Picture, corners, light, shade_of }
 

@@ -1,11 +1,11 @@
 // Why the stops that `mend` writes have the source's fades and edges.
 
-part of fringe
+part of mending
 
 spec fn are_sides_of(stops: [Stop], index: Int, first: Stop, last: Stop) -> Bool {
   0 <= index < stops.size
-    and stands_for(stops, index, first)
-    and stands_for(stops, index, last)
+    and is_written_as(stops, index, first)
+    and is_written_as(stops, index, last)
     and (if fades_in(stops, index, index - 1) {
       first.color == Color { ..stops[index - 1].color, alpha: 0 }
     })

@@ -1,5 +1,5 @@
-// Nothing shows between two fully transparent stops, however they're spelled. So where a target
-// blends by opacity and is short of room, they can be one color.
+// Joins neighbors that are fully transparent. Nothing shows between them, however they're spelled,
+// so where a target blends by opacity and is short of room, they can be one color.
 
 import ../color/color { Color, looks_alike }
 import ./stops { Stop, is_resolved, runs_forward, whole }
@@ -18,7 +18,7 @@ pub fn join(stops: [Stop]) -> List<Stop> {
 
     // The last one that was kept stands for the stop before, if that was needed.
     invariant if index > 0 and is_beside_color(stops, index - 1) {
-      joined.size > 0 and stands_for(stops[index - 1], joined[joined.size - 1])
+      joined.size > 0 and shows_the_same(stops[index - 1], joined[joined.size - 1])
     } else {
       joined.size == 0 or joined[joined.size - 1].color.alpha == 0
     }
@@ -92,12 +92,12 @@ spec fn has_visible_pairs_of(stops: [Stop], other: [Stop]) -> Bool {
   every i in 1..stops.size {
     if stops[i - 1].color.alpha > 0 or stops[i].color.alpha > 0 {
       any j in 1..other.size {
-        stands_for(stops[i - 1], other[j - 1]) and stands_for(stops[i], other[j])
+        shows_the_same(stops[i - 1], other[j - 1]) and shows_the_same(stops[i], other[j])
       }
     }
   }
 }
 
-spec fn stands_for(stop: Stop, other: Stop) -> Bool {
+spec fn shows_the_same(stop: Stop, other: Stop) -> Bool {
   stop.at == other.at and looks_alike(stop.color, other.color)
 }

@@ -1,7 +1,8 @@
-// A straight blend tints a fade with the color of its transparent end, which a premultiplied one
-// never shows. That fringe goes away if the end has the visible color, with no opacity.
+// Mends fades to transparent. A straight blend tints a fade with the color of its transparent end,
+// which a premultiplied one never shows. That fringe goes away if the end has the visible color,
+// with no opacity.
 
-part proofs/fringe
+part proofs/mending
 
 import ../color/blend { blends_disagree, looks_the_same }
 import ../color/color { Color }
@@ -81,8 +82,8 @@ spec fn mends_fades(stops: [Stop], mended: [Stop]) -> Bool {
   every i in 1..stops.size {
     (from, to) = (stops[i - 1], stops[i])
     from.at == to.at or any j in 1..mended.size {
-      stands_for(stops, i - 1, mended[j - 1])
-        and stands_for(stops, i, mended[j])
+      is_written_as(stops, i - 1, mended[j - 1])
+        and is_written_as(stops, i, mended[j])
         and if from.color.alpha == 0 or to.color.alpha == 0 {
           looks_the_same(from.color, to.color, mended[j - 1].color, mended[j].color)
         }
@@ -96,8 +97,8 @@ spec fn keeps_edges(stops: [Stop], mended: [Stop]) -> Bool {
     if is_run(stops, first, last) {
       any start in 0..mended.size, end in start..mended.size {
         is_run(mended, start, end)
-          and stands_for(stops, first, mended[start])
-          and stands_for(stops, last, mended[end])
+          and is_written_as(stops, first, mended[start])
+          and is_written_as(stops, last, mended[end])
       }
     }
   }
@@ -107,7 +108,7 @@ spec fn keeps_edges(stops: [Stop], mended: [Stop]) -> Bool {
 spec fn adds_only_copies(stops: [Stop], mended: [Stop]) -> Bool {
   mended.size <= stops.size + range_list(0, stops.size).count(i => needs_a_copy(stops, i))
     and every written in mended {
-      any i in 0..stops.size { stands_for(stops, i, written) }
+      any i in 0..stops.size { is_written_as(stops, i, written) }
     }
 }
 
@@ -118,7 +119,7 @@ spec fn needs_a_copy(stops: [Stop], index: Int) -> Bool {
 }
 
 // Whether `written` is this stop. One that fades in may have any fully transparent color.
-spec fn stands_for(stops: [Stop], index: Int, written: Stop) -> Bool {
+spec fn is_written_as(stops: [Stop], index: Int, written: Stop) -> Bool {
   require 0 <= index < stops.size
 
   if fades_in(stops, index, index - 1) or fades_in(stops, index, index + 1) {
