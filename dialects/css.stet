@@ -8,6 +8,7 @@ import ../gradient/stops {
 }
 import ../outcome { Loss, Problem }
 import ./color_text
+import ./css_length { read_share, starts_with_number }
 import ./css_shape
 import ./dialect { Dialect }
 import ./position_text { spelled_percent }
@@ -115,8 +116,6 @@ fn read_stops(arguments: [Str], ruler: Ruler, edit losses: List<Loss>) -> List<S
 // A hint is a position with no color, which says where a fade is half done.
 fn is_hint(argument: Str) -> Bool { starts_with_number(argument) }
 
-pub fn starts_with_number(text: Str) -> Bool { text.get(0) is some('0'..='9' | '.' | '-' | '+') }
-
 fn hint_color(from: Stop, at: Position, to: Stop, edit losses: List<Loss>) -> Color {
   (before, after) = (at - from.at, to.at - at)
 
@@ -143,17 +142,6 @@ const spaces = ascii_set_where(byte => byte.is_space())
 
 fn read_position(text: Str, ruler: Ruler, edit losses: List<Loss>) -> Position fails Problem {
   position(read_share(text, ruler.pixels, edit losses) / ruler.length) else fail :bad_position(text)
-}
-
-// Returns a share of `length`, which is in pixels if it's known.
-pub fn read_share(text: Str, length: F64?, edit losses: List<Loss>) -> F64 fails Problem {
-  if text.to_float() == 0.0 or syntax.quantity(text, "px") == 0.0 { return 0.0 }
-  if syntax.quantity(text, "%") is some(percent) { return percent / 100.0 }
-
-  pixels = syntax.quantity(text, "px") else fail :bad_position(text)
-  share = pixels / (length else fail :needs_box(text))
-  losses.push_unique(:pixels_tied_to_box)
-  share
 }
 
 pub fn write(form: Form, stops: [Stop], box: BoxSize, edit losses: List<Loss>) -> Text {

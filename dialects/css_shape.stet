@@ -4,7 +4,7 @@ import ../gradient/direction { BoxSize, square }
 import ../gradient/point { Point }
 import ../gradient/ray { Radii, Ray, Sizing, closest_sides, farthest_sides }
 import ../outcome { Loss, Problem }
-import ./css { read_share, starts_with_number }
+import ./css_length { read_share, starts_with_number }
 import ./syntax
 
 // Whether a radial gradient's first argument is one of these, and not a stop.
