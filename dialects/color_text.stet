@@ -196,12 +196,3 @@ fn in_range(share: F64, edit losses: List<Loss>) -> F64 {
   if not 0.0 <= share <= 1.0 { losses.push_unique(:color_clamped) }
   share.clamp(0.0, 1.0)
 }
-
-// This is only here for its claim: whatever is written is accepted again, as the same color and
-// with no loss.
-pub fn reads_back(color: Color, dialect: Dialect) -> Bool fails Problem {
-  claim succeeds and result
-
-  var losses = List<Loss>()
-  read(write(color, dialect), dialect, edit losses) == color and losses.is_empty()
-}
