@@ -16,8 +16,8 @@ import ./gradient/joining { is_joining_of }
 import ./gradient/knots { has_edge }
 import ./gradient/mending { has_tinted_fade, is_mending_of }
 import ./gradient/resolve { resolve }
-import ./gradient/stops { Stop, is_resolved, step, whole }
-import ./outcome { Converted, Loss, Problem, Radial }
+import ./gradient/stops { FineStop, is_resolved, step, whole }
+import ./outcome { Converted, Loss, Problem, Radial, Stop }
 
 pub data Options {
   // The size of what a gradient fills. Positions in pixels need it, and without it a slanted or
@@ -128,7 +128,7 @@ export fn write_color(color: Color, dialect: Dialect) -> Text {
 // A gradient that doesn't repeat, with a position inside the box for every stop.
 pub type Gradient {
   draft: Draft,
-  resolved: List<Stop>,
+  resolved: List<FineStop>,
   blend: Blend,
   box_size: BoxSize,
   reading_losses: List<Loss>,
@@ -171,12 +171,12 @@ export fn Gradient.read(text: Str, dialect: Dialect, box_size: BoxSize? = none) 
 }
 
 // The stops, at positions from 0 to 1,000,000. Two at the same position are a hard edge.
-export fn Gradient.stops(self) -> List<outcome.Stop> {
+export fn Gradient.stops(self) -> List<Stop> {
   claim result.size == @resolved.size and every i, stop in @resolved {
     result[i].color == stop.color and result[i].at * step == stop.at
   }
 
-  @resolved.map(stop => outcome.Stop { color: stop.color, at: stop.at / step })
+  @resolved.map(stop => Stop { color: stop.color, at: stop.at / step })
 }
 
 // The direction on screen, in degrees clockwise from straight up.
@@ -243,7 +243,7 @@ export fn Gradient.write(self, dialect: Dialect, max_stops: StopLimit? = none) -
 }
 
 // Whether the text ends with just these stops, in order, each with its exact color and position.
-spec fn ends_with_stops(text: [u8], form: Form, stops: [Stop], dialect: Dialect) -> Bool {
+spec fn ends_with_stops(text: [u8], form: Form, stops: [FineStop], dialect: Dialect) -> Bool {
   match dialect {
     :css => css.ends_with_stops(text, stops)
     :xaml => xaml.ends_with_stops(text, form, stops)

@@ -6,7 +6,7 @@ import ../gradient/direction { BoxSize, Direction }
 import ../gradient/draft { Draft, Form }
 import ../gradient/point { Point }
 import ../gradient/ray { Radii, Ray }
-import ../gradient/stops { Position, Stop, position, runs_forward, step, whole }
+import ../gradient/stops { FineStop, Position, position, runs_forward, step, whole }
 import ../outcome { Loss, Problem }
 import ./color_text
 import ./position_text { spelled_offset }
@@ -14,7 +14,8 @@ import ./source { Source }
 import ./syntax { Fields }
 import ./tags
 
-pub const max_stops = 3
+// The most stops that a shape can hold.
+pub const capacity = 3
 
 pub fn read(text: Str, box: BoxSize, edit losses: List<Loss>) -> Source fails Problem {
   claim if succeeds { result.is_in_order() }
@@ -61,19 +62,19 @@ fn check_settings(fields: Fields, own: [Str]) fails Problem {
   )
 }
 
-fn read_stops(fields: Fields, is_radial: Bool, edit losses: List<Loss>) -> List<Stop>
+fn read_stops(fields: Fields, is_radial: Bool, edit losses: List<Loss>) -> List<FineStop>
     fails Problem {
-  var stops: List<Stop> = [
-    Stop { color: read_end(fields.get("android:startColor"), edit losses), at: 0 },
+  var stops: List<FineStop> = [
+    FineStop { color: read_end(fields.get("android:startColor"), edit losses), at: 0 },
   ]
   if fields.get("android:centerColor") is some(color) {
-    stops.push(Stop {
+    stops.push(FineStop {
       color: color_text.read(color, :android, edit losses),
       at: if is_radial { whole / 2 } else { read_center(fields) },
     })
   }
 
-  stops.push(Stop { color: read_end(fields.get("android:endColor"), edit losses), at: whole })
+  stops.push(FineStop { color: read_end(fields.get("android:endColor"), edit losses), at: whole })
   stops
 }
 
@@ -111,8 +112,8 @@ fn read_angle(text: Str) -> Direction fails Problem {
   Direction(90.0 - degrees.floor_mod(360.0), :anchored)
 }
 
-pub fn write(draft: Draft, stops: [Stop], box: BoxSize, edit losses: List<Loss>) -> Text {
-  proved require 2 <= stops.size <= max_stops
+pub fn write(draft: Draft, stops: [FineStop], box: BoxSize, edit losses: List<Loss>) -> Text {
+  proved require 2 <= stops.size <= capacity
   proved require stops[0].at == 0
     and (draft.form is :radial(_) or stops[stops.size - 1].at == whole)
   proved require not is_off_halfway(draft, stops)
@@ -126,7 +127,7 @@ pub fn write(draft: Draft, stops: [Stop], box: BoxSize, edit losses: List<Loss>)
 
 fn write_linear(
   direction: Direction,
-  stops: [Stop],
+  stops: [FineStop],
   box: BoxSize,
   edit losses: List<Loss>,
 ) -> Text {
@@ -146,7 +147,7 @@ fn write_linear(
 }
 
 // `end` is where the radius ends on the ray.
-fn write_radial(ray: Ray, end: Position, stops: [Stop], box: BoxSize) -> Text {
+fn write_radial(ray: Ray, end: Position, stops: [FineStop], box: BoxSize) -> Text {
   percent = 100.0 * ray.to_circle(box) * F64(end) / F64(whole)
   (x, y) = ray.center.shares()
   var text = "<gradient android:type=\"radial\" android:centerX=\"{syntax.decimal(x, 6)}\""
@@ -159,7 +160,7 @@ fn write_radial(ray: Ray, end: Position, stops: [Stop], box: BoxSize) -> Text {
 
 // Whether a circle's middle stop is further from halfway out than both 0.01% of its radius and
 // 0.0001% of its ray. One that's on the last stop never counts as halfway.
-pub spec fn is_off_halfway(draft: Draft, stops: [Stop]) -> Bool {
+pub spec fn is_off_halfway(draft: Draft, stops: [FineStop]) -> Bool {
   if draft.form is not :radial(_) or stops.size != 3 { return false }
 
   (middle, end) = (draft.before_rounding(stops[1].at), draft.before_rounding(stops[2].at))
@@ -167,14 +168,14 @@ pub spec fn is_off_halfway(draft: Draft, stops: [Stop]) -> Bool {
   stops[1].at >= stops[2].at or (10_000 * twice_off > 2 * end and 1_000_000 * twice_off > 2 * whole)
 }
 
-fn color_attribute(place: Str, stop: Stop) -> Text {
+fn color_attribute(place: Str, stop: FineStop) -> Text {
   " android:{place}Color=\"{color_text.write(stop.color, :android)}\""
 }
 
 // The first and the last stop have no position in the text, so they have to be at the ends. A
 // circle ends at its last stop, and its middle one has no position either, so that has to be
 // halfway out, to 0.01% or a step, and the rounding of the two.
-pub spec fn ends_with_stops(text: [u8], form: Form, stops: [Stop]) -> Bool {
+pub spec fn ends_with_stops(text: [u8], form: Form, stops: [FineStop]) -> Bool {
   if stops.size is not 2 | 3 { return false }
 
   (start, center, end) = (stops[0], stops[1], stops[stops.size - 1])
@@ -203,6 +204,6 @@ pub spec fn ends_with_stops(text: [u8], form: Form, stops: [Stop]) -> Bool {
     )
 }
 
-spec fn spelled_color(name: [u8], stop: Stop) -> [u8] {
+spec fn spelled_color(name: [u8], stop: FineStop) -> [u8] {
   name + "=\"" + color_text.spelled(stop.color, :android) + "\""
 }

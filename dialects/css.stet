@@ -4,7 +4,7 @@ import ../color/color { Color }
 import ../gradient/direction { BoxSize, Direction, square }
 import ../gradient/draft { Draft, Form }
 import ../gradient/stops {
-  Mark, Position, Stop, nearest_step, place, position, runs_forward, whole,
+  FineStop, Mark, Position, nearest_step, place, position, runs_forward, whole,
 }
 import ../outcome { Loss, Problem }
 import ./color_text
@@ -84,7 +84,8 @@ fn read_direction(text: Str) -> Direction? fails Problem {
   Direction(45.0 * F64(index), :stretched)
 }
 
-fn read_stops(arguments: [Str], ruler: Ruler, edit losses: List<Loss>) -> List<Stop> fails Problem {
+fn read_stops(arguments: [Str], ruler: Ruler, edit losses: List<Loss>) -> List<FineStop>
+    fails Problem {
   claim if succeeds { runs_forward(result) }
 
   var marks = List<Mark>(), hints = List<Int>()
@@ -116,7 +117,7 @@ fn read_stops(arguments: [Str], ruler: Ruler, edit losses: List<Loss>) -> List<S
 // A hint is a position with no color, which says where a fade is half done.
 fn is_hint(argument: Str) -> Bool { starts_with_number(argument) }
 
-fn hint_color(from: Stop, at: Position, to: Stop, edit losses: List<Loss>) -> Color {
+fn hint_color(from: FineStop, at: Position, to: FineStop, edit losses: List<Loss>) -> Color {
   (before, after) = (at - from.at, to.at - at)
 
   // A hint that touches a neighbor makes a hard edge there.
@@ -144,7 +145,7 @@ fn read_position(text: Str, ruler: Ruler, edit losses: List<Loss>) -> Position f
   position(read_share(text, ruler.pixels, edit losses) / ruler.length) else fail :bad_position(text)
 }
 
-pub fn write(form: Form, stops: [Stop], box: BoxSize, edit losses: List<Loss>) -> Text {
+pub fn write(form: Form, stops: [FineStop], box: BoxSize, edit losses: List<Loss>) -> Text {
   claim ends_with_stops(result, stops)
 
   var text = match form {
@@ -162,11 +163,11 @@ pub fn write(form: Form, stops: [Stop], box: BoxSize, edit losses: List<Loss>) -
   text + ")"
 }
 
-pub spec fn ends_with_stops(text: [u8], stops: [Stop]) -> Bool {
+pub spec fn ends_with_stops(text: [u8], stops: [FineStop]) -> Bool {
   text.ends_with(spelled_stops(stops) + ")")
 }
 
-spec fn spelled_stops(stops: [Stop]) -> [u8] {
+spec fn spelled_stops(stops: [FineStop]) -> [u8] {
   stops.flat_map(
     stop => ", " + color_text.spelled(stop.color, :css) + " " + spelled_percent(stop.at) + "%"
   )

@@ -6,7 +6,7 @@ import ../gradient/line { Line }
 import ../gradient/point { Point }
 import ../gradient/ray { Radii, Ray }
 import ../gradient/spread { Spread }
-import ../gradient/stops { Mark, Position, Stop, place, position, runs_forward, whole }
+import ../gradient/stops { FineStop, Mark, Position, place, position, runs_forward, whole }
 import ../outcome { Loss, Problem }
 import ./color_text
 import ./position_text { spelled_offset }
@@ -65,7 +65,7 @@ fn read_radial(fields: Fields, box: BoxSize, edit losses: List<Loss>) -> Source 
   :around(Ray(center, radii, :shorter_side, spread != :pad), stops, spread)
 }
 
-fn read_stops(fields: Fields, edit losses: List<Loss>) -> (List<Stop>, Spread) fails Problem {
+fn read_stops(fields: Fields, edit losses: List<Loss>) -> (List<FineStop>, Spread) fails Problem {
   colors = fields.get("colors") else fail :too_few_stops
   stops = place(read_marks(colors, fields.get("stops"), edit losses))
   (stops, read_spread(fields.get("tileMode") else "TileMode.clamp"))
@@ -116,7 +116,7 @@ fn read_spread(text: Str) -> Spread fails Problem {
   }
 }
 
-pub fn write(form: Form, stops: [Stop], box: BoxSize, edit losses: List<Loss>) -> Text {
+pub fn write(form: Form, stops: [FineStop], box: BoxSize, edit losses: List<Loss>) -> Text {
   claim ends_with_stops(result, stops)
 
   start = match form {
@@ -141,7 +141,7 @@ fn open_radial(ray: Ray, box: BoxSize) -> Text {
   "RadialGradient(center: {write_alignment(ray.center, 6)}, radius: {syntax.decimal(radius, 6)}"
 }
 
-pub spec fn ends_with_stops(text: [u8], stops: [Stop]) -> Bool {
+pub spec fn ends_with_stops(text: [u8], stops: [FineStop]) -> Bool {
   colors = stops.map(stop => color_text.spelled(stop.color, :flutter)).join(", ")
   offsets = stops.map(stop => spelled_offset(stop.at)).join(", ")
   text.ends_with("colors: [" + colors + "], stops: [" + offsets + "])")

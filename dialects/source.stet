@@ -9,7 +9,7 @@ import ../gradient/ray { Ray }
 import ../gradient/resolve { shows_edge }
 import ../gradient/span { Span }
 import ../gradient/spread { Spread, draws_edge }
-import ../gradient/stops { Stop, nearest_step, runs_forward, step, whole }
+import ../gradient/stops { FineStop, nearest_step, runs_forward, step, whole }
 import ../outcome { Loss, Problem }
 import ./android
 import ./css
@@ -21,8 +21,8 @@ import ./xaml
 // two points, or from a center out to a radius.
 pub type Source =
   | across(Draft)
-  | between(line: Line, stops: List<Stop>, spread: Spread)
-  | around(ray: Ray, stops: List<Stop>, spread: Spread)
+  | between(line: Line, stops: List<FineStop>, spread: Spread)
+  | around(ray: Ray, stops: List<FineStop>, spread: Spread)
 
 pub fn Source.read(text: Str, dialect: Dialect, box_size: BoxSize?) -> (Source, List<Loss>)
     fails Problem {
@@ -59,13 +59,13 @@ pub spec fn Source.can_be_drawn(self, box: BoxSize) -> Bool {
   }
 }
 
-spec fn can_be_laid(stops: [Stop], spread: Spread, span: Span) -> Bool {
+spec fn can_be_laid(stops: [FineStop], spread: Spread, span: Span) -> Bool {
   stops.size >= 2 and span.has_room() and (spread == :pad or span.start + step <= span.end)
 }
 
 // Whether these stops have each hard edge that the source draws inside the box, at its nearest
 // step.
-pub spec fn Source.has_its_edges_in(self, kept: [Stop], box: BoxSize) -> Bool {
+pub spec fn Source.has_its_edges_in(self, kept: [FineStop], box: BoxSize) -> Bool {
   every at in 1..whole, before: Color, after: Color {
     if @draws_edge(box, at, before, after) and 0 < nearest_step(at) < whole {
       has_edge(kept, nearest_step(at), before, after)
@@ -75,7 +75,7 @@ pub spec fn Source.has_its_edges_in(self, kept: [Stop], box: BoxSize) -> Bool {
 
 // Whether the stops that round to one position inside the box have their outer two colors there.
 // This is about those that are measured across the box, as all of CSS's are, and don't repeat.
-pub spec fn Source.has_its_merged_stops_in(self, kept: [Stop]) -> Bool {
+pub spec fn Source.has_its_merged_stops_in(self, kept: [FineStop]) -> Bool {
   :across(draft) = self else return true
   draft.is_repeating or every at in 1..whole, before: Color, after: Color {
     if rounds_to_run(draft.stops, at, before, after) { has_colors(kept, at, before, after) }

@@ -9,7 +9,7 @@ import ../gradient/joining { is_joining_of, join }
 import ../gradient/knots { has_colors, has_edge }
 import ../gradient/mending { depends_on_blend, has_tinted_fade, is_mending_of, mend }
 import ../gradient/ray { note_tie }
-import ../gradient/stops { Position, Stop, is_resolved, runs_forward, step, whole }
+import ../gradient/stops { FineStop, Position, is_resolved, runs_forward, step, whole }
 import ../outcome { Loss, Problem }
 import ./android
 import ./dialect { Dialect }
@@ -25,11 +25,11 @@ pub data Target { dialect: Dialect, max_stops: StopLimit? }
 pub fn Target.stops_for(
   self,
   draft: Draft,
-  resolved: [Stop],
+  resolved: [FineStop],
   blend: Blend,
   box: BoxSize,
   edit losses: List<Loss>,
-) -> List<Stop> fails Problem {
+) -> List<FineStop> fails Problem {
   proved require is_resolved(resolved)
   claim fails == @refuses(draft, resolved, @respell(draft, resolved, blend).stops, box)
   claim if succeeds {
@@ -60,7 +60,7 @@ pub fn Target.stops_for(
 fn Target.draws_only_circles(self) -> Bool { @dialect is :android | :flutter }
 
 // A glow survives being made a circle, but an ellipse's rings would move.
-fn Target.check_shape(self, draft: Draft, stops: [Stop], box: BoxSize) fails Problem {
+fn Target.check_shape(self, draft: Draft, stops: [FineStop], box: BoxSize) fails Problem {
   proved require runs_forward(stops)
   claim fails == would_move_rings(draft, stops, @dialect, box)
   claim if succeeds and draft.form is :radial(ray) and @dialect == :flutter {
@@ -79,15 +79,15 @@ fn Target.check_shape(self, draft: Draft, stops: [Stop], box: BoxSize) fails Pro
   }
 }
 
-fn is_edge(from: Stop, to: Stop) -> Bool {
+fn is_edge(from: FineStop, to: FineStop) -> Bool {
   from.at == to.at and not from.color.looks_like(to.color)
 }
 
-pub data Respelled { stops: List<Stop>, is_joined: Bool }
+pub data Respelled { stops: List<FineStop>, is_joined: Bool }
 
 // Mends the fades to transparent if this target would give them a fringe, and joins transparent
 // neighbors if it's Android and would refuse them.
-pub fn Target.respell(self, draft: Draft, resolved: [Stop], blend: Blend) -> Respelled {
+pub fn Target.respell(self, draft: Draft, resolved: [FineStop], blend: Blend) -> Respelled {
   proved require is_resolved(resolved)
   claim is_resolved(result.stops)
   claim if blend == :premultiplied and @dialect is :xaml | :flutter {
@@ -108,7 +108,7 @@ pub fn Target.respell(self, draft: Draft, resolved: [Stop], blend: Blend) -> Res
 }
 
 // Why the target can't take these stops as they're spelled, or none if it can.
-fn Target.misfit(self, draft: Draft, stops: [Stop]) -> Problem? {
+fn Target.misfit(self, draft: Draft, stops: [FineStop]) -> Problem? {
   require not stops.is_empty()
   claim (result is not none) == @misfits(draft, stops)
   claim (result is some(:too_many_stops(_, _))) == @is_over_limit(draft.form, stops)
@@ -125,7 +125,7 @@ fn Target.misfit(self, draft: Draft, stops: [Stop]) -> Problem? {
 
 fn Target.limit(self) -> Int? {
   if @dialect != :android { return @max_stops }
-  min(@max_stops else android.max_stops, android.max_stops)
+  min(@max_stops else android.capacity, android.capacity)
 }
 
 // Android draws a circle's middle stop halfway out. That's to 0.01% of the radius, or to a step,
@@ -141,7 +141,7 @@ fn is_halfway(draft: Draft, middle: Position, last: Position) -> Bool {
 }
 
 // Android's first and last colors can't be moved, so an end that lacks a stop gets one.
-fn Target.with_end_stops(self, form: Form, take stops: List<Stop>) -> List<Stop> {
+fn Target.with_end_stops(self, form: Form, take stops: List<FineStop>) -> List<FineStop> {
   require not stops.is_empty()
   proved require runs_forward(stops)
   claim result.size == needed_by(form, stops, @dialect) and runs_forward(result)
@@ -156,15 +156,18 @@ fn Target.with_end_stops(self, form: Form, take stops: List<Stop>) -> List<Stop>
   }
 
   var padded = stops
-  if @lacks_end(form, padded) { padded.push(Stop { ..padded[padded.size - 1], at: whole }) }
-  if @lacks_start(padded) { padded.insert(0, Stop { ..padded[0], at: 0 }) }
+  if @lacks_end(form, padded) {
+    padded.push(FineStop { ..padded[padded.size - 1], at: whole })
+  }
+
+  if @lacks_start(padded) { padded.insert(0, FineStop { ..padded[0], at: 0 }) }
   padded
 }
 
-fn Target.lacks_start(self, stops: [Stop]) -> Bool { @dialect == :android and stops[0].at > 0 }
+fn Target.lacks_start(self, stops: [FineStop]) -> Bool { @dialect == :android and stops[0].at > 0 }
 
 // A circle's radius ends at its last stop, wherever that is.
-fn Target.lacks_end(self, form: Form, stops: [Stop]) -> Bool {
+fn Target.lacks_end(self, form: Form, stops: [FineStop]) -> Bool {
   @dialect == :android and form is :linear(_) and stops[stops.size - 1].at < whole
 }
 
@@ -173,14 +176,14 @@ fn Target.lacks_end(self, form: Form, stops: [Stop]) -> Bool {
 pub spec fn Target.refuses(
   self,
   draft: Draft,
-  resolved: [Stop],
-  respelled: [Stop],
+  resolved: [FineStop],
+  respelled: [FineStop],
   box: BoxSize,
 ) -> Bool {
   @misfits(draft, respelled) or would_move_rings(draft, resolved, @dialect, box)
 }
 
-spec fn would_move_rings(draft: Draft, stops: [Stop], dialect: Dialect, box: BoxSize) -> Bool {
+spec fn would_move_rings(draft: Draft, stops: [FineStop], dialect: Dialect, box: BoxSize) -> Bool {
   draft.form is :radial(ray)
     and dialect is :android | :flutter
     and not ray.is_circle(box)
@@ -190,20 +193,20 @@ spec fn would_move_rings(draft: Draft, stops: [Stop], dialect: Dialect, box: Box
 }
 
 // Whether the target has no room for these stops, or would draw one in the wrong place.
-pub spec fn Target.misfits(self, draft: Draft, stops: [Stop]) -> Bool {
+pub spec fn Target.misfits(self, draft: Draft, stops: [FineStop]) -> Bool {
   @is_over_limit(draft.form, stops)
     or (@dialect == :android
       and android.is_off_halfway(draft, written_for(draft.form, stops, @dialect)))
 }
 
-spec fn Target.is_over_limit(self, form: Form, stops: [Stop]) -> Bool {
+spec fn Target.is_over_limit(self, form: Form, stops: [FineStop]) -> Bool {
   needed = needed_by(form, stops, @dialect)
   (@dialect == :android and needed > 3) or (@max_stops is some(allowed) and needed > allowed)
 }
 
 // The stops themselves, and on Android a copy of the first or the last at an end that has none.
 // A circle ends at its last stop.
-pub spec fn written_for(form: Form, stops: [Stop], dialect: Dialect) -> [Stop] {
+pub spec fn written_for(form: Form, stops: [FineStop], dialect: Dialect) -> [FineStop] {
   claim if is_resolved(stops) { is_resolved(result) }
   claim if runs_forward(stops) {
     every at in 1..whole, before: Color, after: Color {
@@ -215,15 +218,15 @@ pub spec fn written_for(form: Form, stops: [Stop], dialect: Dialect) -> [Stop] {
   if dialect != :android or stops.size == 0 { return stops }
 
   (first, last) = (stops[0], stops[stops.size - 1])
-  padded = if first.at > 0 { [Stop { color: first.color, at: 0 }] + stops } else { stops }
+  padded = if first.at > 0 { [FineStop { color: first.color, at: 0 }] + stops } else { stops }
   if form is :linear(_) and last.at < whole {
-    padded + [Stop { color: last.color, at: whole }]
+    padded + [FineStop { color: last.color, at: whole }]
   } else {
     padded
   }
 }
 
-spec fn needed_by(form: Form, stops: [Stop], dialect: Dialect) -> Int {
+spec fn needed_by(form: Form, stops: [FineStop], dialect: Dialect) -> Int {
   if dialect != :android or stops.size == 0 { return stops.size }
   stops.size
     + (if stops[0].at > 0 { 1 } else { 0 })

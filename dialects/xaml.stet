@@ -6,7 +6,7 @@ import ../gradient/line { Line }
 import ../gradient/point { Point }
 import ../gradient/ray { Radii, Ray }
 import ../gradient/spread { Spread }
-import ../gradient/stops { Mark, Stop, place, runs_forward }
+import ../gradient/stops { FineStop, Mark, place, runs_forward }
 import ../outcome { Loss, Problem }
 import ./color_text
 import ./position_text { spelled_offset }
@@ -65,11 +65,11 @@ fn check_settings(fields: Fields, own: [Str]) fails Problem {
   fields.allow_default("Opacity", "1")
 }
 
-fn read_stops(brush: Str, elements: [Element], edit losses: List<Loss>) -> List<Stop>
+fn read_stops(brush: Str, elements: [Element], edit losses: List<Loss>) -> List<FineStop>
     fails Problem {
   claim if succeeds { runs_forward(result) }
 
-  var stops = List<Stop>()
+  var stops = List<FineStop>()
   for element in elements {
     match element.name {
       "GradientStop" => stops.push(read_stop(element.attributes, edit losses))
@@ -84,9 +84,9 @@ fn read_stops(brush: Str, elements: [Element], edit losses: List<Loss>) -> List<
   stops
 }
 
-fn read_stop(fields: Fields, edit losses: List<Loss>) -> Stop fails Problem {
+fn read_stop(fields: Fields, edit losses: List<Loss>) -> FineStop fails Problem {
   fields.allow_only(["Color", "Offset"])
-  Stop {
+  FineStop {
     color: color_text.read(fields.get("Color") else "Transparent", :xaml, edit losses),
     at: syntax.offset(fields.get("Offset") else "0"),
   }
@@ -113,7 +113,7 @@ fn read_spread(text: Str) -> Spread fails Problem {
   }
 }
 
-pub fn write(form: Form, stops: [Stop], box: BoxSize, edit losses: List<Loss>) -> Text {
+pub fn write(form: Form, stops: [FineStop], box: BoxSize, edit losses: List<Loss>) -> Text {
   claim ends_with_stops(result, form, stops)
 
   var text = match form {
@@ -145,14 +145,14 @@ fn open_radial(ray: Ray, edit losses: List<Loss>) -> Text {
     + " RadiusX=\"{syntax.decimal(radii.x, 6)}\" RadiusY=\"{syntax.decimal(radii.y, 6)}\">"
 }
 
-pub spec fn ends_with_stops(text: [u8], form: Form, stops: [Stop]) -> Bool {
+pub spec fn ends_with_stops(text: [u8], form: Form, stops: [FineStop]) -> Bool {
   match form {
     :linear(_) => text.ends_with(spelled_stops(stops) + "</LinearGradientBrush>")
     :radial(_) => text.ends_with(spelled_stops(stops) + "</RadialGradientBrush>")
   }
 }
 
-spec fn spelled_stops(stops: [Stop]) -> [u8] {
+spec fn spelled_stops(stops: [FineStop]) -> [u8] {
   stops.flat_map(stop => {
     "<GradientStop Color=\""
       + color_text.spelled(stop.color, :xaml)

@@ -7,7 +7,7 @@ import ../outcome { Loss, Problem }
 import ./direction { Direction }
 import ./ray { Ray }
 import ./spread { Spread, lay_out }
-import ./stops { Position, Stop, nearest_step, runs_forward, whole }
+import ./stops { FineStop, Position, nearest_step, runs_forward, whole }
 
 // What a gradient's stops are measured along: a line from the box's first corner to its last, or a
 // ray.
@@ -16,7 +16,7 @@ pub type Form = linear(Direction) | radial(Ray)
 pub data Draft {
   form: Form,
   // They may lie beyond the line or the ray.
-  stops: List<Stop>,
+  stops: List<FineStop>,
   is_repeating: Bool,
   // Whether a fade ran past a ray's rim, and was cut there, as XAML's are.
   is_cut_at_rim: Bool,
@@ -25,7 +25,7 @@ pub data Draft {
 // Moves stops that were measured from the center to the gradient's own radius onto the ray.
 pub fn Draft.around(
   ray: Ray,
-  stops: [Stop],
+  stops: [FineStop],
   spread: Spread,
   blend: Blend,
   edit losses: List<Loss>,

@@ -2,15 +2,15 @@
 // so where a target blends by opacity and is short of room, they can be one color.
 
 import ../color/color { Color, looks_alike }
-import ./stops { Stop, is_resolved, runs_forward, whole }
+import ./stops { FineStop, is_resolved, runs_forward, whole }
 
 // Gives transparent neighbors the first one's color, and leaves out those that then change nothing.
-pub fn join(stops: [Stop]) -> List<Stop> {
+pub fn join(stops: [FineStop]) -> List<FineStop> {
   proved require is_resolved(stops)
   claim is_resolved(result)
   claim is_joining_of(stops, result)
 
-  var joined = List<Stop>(), color = stops[0].color
+  var joined = List<FineStop>(), color = stops[0].color
   for index, stop in stops {
     invariant runs_forward(joined) and every kept in joined {
       any done in stops[..index] { kept.at == done.at }
@@ -44,27 +44,31 @@ pub fn join(stops: [Stop]) -> List<Stop> {
 
     if not color.looks_like(stop.color) { color = stop.color }
 
-    written = Stop { ..stop, color }
+    written = FineStop { ..stop, color }
     is_repeated = color.alpha == 0 and joined.last() == written
     if is_beside_color(stops, index) and not is_repeated { joined.push(written) }
   }
 
   // Even a gradient that shows nothing has to be written with two stops.
-  if joined.is_empty() { [Stop { color, at: 0 }, Stop { color, at: whole }] } else { joined }
+  if joined.is_empty() {
+    [FineStop { color, at: 0 }, FineStop { color, at: whole }]
+  } else {
+    joined
+  }
 }
 
 // Whether this stop or one of its neighbors is visible.
-fn is_beside_color(stops: [Stop], index: Size) -> Bool {
+fn is_beside_color(stops: [FineStop], index: Size) -> Bool {
   is_visible(stops, index - 1) or is_visible(stops, index) or is_visible(stops, index + 1)
 }
 
-fn is_visible(stops: [Stop], index: Int) -> Bool {
+fn is_visible(stops: [FineStop], index: Int) -> Bool {
   stops.get(index) is some(stop) and stop.color.alpha > 0
 }
 
 // The two have the same fades and edges, apart from those that show nothing, and `joined` spends no
 // stop on those.
-pub spec fn is_joining_of(stops: [Stop], joined: [Stop]) -> Bool {
+pub spec fn is_joining_of(stops: [FineStop], joined: [FineStop]) -> Bool {
   has_visible_pairs_of(stops, joined)
     and has_visible_pairs_of(joined, stops)
     and if every stop in stops { stop.color.alpha == 0 } {
@@ -76,19 +80,19 @@ pub spec fn is_joining_of(stops: [Stop], joined: [Stop]) -> Bool {
     }
 }
 
-spec fn is_gap(stops: [Stop], end: Int) -> Bool {
+spec fn is_gap(stops: [FineStop], end: Int) -> Bool {
   0 < end < stops.size and stops[end - 1].color.alpha == 0 and stops[end].color.alpha == 0
 }
 
 // A gap only needs its two stops if it has a length, and something visible on each side.
-spec fn is_between_colors(stops: [Stop], end: Int) -> Bool {
+spec fn is_between_colors(stops: [FineStop], end: Int) -> Bool {
   1 < end < stops.size - 1
     and stops[end - 1].at < stops[end].at
     and stops[end - 2].color.alpha > 0
     and stops[end + 1].color.alpha > 0
 }
 
-spec fn has_visible_pairs_of(stops: [Stop], other: [Stop]) -> Bool {
+spec fn has_visible_pairs_of(stops: [FineStop], other: [FineStop]) -> Bool {
   every i in 1..stops.size {
     if stops[i - 1].color.alpha > 0 or stops[i].color.alpha > 0 {
       any j in 1..other.size {
@@ -98,6 +102,6 @@ spec fn has_visible_pairs_of(stops: [Stop], other: [Stop]) -> Bool {
   }
 }
 
-spec fn shows_the_same(stop: Stop, other: Stop) -> Bool {
+spec fn shows_the_same(stop: FineStop, other: FineStop) -> Bool {
   stop.at == other.at and looks_alike(stop.color, other.color)
 }

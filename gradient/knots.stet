@@ -2,7 +2,7 @@
 // is then a single value, so cropping or repeating a gradient can't pull its two stops apart.
 
 import ../color/color { Color }
-import ./stops { Stop, nearest_step, runs_forward }
+import ./stops { FineStop, nearest_step, runs_forward }
 
 // It's a hard edge if the two colors differ.
 pub data Knot { at: Int, before: Color, after: Color }
@@ -12,12 +12,12 @@ pub spec fn rises(knots: [Knot]) -> Bool {
 }
 
 // Whether the color jumps from `before` to `after` at this position.
-pub spec fn has_edge(stops: [Stop], at: Int, before: Color, after: Color) -> Bool {
+pub spec fn has_edge(stops: [FineStop], at: Int, before: Color, after: Color) -> Bool {
   before != after and has_run(stops, at, before, after)
 }
 
 // Whether there are stops at this position, which begin with `before` and end with `after`.
-pub spec fn has_run(stops: [Stop], at: Int, before: Color, after: Color) -> Bool {
+pub spec fn has_run(stops: [FineStop], at: Int, before: Color, after: Color) -> Bool {
   any first in 0..stops.size, last in first..stops.size {
     is_run(stops, first, last)
       and stops[first].at == at
@@ -27,7 +27,7 @@ pub spec fn has_run(stops: [Stop], at: Int, before: Color, after: Color) -> Bool
 }
 
 // Whether these are the first and the last of the stops at one position.
-pub spec fn is_run(stops: [Stop], first: Int, last: Int) -> Bool {
+pub spec fn is_run(stops: [FineStop], first: Int, last: Int) -> Bool {
   0 <= first <= last < stops.size
     and stops[first].at == stops[last].at
     and (first == 0 or stops[first - 1].at < stops[first].at)
@@ -35,7 +35,7 @@ pub spec fn is_run(stops: [Stop], first: Int, last: Int) -> Bool {
 }
 
 // Whether some stops round to this step, and begin with `before` and end with `after`.
-pub spec fn rounds_to_run(stops: [Stop], at: Int, before: Color, after: Color) -> Bool {
+pub spec fn rounds_to_run(stops: [FineStop], at: Int, before: Color, after: Color) -> Bool {
   any first in 0..stops.size, last in first..stops.size {
     nearest_step(stops[first].at) == at
       and nearest_step(stops[last].at) == at
@@ -61,12 +61,12 @@ pub spec fn rounds_to_knot(knots: [Knot], at: Int, before: Color, after: Color) 
 
 // Whether the color is `before` just up to this position and `after` just past it. Within a stretch
 // of one color, that takes no stop.
-pub spec fn has_colors(stops: [Stop], at: Int, before: Color, after: Color) -> Bool {
+pub spec fn has_colors(stops: [FineStop], at: Int, before: Color, after: Color) -> Bool {
   has_run(stops, at, before, after) or (before == after and stops_pass_over(stops, at, before))
 }
 
 // Whether no stop is at this position, and the nearest on each side has this color.
-pub spec fn stops_pass_over(stops: [Stop], at: Int, color: Color) -> Bool {
+pub spec fn stops_pass_over(stops: [FineStop], at: Int, color: Color) -> Bool {
   every i, stop in stops {
     stop.at != at
       and (if stop.at < at and (i == stops.size - 1 or at < stops[i + 1].at) {
@@ -94,7 +94,7 @@ pub spec fn has_knot(knots: [Knot], at: Int, before: Color, after: Color) -> Boo
 }
 
 // Where three or more stops share a position, only the first and the last can be seen.
-pub fn from_stops(stops: [Stop]) -> List<Knot> {
+pub fn from_stops(stops: [FineStop]) -> List<Knot> {
   proved require runs_forward(stops)
   claim rises(result)
   claim every first in 0..stops.size, last in first..stops.size {
@@ -139,7 +139,7 @@ pub fn from_stops(stops: [Stop]) -> List<Knot> {
   knots
 }
 
-pub fn to_stops(knots: [Knot]) -> List<Stop> {
+pub fn to_stops(knots: [Knot]) -> List<FineStop> {
   proved require rises(knots)
   claim runs_forward(result) and result.size >= knots.size
   claim every knot in knots { has_run(result, knot.at, knot.before, knot.after) }
@@ -151,10 +151,10 @@ pub fn to_stops(knots: [Knot]) -> List<Stop> {
     if knots_pass_over(knots, at, color) { stops_pass_over(result, at, color) }
   }
 
-  var stops = List<Stop>()
+  var stops = List<FineStop>()
   for knot in knots {
-    stops.push(Stop { color: knot.before, at: knot.at })
-    if knot.after != knot.before { stops.push(Stop { color: knot.after, at: knot.at }) }
+    stops.push(FineStop { color: knot.before, at: knot.at })
+    if knot.after != knot.before { stops.push(FineStop { color: knot.after, at: knot.at }) }
   }
 
   stops

@@ -3,7 +3,7 @@ const green = Color { red: 0, green: 255, blue: 0 }
 const blue = Color { red: 0, green: 0, blue: 255 }
 
 fn merged(stops: [(Color, Int)]) -> List<(Color, Int)> {
-  knots = from_stops(stops.map(((color, at)) => Stop { color, at }))
+  knots = from_stops(stops.map(((color, at)) => FineStop { color, at }))
   to_stops(knots).map(stop => (stop.color, Int(stop.at)))
 }
 

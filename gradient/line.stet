@@ -9,7 +9,7 @@ import ./point { Point }
 import ./resolve { shows_edge }
 import ./span { Span }
 import ./spread { Spread, draws_edge, lay_out }
-import ./stops { Stop, nearest_step, position, runs_forward, step, whole }
+import ./stops { FineStop, nearest_step, position, runs_forward, step, whole }
 
 pub data Line { start: Point, end: Point, slant: Slant }
 
@@ -40,7 +40,7 @@ pub fn Line.places_needed(self, box: BoxSize) -> Int {
 // Moves stops that were measured along this line onto the one from corner to corner.
 pub fn Line.draft(
   self,
-  stops: [Stop],
+  stops: [FineStop],
   spread: Spread,
   blend: Blend,
   box: BoxSize,

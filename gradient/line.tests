@@ -6,7 +6,8 @@ fn gray(level: u8) -> Color { Color { red: level, green: level, blue: level } }
 // Each stop is a percentage and a level of gray. The line is horizontal.
 fn moved(from: F64, to: F64, stops: [(Int, u8)], spread: Spread) -> List<(Int, u8)> {
   line = Line { start: Point { x: from, y: 0.3 }, end: Point { x: to, y: 0.3 }, slant: :stretched }
-  given = stops.map(((percent, level)) => Stop { color: gray(level), at: percent * (whole / 100) })
+  given =
+    stops.map(((percent, level)) => FineStop { color: gray(level), at: percent * (whole / 100) })
   var losses = List<Loss>()
   draft = line.draft(given, spread, :straight, square, edit losses)
   draft.stops.map(stop => (stop.at / (whole / 100), stop.color.red))

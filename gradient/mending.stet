@@ -7,17 +7,17 @@ part proofs/mending
 import ../color/blend { blends_disagree, looks_the_same }
 import ../color/color { Color }
 import ./knots { is_run }
-import ./stops { Stop, is_resolved, runs_forward }
+import ./stops { FineStop, is_resolved, runs_forward }
 
 // Returns stops whose fades to and from transparent look the same in either blend.
-pub fn mend(stops: [Stop]) -> List<Stop> {
+pub fn mend(stops: [FineStop]) -> List<FineStop> {
   proved require is_resolved(stops) and stops[0].at < stops[stops.size - 1].at
   claim is_resolved(result)
   claim mends_fades(stops, result)
   claim keeps_edges(stops, result)
   claim adds_only_copies(stops, result)
 
-  var mended = List<Stop>()
+  var mended = List<FineStop>()
 
   // Where each stop's first and last copies went.
   spec var starts: [Int] = []
@@ -38,7 +38,7 @@ pub fn mend(stops: [Stop]) -> List<Stop> {
 }
 
 // What a stop has to be for the fade before it, and for the one after it.
-fn sides_of(stops: [Stop], index: Size) -> (Stop, Stop) {
+fn sides_of(stops: [FineStop], index: Size) -> (FineStop, FineStop) {
   require index < stops.size
   claim are_sides_of(stops, index, result.0, result.1)
   claim (result.0 != result.1) == needs_a_copy(stops, index)
@@ -50,13 +50,13 @@ fn sides_of(stops: [Stop], index: Size) -> (Stop, Stop) {
 }
 
 // What to write for a transparent stop that fades to a visible neighbor. Otherwise it's none.
-fn end_of_fade(stop: Stop, neighbor: Stop) -> Stop? {
+fn end_of_fade(stop: FineStop, neighbor: FineStop) -> FineStop? {
   if stop.color.alpha > 0 or neighbor.color.alpha == 0 or stop.at == neighbor.at { return none }
-  Stop { ..stop, color: Color { ..neighbor.color, alpha: 0 } }
+  FineStop { ..stop, color: Color { ..neighbor.color, alpha: 0 } }
 }
 
 // Whether some fade looks different in the two blends.
-pub fn depends_on_blend(stops: [Stop]) -> Bool {
+pub fn depends_on_blend(stops: [FineStop]) -> Bool {
   claim result == has_tinted_fade(stops)
 
   (stops.size - 1).any_below(index => {
@@ -65,20 +65,20 @@ pub fn depends_on_blend(stops: [Stop]) -> Bool {
   })
 }
 
-pub spec fn has_tinted_fade(stops: [Stop]) -> Bool {
+pub spec fn has_tinted_fade(stops: [FineStop]) -> Bool {
   any i in 1..stops.size {
     (from, to) = (stops[i - 1], stops[i])
     from.at < to.at and not looks_the_same(from.color, to.color, from.color, to.color)
   }
 }
 
-pub spec fn is_mending_of(stops: [Stop], mended: [Stop]) -> Bool {
+pub spec fn is_mending_of(stops: [FineStop], mended: [FineStop]) -> Bool {
   mends_fades(stops, mended) and keeps_edges(stops, mended) and adds_only_copies(stops, mended)
 }
 
 // Each fade is still there. One with a transparent end looks the same in a straight blend as it
 // did in a premultiplied one.
-spec fn mends_fades(stops: [Stop], mended: [Stop]) -> Bool {
+spec fn mends_fades(stops: [FineStop], mended: [FineStop]) -> Bool {
   every i in 1..stops.size {
     (from, to) = (stops[i - 1], stops[i])
     from.at == to.at or any j in 1..mended.size {
@@ -92,7 +92,7 @@ spec fn mends_fades(stops: [Stop], mended: [Stop]) -> Bool {
 }
 
 // Each position that has stops keeps the colors on both sides of it.
-spec fn keeps_edges(stops: [Stop], mended: [Stop]) -> Bool {
+spec fn keeps_edges(stops: [FineStop], mended: [FineStop]) -> Bool {
   every first in 0..stops.size, last in first..stops.size {
     if is_run(stops, first, last) {
       any start in 0..mended.size, end in start..mended.size {
@@ -105,21 +105,21 @@ spec fn keeps_edges(stops: [Stop], mended: [Stop]) -> Bool {
 }
 
 // No stop is made up, and the only extra ones are those that two fades can't share.
-spec fn adds_only_copies(stops: [Stop], mended: [Stop]) -> Bool {
+spec fn adds_only_copies(stops: [FineStop], mended: [FineStop]) -> Bool {
   mended.size <= stops.size + range_list(0, stops.size).count(i => needs_a_copy(stops, i))
     and every written in mended {
       any i in 0..stops.size { is_written_as(stops, i, written) }
     }
 }
 
-spec fn needs_a_copy(stops: [Stop], index: Int) -> Bool {
+spec fn needs_a_copy(stops: [FineStop], index: Int) -> Bool {
   fades_in(stops, index, index - 1)
     and fades_in(stops, index, index + 1)
     and Color { ..stops[index - 1].color, alpha: 0 } != Color { ..stops[index + 1].color, alpha: 0 }
 }
 
 // Whether `written` is this stop. One that fades in may have any fully transparent color.
-spec fn is_written_as(stops: [Stop], index: Int, written: Stop) -> Bool {
+spec fn is_written_as(stops: [FineStop], index: Int, written: FineStop) -> Bool {
   require 0 <= index < stops.size
 
   if fades_in(stops, index, index - 1) or fades_in(stops, index, index + 1) {
@@ -130,7 +130,7 @@ spec fn is_written_as(stops: [Stop], index: Int, written: Stop) -> Bool {
 }
 
 // Whether this stop is fully transparent, and fades to a neighbor that's visible.
-spec fn fades_in(stops: [Stop], index: Int, neighbor: Int) -> Bool {
+spec fn fades_in(stops: [FineStop], index: Int, neighbor: Int) -> Bool {
   0 <= index < stops.size
     and 0 <= neighbor < stops.size
     and stops[index].at != stops[neighbor].at

@@ -10,16 +10,16 @@ import ./knots {
   Knot, from_stops, has_colors, has_edge, has_knot, has_run, is_run, rises, rounds_to_run, to_stops,
 }
 import ./rounding { is_alone, round_knots }
-import ./stops { Stop, is_resolved, nearest_step, runs_forward, step, whole }
+import ./stops { FineStop, is_resolved, nearest_step, runs_forward, step, whole }
 import ./unroll { repeats_at, unroll }
 
 // Returns stops from 0 to `whole` that look the same without repeating.
 pub fn resolve(
-  stops: [Stop],
+  stops: [FineStop],
   is_repeating: Bool,
   blend: Blend,
   edit losses: List<Loss>,
-) -> List<Stop> fails Problem {
+) -> List<FineStop> fails Problem {
   proved require runs_forward(stops)
   claim fails
     == (stops.size < 2 or (is_repeating and stops[stops.size - 1].at < stops[0].at + step))
@@ -69,7 +69,7 @@ pub fn resolve(
   stops_in_box(round_knots(knots), blend, edit losses)
 }
 
-fn stops_in_box(knots: [Knot], blend: Blend, edit losses: List<Loss>) -> List<Stop> {
+fn stops_in_box(knots: [Knot], blend: Blend, edit losses: List<Loss>) -> List<FineStop> {
   proved require rises(knots) and every knot in knots { knot.at % step == 0 }
   claim is_resolved(result)
   claim every at in 1..whole, before: Color, after: Color {
@@ -89,7 +89,7 @@ fn stops_in_box(knots: [Knot], blend: Blend, edit losses: List<Loss>) -> List<St
 // edges in every repeat, and also jumps where one repeat meets the next. An edge that's less than
 // a step from another stop is left out, since the two may round to the same place.
 pub spec fn shows_edge(
-  stops: [Stop],
+  stops: [FineStop],
   is_repeating: Bool,
   at: Int,
   before: Color,
@@ -112,11 +112,11 @@ pub spec fn shows_edge(
   }
 }
 
-pub spec fn stands_apart(stops: [Stop], at: Int) -> Bool {
+pub spec fn stands_apart(stops: [FineStop], at: Int) -> Bool {
   every stop in stops { stop.at == at or (stop.at - at).abs() >= step }
 }
 
-pub spec fn has_seam(stops: [Stop], before: Color, after: Color) -> Bool {
+pub spec fn has_seam(stops: [FineStop], before: Color, after: Color) -> Bool {
   before != after
     and (any i in 0..stops.size {
       is_run(stops, i, stops.size - 1) and stops[i].color == before

@@ -10,7 +10,7 @@ type Tenths = Int where -4 <= it <= 14
 type Written = List<(Paint, Tenths)> where 2 <= it.size <= 7
 
 // The model: what a screen shows at one point, as light of each color and an opacity.
-fn shown(stops: [Stop], is_repeating: Bool, blend: Blend, point: F64) -> [F64; 4] {
+fn shown(stops: [FineStop], is_repeating: Bool, blend: Blend, point: F64) -> [F64; 4] {
   start = F64(stops[0].at)
   period = F64(stops[stops.size - 1].at) - start
   at = if is_repeating { start + (point - start).floor_mod(period) } else { point }
@@ -36,7 +36,7 @@ fn shown(stops: [Stop], is_repeating: Bool, blend: Blend, point: F64) -> [F64; 4
 
 test "a resolved gradient looks the same" (written: Written, is_repeating: Bool, blend: Blend) {
   sorted = written.sorted_by(((_, tenths)) => tenths)
-  stops = sorted.map(((paint, tenths)) => Stop { color: paint.color, at: tenths * whole / 10 })
+  stops = sorted.map(((paint, tenths)) => FineStop { color: paint.color, at: tenths * whole / 10 })
   var losses = List<Loss>()
   if is_repeating and stops[0].at == stops[stops.size - 1].at {
     expect resolve(stops, is_repeating, blend, edit losses) fails :empty_repeat
@@ -61,6 +61,6 @@ test "a resolved gradient looks the same" (written: Written, is_repeating: Bool,
 
 test "one stop isn't a gradient" {
   var losses = List<Loss>()
-  stop = Stop { color: Paint.red.color, at: 0 }
+  stop = FineStop { color: Paint.red.color, at: 0 }
   expect resolve([stop], false, :straight, edit losses) fails :too_few_stops
 }

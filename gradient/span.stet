@@ -1,29 +1,29 @@
 // Where a gradient's own line lies on the one that runs from corner to corner, or on its ray.
 
 import ../outcome { Problem }
-import ./stops { Position, Stop, far, runs_forward, step, whole }
+import ./stops { FineStop, Position, far, runs_forward, step, whole }
 
 pub data Span { start: Position, end: Position } where start <= end
 
 // Moves stops from the line onto this span. Those of a reflected line go on for a second length.
-pub fn Span.lay(self, stops: [Stop]) -> List<Stop> fails Problem {
+pub fn Span.lay(self, stops: [FineStop]) -> List<FineStop> fails Problem {
   proved require runs_forward(stops) and every stop in stops { 0 <= stop.at <= 2 * whole }
   claim if @has_room() { succeeds }
   claim if succeeds { @lays(stops, result) and runs_forward(result) }
 
-  var laid = List<Stop>()
+  var laid = List<FineStop>()
   for index, stop in stops {
     invariant @lays(stops[..index], laid)
 
     offset =
       (@end - @start).mul_div(stop.at, whole, :half_up) else panic("a period is two lines at most")
-    laid.push(Stop { color: stop.color, at: Position.of(@start + offset) else fail :bad_line })
+    laid.push(FineStop { color: stop.color, at: Position.of(@start + offset) else fail :bad_line })
   }
 
   laid
 }
 
-pub spec fn Span.lays(self, stops: [Stop], laid: [Stop]) -> Bool {
+pub spec fn Span.lays(self, stops: [FineStop], laid: [FineStop]) -> Bool {
   laid.size == stops.size and every i in 0..stops.size {
     laid[i].color == stops[i].color and laid[i].at == @landing(stops[i].at)
   }

@@ -10,19 +10,19 @@ import ./fit { crop }
 import ./knots { from_stops, has_edge, has_run, is_run, to_stops }
 import ./resolve { has_seam, shows_edge, stands_apart }
 import ./span { Span }
-import ./stops { Stop, runs_forward, step, whole }
+import ./stops { FineStop, runs_forward, step, whole }
 
 // What's drawn beyond the ends of the line.
 pub type Spread = pad | repeat | mirror
 
 // Lays one period of the stops on the span, which is part of a line or of a ray.
 pub fn lay_out(
-  stops: [Stop],
+  stops: [FineStop],
   spread: Spread,
   span: Span,
   blend: Blend,
   edit losses: List<Loss>,
-) -> List<Stop> fails Problem {
+) -> List<FineStop> fails Problem {
   proved require runs_forward(stops) and stops.size >= 2
   claim if span.has_room() { succeeds }
   claim if succeeds { runs_forward(result) and result.size >= 2 }
@@ -53,7 +53,12 @@ pub fn lay_out(
 
 // The stops that are drawn before the gradient starts again. It's the whole line that repeats, even
 // if the stops cover less of it or more.
-fn one_period(stops: [Stop], spread: Spread, blend: Blend, edit losses: List<Loss>) -> List<Stop> {
+fn one_period(
+  stops: [FineStop],
+  spread: Spread,
+  blend: Blend,
+  edit losses: List<Loss>,
+) -> List<FineStop> {
   proved require runs_forward(stops) and stops.size >= 2
   claim is_period_of(result, stops, spread)
 
@@ -66,7 +71,7 @@ fn one_period(stops: [Stop], spread: Spread, blend: Blend, edit losses: List<Los
 }
 
 // Returns the stops from 0 to `whole`, with one at each of those ends.
-fn on_the_line(stops: [Stop], blend: Blend, edit losses: List<Loss>) -> List<Stop> {
+fn on_the_line(stops: [FineStop], blend: Blend, edit losses: List<Loss>) -> List<FineStop> {
   proved require runs_forward(stops) and not stops.is_empty()
   claim runs_forward(result) and not result.is_empty()
   claim result[0].at == 0 and result[result.size - 1].at == whole
@@ -82,7 +87,7 @@ fn on_the_line(stops: [Stop], blend: Blend, edit losses: List<Loss>) -> List<Sto
   to_stops(crop(from_stops(stops), blend, edit losses))
 }
 
-fn there_and_back(stops: [Stop]) -> List<Stop> {
+fn there_and_back(stops: [FineStop]) -> List<FineStop> {
   proved require runs_forward(stops) and every stop in stops { 0 <= stop.at <= whole }
   claim runs_forward(result) and result.size == 2 * stops.size
   claim every i, stop in stops {
@@ -101,14 +106,14 @@ fn there_and_back(stops: [Stop]) -> List<Stop> {
     }
   }
 
-  stops + stops.reversed().map(stop => Stop { ..stop, at: 2 * whole - stop.at })
+  stops + stops.reversed().map(stop => FineStop { ..stop, at: 2 * whole - stop.at })
 }
 
 // Whether a line's stops make the color jump from `before` to `after` at this position in the box.
 // An edge that's less than a step from another stop or an end is left out, since the two may
 // round to the same place.
 pub spec fn draws_edge(
-  stops: [Stop],
+  stops: [FineStop],
   spread: Spread,
   span: Span,
   at: Int,
@@ -123,7 +128,7 @@ pub spec fn draws_edge(
 
 // Whether this edge comes from `source` on the line, `count` periods along.
 spec fn is_edge_from(
-  stops: [Stop],
+  stops: [FineStop],
   spread: Spread,
   span: Span,
   source: Int,
@@ -150,20 +155,20 @@ spec fn is_edge_from(
   0 < source < whole and (is_forward or (spread == :mirror and is_reflected))
 }
 
-spec fn stands_alone(stops: [Stop], span: Span, at: Int) -> Bool {
+spec fn stands_alone(stops: [FineStop], span: Span, at: Int) -> Bool {
   every other in 0..=whole {
     if is_break(stops, other) { span.keeps_apart(other, at) }
   }
 }
 
 // Whether this is one of the line's ends, or a stop between them.
-spec fn is_break(stops: [Stop], at: Int) -> Bool {
+spec fn is_break(stops: [FineStop], at: Int) -> Bool {
   at == 0 or at == whole or (0 < at < whole and any stop in stops { stop.at == at })
 }
 
 // Whether the line ends in `before` and starts in another color, `after`. That leaves out a fade
 // that's cut at an end, since the color there isn't a stop's.
-spec fn has_line_seam(stops: [Stop], before: Color, after: Color) -> Bool {
+spec fn has_line_seam(stops: [FineStop], before: Color, after: Color) -> Bool {
   if stops.size == 0 or before == after { return false }
 
   (first, last) = (stops[0], stops[stops.size - 1])
@@ -176,7 +181,7 @@ spec fn has_line_seam(stops: [Stop], before: Color, after: Color) -> Bool {
 // The rule above isn't empty. On a line that fits the box it covers every edge, where it's written,
 // if the stops are written to no more than six places.
 pub proof fn draws_every_edge_in_place(
-  stops: [Stop],
+  stops: [FineStop],
   spread: Spread,
   at: Int,
   before: Color,

@@ -26,17 +26,18 @@ pub fn nearest_step(at: Int) -> Int {
   (at + step / 2).floor_div(step) * step
 }
 
-pub data Stop { color: Color, at: Position }
+// A stop as the library works with it. A caller gets a `Stop`, whose position is in steps.
+pub data FineStop { color: Color, at: Position }
 
 // A stop as its author wrote it, perhaps with no position or with one that runs backward.
 pub data Mark { color: Color, at: Position? }
 
-pub spec fn runs_forward(stops: [Stop]) -> Bool {
+pub spec fn runs_forward(stops: [FineStop]) -> Bool {
   every i in 0..stops.size, j in i..stops.size { stops[i].at <= stops[j].at }
 }
 
 // What every platform asks of a gradient's stops, with each on a step.
-pub spec fn is_resolved(stops: [Stop]) -> Bool {
+pub spec fn is_resolved(stops: [FineStop]) -> Bool {
   stops.size >= 2
     and runs_forward(stops)
     and every stop in stops { 0 <= stop.at <= whole and stop.at % step == 0 }
@@ -51,7 +52,7 @@ pub spec fn furthest(marks: [Mark], index: Int) -> Int {
 
 // Gives each stop a position by CSS's rules. The ends default to 0 and `whole`, a stop that's
 // behind an earlier one moves up to it, and the others are spaced evenly between their neighbors.
-pub fn place(marks: [Mark]) -> List<Stop> {
+pub fn place(marks: [Mark]) -> List<FineStop> {
   claim runs_forward(result)
   claim result.size == marks.size
   claim every i, mark in marks { result[i].color == mark.color }
@@ -60,7 +61,7 @@ pub fn place(marks: [Mark]) -> List<Stop> {
   }
 
   first = marks.first() else return []
-  var stops: List<Stop> = [Stop { color: first.color, at: first.at else 0 }]
+  var stops: List<FineStop> = [FineStop { color: first.color, at: first.at else 0 }]
   for index in 1..marks.size {
     invariant 1 <= stops.size <= index
     invariant stops[stops.size - 1].at == furthest(marks, index - 1) or index == marks.size
@@ -77,11 +78,11 @@ pub fn place(marks: [Mark]) -> List<Stop> {
 }
 
 // Spaces stops evenly after `start`, with the last of them at `end`.
-fn spread(marks: [Mark], start: Position, end: Position) -> List<Stop> {
+fn spread(marks: [Mark], start: Position, end: Position) -> List<FineStop> {
   require start <= end
 
   List.filled_by(marks.size, index => {
     offset = (end - start).mul_div(index + 1, marks.size, :half_up) else never
-    Stop { color: marks[index].color, at: start + offset }
+    FineStop { color: marks[index].color, at: start + offset }
   })
 }

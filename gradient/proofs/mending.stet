@@ -2,7 +2,7 @@
 
 part of mending
 
-spec fn are_sides_of(stops: [Stop], index: Int, first: Stop, last: Stop) -> Bool {
+spec fn are_sides_of(stops: [FineStop], index: Int, first: FineStop, last: FineStop) -> Bool {
   0 <= index < stops.size
     and is_written_as(stops, index, first)
     and is_written_as(stops, index, last)
@@ -16,7 +16,7 @@ spec fn are_sides_of(stops: [Stop], index: Int, first: Stop, last: Stop) -> Bool
 
 // Whether the copies of each stop so far run from its start to its end. They follow those of the
 // stop before, or else share a copy with it.
-spec fn is_traced(stops: [Stop], mended: [Stop], starts: [Int], ends: [Int]) -> Bool {
+spec fn is_traced(stops: [FineStop], mended: [FineStop], starts: [Int], ends: [Int]) -> Bool {
   starts.size == ends.size
     and starts.size <= stops.size
     and mended.size == (if ends.size == 0 { 0 } else { ends[ends.size - 1] + 1 })
@@ -27,7 +27,7 @@ spec fn is_traced(stops: [Stop], mended: [Stop], starts: [Int], ends: [Int]) -> 
     }
 }
 
-proof fn trace_shows_mending(stops: [Stop], mended: [Stop], starts: [Int], ends: [Int]) {
+proof fn trace_shows_mending(stops: [FineStop], mended: [FineStop], starts: [Int], ends: [Int]) {
   require runs_forward(stops), runs_forward(mended)
   require starts.size == stops.size, is_traced(stops, mended, starts, ends)
   claim mends_fades(stops, mended)

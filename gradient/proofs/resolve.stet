@@ -3,7 +3,7 @@
 part of resolve
 
 // What `from_stops` keeps of the stops.
-spec fn are_knots_of(knots: [Knot], stops: [Stop]) -> Bool {
+spec fn are_knots_of(knots: [Knot], stops: [FineStop]) -> Bool {
   rises(knots)
     and knots.size > 0
     and stops.size > 0
@@ -17,7 +17,7 @@ spec fn are_knots_of(knots: [Knot], stops: [Stop]) -> Bool {
     }
 }
 
-proof fn edge_repeats(stops: [Stop], knots: [Knot], at: Int, before: Color, after: Color) {
+proof fn edge_repeats(stops: [FineStop], knots: [Knot], at: Int, before: Color, after: Color) {
   require are_knots_of(knots, stops), shows_edge(stops, true, at, before, after)
   claim before != after and repeats_at(knots, at, before, after)
 

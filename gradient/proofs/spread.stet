@@ -3,7 +3,7 @@
 part of spread
 
 // What `one_period` keeps of a line's stops.
-spec fn is_period_of(period: [Stop], stops: [Stop], spread: Spread) -> Bool {
+spec fn is_period_of(period: [FineStop], stops: [FineStop], spread: Spread) -> Bool {
   end = if spread == :mirror { 2 * whole } else { whole }
   period.size >= 2
     and runs_forward(period)
@@ -24,16 +24,16 @@ spec fn is_period_of(period: [Stop], stops: [Stop], spread: Spread) -> Bool {
     }
 }
 
-spec fn is_clear_of(period: [Stop], span: Span, at: Int) -> Bool {
+spec fn is_clear_of(period: [FineStop], span: Span, at: Int) -> Bool {
   every stop in period { span.keeps_apart(stop.at, at) }
 }
 
 proof fn edge_is_shown(
-  stops: [Stop],
+  stops: [FineStop],
   spread: Spread,
   span: Span,
-  period: [Stop],
-  laid: [Stop],
+  period: [FineStop],
+  laid: [FineStop],
   at: Int,
   before: Color,
   after: Color,
@@ -62,7 +62,13 @@ proof fn edge_is_shown(
   }
 }
 
-proof fn stays_clear(stops: [Stop], spread: Spread, span: Span, period: [Stop], source: Int) {
+proof fn stays_clear(
+  stops: [FineStop],
+  spread: Spread,
+  span: Span,
+  period: [FineStop],
+  source: Int,
+) {
   require is_period_of(period, stops, spread), stands_alone(stops, span, source)
   require 0 <= source <= whole, spread != :mirror or source < whole
   claim is_clear_of(period, span, source)
@@ -71,8 +77,8 @@ proof fn stays_clear(stops: [Stop], spread: Spread, span: Span, period: [Stop], 
 
 proof fn edge_lands(
   span: Span,
-  period: [Stop],
-  laid: [Stop],
+  period: [FineStop],
+  laid: [FineStop],
   source: Int,
   before: Color,
   after: Color,
@@ -83,15 +89,15 @@ proof fn edge_lands(
   claim stands_apart(laid, span.landing(source))
 }
 
-proof fn lands_apart(span: Span, period: [Stop], laid: [Stop], source: Int) {
+proof fn lands_apart(span: Span, period: [FineStop], laid: [FineStop], source: Int) {
   require span.lays(period, laid), is_clear_of(period, span, source)
   claim stands_apart(laid, span.landing(source))
 }
 
 proof fn edge_repeats(
   span: Span,
-  period: [Stop],
-  laid: [Stop],
+  period: [FineStop],
+  laid: [FineStop],
   source: Int,
   count: Int,
   at: Int,
@@ -113,8 +119,8 @@ proof fn edge_repeats(
 
 proof fn seam_repeats(
   span: Span,
-  period: [Stop],
-  laid: [Stop],
+  period: [FineStop],
+  laid: [FineStop],
   count: Int,
   at: Int,
   before: Color,
