@@ -208,6 +208,13 @@ export fn Gradient.write(self, dialect: Dialect, max_stops: StopLimit? = none) -
     ends_with_stops(result.text, @draft.form, written, dialect) and is_resolved(written)
   }
 
+  claim if succeeds and @blend == :premultiplied and dialect is :xaml | :flutter {
+    is_mending_of(
+      written_for(@draft.form, @resolved, dialect),
+      written_for(@draft.form, drawn, dialect),
+    )
+  }
+
   claim if succeeds {
     fades = if dialect == :android { @resolved } else { drawn }
     is_tinted = dialect.blend != @blend and has_tinted_fade(fades)

@@ -38,7 +38,10 @@ pub fn Target.stops_for(
 
   @check_shape(draft, resolved, box)
   Respelled { stops, is_joined } = @respell(draft, resolved, blend)
-  if @misfit(draft, stops) is some(problem) { fail problem }
+  if @misfit(draft, stops) is some(problem) {
+    is_cut = problem == :not_halfway and draft.is_fade_cut_at(stops[stops.size - 1].at)
+    fail if is_cut { Problem.not_halfway_to_cut } else { problem }
+  }
 
   // Tint is judged after mending, and before joining, which only Android does.
   fades = if @dialect == :android { resolved } else { stops[..] }
@@ -115,12 +118,10 @@ fn Target.misfit(self, draft: Draft, stops: [FineStop]) -> Problem? {
 
   needed = stops.size + [@lacks_start(stops), @lacks_end(draft.form, stops)].count(lacks => lacks)
   if @limit() is some(allowed) and needed > allowed { return :too_many_stops(needed, allowed) }
-
   if @dialect != :android or draft.form is :linear(_) or needed != 3 { return none }
 
   (middle, last) = (stops[stops.size - 2], stops[stops.size - 1])
-  if is_halfway(draft, middle.at, last.at) { return none }
-  if draft.is_fade_cut_at(last.at) { :not_halfway_to_cut } else { :not_halfway }
+  if is_halfway(draft, middle.at, last.at) { none } else { :not_halfway }
 }
 
 fn Target.limit(self) -> Int? {
