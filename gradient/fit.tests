@@ -1,4 +1,4 @@
-fn gray(level: u8) -> Color { Color { red: level, green: level, blue: level } }
+import ./grays { gray }
 
 // Each knot is a percentage, and the levels of gray before and after it.
 fn fitted(knots: [(Int, u8, u8)]) -> List<(Int, u8, u8)> {

@@ -1,7 +1,5 @@
-import ../color/color { Color }
 import ./direction { square }
-
-fn gray(level: u8) -> Color { Color { red: level, green: level, blue: level } }
+import ./grays { gray }
 
 // Each stop is a percentage and a level of gray. The line is horizontal.
 fn moved(from: F64, to: F64, stops: [(Int, u8)], spread: Spread) -> List<(Int, u8)> {

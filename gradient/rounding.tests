@@ -1,6 +1,4 @@
-import ../color/color { Color }
-
-fn gray(level: u8) -> Color { Color { red: level, green: level, blue: level } }
+import ./grays { gray }
 
 // Each knot is a position in tenths of a step, and the levels of gray before and after it.
 fn rounded(knots: [(Int, u8, u8)]) -> List<(Int, u8, u8)> {

@@ -6,10 +6,11 @@ import ../dialects/dialect { Dialect }
 import ../gradient/direction { BoxSize }
 import ../outcome { Converted, Stop }
 import ../tint { Gradient, Options, convert, write_color }
+import ./boxes { Side, button }
 import ./joining_model { joined }
 import ./mending_model { mended }
+import ./screen { line_ends }
 
-type Side = Int where 40 <= it <= 400
 type AnySide = Int where 1 <= it <= 2000
 type Thousandths = Int where -999 <= it <= 999
 type Quarters = Int where -6 <= it <= 6
@@ -34,19 +35,6 @@ fn along_line(dialect: Dialect, ends: [F64], box: BoxSize, place: (F64, F64)) ->
   ((place.0 - ends[0]) * width * x + (place.1 - ends[1]) * height * y) / (x * x + y * y)
 }
 
-// The two points that were written, as shares of the box.
-fn written_ends(text: Str, dialect: Dialect) -> List<F64> {
-  var plain = copy text
-  for row, vertical in ["top", "center", "bottom"] {
-    for column, horizontal in ["Left", "Center", "Right"] {
-      plain = plain.replace(".{vertical}{horizontal}", "({column - 1}, {row - 1})")
-    }
-  }
-
-  numbers = plain.split_in(ascii_set("\"(), ")).filter_map(word => word.to_float())
-  numbers[..4].map(number => if dialect == :xaml { number } else { (number + 1.0) / 2.0 })
-}
-
 test "an angle is drawn the same from the points that are written" (
   degrees: i16,
   width: Side,
@@ -55,7 +43,7 @@ test "an angle is drawn the same from the points that are written" (
   box = BoxSize { width, height }
   source = "linear-gradient({degrees}deg, red, blue)"
   for dialect in [Dialect.xaml, :flutter] {
-    ends = written_ends(convert(source, :css, dialect, Options { box_size: box }).text, dialect)
+    ends = line_ends(convert(source, :css, dialect, Options { box_size: box }).text, dialect)
     for place in probes {
       expect along_line(dialect, ends, box, place)
         .is_near(along_angle(F64(degrees), box, place), 0.0001)
@@ -209,7 +197,7 @@ test "a corner stays a corner on Android in the most lopsided box" {
 }
 
 test "a tie between two Android angles goes to the clockwise one" {
-  box_size = each(BoxSize { width: 7, height: 7 }, BoxSize { width: 360, height: 48 })
+  box_size = each(BoxSize { width: 7, height: 7 }, button)
   index = each(0..8)
   tied = [android_lines[index], android_lines[(index + 1) % 8]]
 

@@ -2,6 +2,7 @@ import ../dialects/dialect { Dialect }
 import ../gradient/direction { BoxSize }
 import ../outcome { Converted, Loss }
 import ../tint { Options, convert }
+import ./boxes { button }
 
 fn from_css(arguments: Str, options: Options = Options {}) -> Converted {
   convert("linear-gradient({arguments})", :css, :android, options)
@@ -46,7 +47,6 @@ test angle {
   "63.435deg", 2   => ("45", [:slant_tied_to_box])
 }
 
-const button = BoxSize { width: 360, height: 48 }
 const both_losses: List<Loss> = [:slant_tied_to_box, :angle_rounded]
 
 fn in_box(source: Str, dialect: Dialect, box_size: BoxSize?) -> Converted {

@@ -4,10 +4,9 @@ import ../dialects/dialect { Dialect }
 import ../gradient/direction { BoxSize }
 import ../outcome { Stop }
 import ../tint { Gradient }
+import ./boxes { Side, button }
 import ./samples { Glow, Stroke }
 import ./screen { Beyond, Picture, Shade }
-
-type Side = Int where 40 <= it <= 400
 
 // It's at millionths of the way from the box's first corner to its last, or along the ray.
 data Edge { at: F64, before: Shade, after: Shade }
@@ -119,7 +118,7 @@ test "an edge is kept before, on, inside and after a line's ends, however the li
   }
 
   dialect = each(Dialect.xaml, :flutter)
-  count = expect_same_edges(stroke.text(dialect), dialect, BoxSize { width: 360, height: 48 })
+  count = expect_same_edges(stroke.text(dialect), dialect, button)
   if fifths is 2 | 3 { expect count >= 1 }
 }
 

@@ -1,6 +1,7 @@
 import ../gradient/direction { BoxSize }
 import ../outcome { Converted }
 import ../tint { Gradient, Options, convert }
+import ./boxes { button }
 
 const colors = "colors: [Colors.black, Colors.white]"
 
@@ -66,8 +67,8 @@ test "a diagonal is matched in the box that's given" {
 
 test "points get more than six places only in a box that's too thin for those" {
   source = "linear-gradient(to bottom right, red 25%, blue 25%)"
-  button = Options { box_size: BoxSize { width: 360, height: 48 } }
-  expect convert(source, :css, :flutter, button).text.contains("end: Alignment(0.034934, 1.965066)")
+  expect convert(source, :css, :flutter, Options { box_size: button }).text
+    .contains("end: Alignment(0.034934, 1.965066)")
 
   // With six, the first two moved the edge, and the last lost it and was all blue.
   (width, height) = each((1, 26), (1920, 4), (2560, 1))

@@ -1,13 +1,11 @@
 // Fully transparent stops that are neighbors. Nothing shows between them, however they're spelled.
 
 import ../dialects/dialect { Dialect }
-import ../gradient/direction { BoxSize }
 import ../outcome { Converted, Loss, Problem, Stop }
 import ../tint { Gradient, Options, convert }
+import ./boxes { button }
 import ./joining_model { joined }
 import ./samples { Glow, Paint, Painted, Stroke }
-
-const button = Options { box_size: BoxSize { width: 360, height: 48 } }
 
 const mended_colors =
   "colors: [Color(0xffff0000), Color(0x00ff0000), Color(0x000000ff), Color(0xff0000ff)]"
@@ -36,14 +34,15 @@ test "a mended gradient goes back to Android, and the loss about tint follows it
 }
 
 test "a mended ellipse goes on from XAML" {
-  brush = convert("radial-gradient(red, transparent, blue)", :css, :xaml, button).text
-  expect convert(brush, :xaml, :flutter, button) == Converted {
+  options = Options { box_size: button }
+  brush = convert("radial-gradient(red, transparent, blue)", :css, :xaml, options).text
+  expect convert(brush, :xaml, :flutter, options) == Converted {
     text: "RadialGradient(center: Alignment.center, radius: 1.936492, {mended_colors}, "
       + "stops: [0, 0.5, 0.5, 1])",
     losses: [:ellipse_made_circle, :radii_tied_to_box],
   }
 
-  circle = convert(brush, :xaml, :android, button)
+  circle = convert(brush, :xaml, :android, options)
   expect circle.losses == [:ellipse_made_circle, :radii_tied_to_box]
   expect circle.text.ends_with(
     `android:startColor="#ff0000" android:centerColor="#00ff0000" android:endColor="#0000ff"/>`
@@ -92,7 +91,7 @@ test "an edge with a visible side, or a gap between two fades, is still refused"
   expect to_android("red, transparent 50%, blue 50%") fails :too_many_stops(4, 3)
   expect to_android("red, transparent 40%, transparent 60%, blue") fails :too_many_stops(4, 3)
   ellipse = "radial-gradient(red, transparent 50%, blue 50%)"
-  expect convert(ellipse, :css, :flutter, button) fails :ellipse_with_rings
+  expect convert(ellipse, :css, :flutter, Options { box_size: button }) fails :ellipse_with_rings
 }
 
 // The reason for refusing, or else the losses other than tint.

@@ -5,11 +5,10 @@ import ../dialects/dialect { Dialect }
 import ../gradient/direction { BoxSize }
 import ../outcome { Converted, Loss, Problem }
 import ../tint { Gradient, Options, convert, read_color, write_color }
+import ./boxes { Side }
 import ./joining_model { joined }
 import ./samples { Css, CssStop, Extent, Fifths, Glow, Heading, Paint, Painted, Shape, Stroke }
 import ./screen { Beyond, Picture, corners, light, shade_of }
-
-type Side = Int where 40 <= it <= 400
 
 // The size that's given to the library, and another that the result might be drawn at.
 data Boxes { given: BoxSize, other: BoxSize }

@@ -2,9 +2,9 @@
 
 import ../color/color { Color }
 import ../dialects/dialect { Dialect }
-import ../gradient/direction { BoxSize }
 import ../outcome { Converted }
 import ../tint { Gradient, convert, write_color }
+import ./boxes { button }
 import ./mending_model { mended }
 import ./samples { Css, Glow, Shape }
 
@@ -167,7 +167,6 @@ test "just the model's stops are written, and just those count toward a limit" (
   shape: Shape,
   rings: Glow,
 ) {
-  box = BoxSize { width: 360, height: 48 }
   for (text, from) in [
     (css.text(), Dialect.css),
     (rings.in_css(css), Dialect.css),
@@ -175,7 +174,7 @@ test "just the model's stops are written, and just those count toward a limit" (
     (rings.on_android(shape), Dialect.android),
   ] {
     // losses.tests says just which are refused for these reasons.
-    expect_mended_as_modeled(Gradient.read(text, from, box) catch :empty_repeat | :bad_ray {
+    expect_mended_as_modeled(Gradient.read(text, from, button) catch :empty_repeat | :bad_ray {
       continue
     })
   }

@@ -2,21 +2,20 @@ import ../dialects/dialect { Dialect }
 import ../gradient/direction { BoxSize }
 import ../outcome { Converted }
 import ../tint { Options, convert }
+import ./boxes { button, card }
 
 const two_colors = `android:startColor="#ff0000" android:endColor="#0000ff"`
 
 const three_colors =
   `android:startColor="#ff0000" android:centerColor="#ffffff" android:endColor="#0000ff"`
 
-const card = Options { box_size: BoxSize { width: 400, height: 100 } }
-const button = Options { box_size: BoxSize { width: 360, height: 48 } }
-
-fn from_css(arguments: Str, options: Options = card) -> Converted {
-  convert("radial-gradient({arguments})", :css, :android, options)
+fn from_css(arguments: Str, box_size: BoxSize = card) -> Converted {
+  convert("radial-gradient({arguments})", :css, :android, Options { box_size })
 }
 
 fn from_android(attributes: Str, to: Dialect = :flutter) -> Converted {
-  convert("<gradient android:type=\"radial\" {attributes}/>", :android, to, button)
+  options = Options { box_size: button }
+  convert("<gradient android:type=\"radial\" {attributes}/>", :android, to, options)
 }
 
 fn circle(x: Str, radius: Str, colors: Str) -> Text {
@@ -50,7 +49,8 @@ test "the radius ends at the last stop, and a stop is added at the center" {
 
 test "more than three stops are refused, counting the center" {
   expect from_css("circle, red 20%, white 50%, blue") fails :too_many_stops(4, 3)
-  expect from_css("circle, red 50%, blue", Options { max_stops: 2 }) fails :too_many_stops(3, 2)
+  late = "radial-gradient(circle, red 50%, blue)"
+  expect convert(late, :css, :android, Options { max_stops: 2 }) fails :too_many_stops(3, 2)
 }
 
 test "a ring's hard edge is refused, and not softened" {
@@ -66,12 +66,8 @@ test "an ellipse becomes the circle of the same area, unless it has rings" {
   }
 
   expect from_css("closest-side, red 50%, blue 50%") fails :ellipse_with_rings
-  expect convert(
-    "repeating-radial-gradient(red, blue 9%)",
-    :css,
-    :android,
-    card,
-  ) fails :ellipse_with_rings
+  repeats = "repeating-radial-gradient(red, blue 9%)"
+  expect convert(repeats, :css, :android, Options { box_size: card }) fails :ellipse_with_rings
 }
 
 test "an ellipse's rings are given as the reason before the count of stops" {
@@ -92,7 +88,8 @@ test "the center color is halfway out, wherever the center is" {
 
 test "a circle of any size comes back as it was written" {
   text = circle(each("-3", "0.2", "1.5"), each("0.01%p", "33.3%p", "50%p", "9000%p"), three_colors)
-  expect convert(text, :android, :android, button) == Converted { text, losses: [] }
+  expect convert(text, :android, :android, Options { box_size: button })
+    == Converted { text, losses: [] }
 }
 
 test "the center may be a percentage, and the angle changes nothing" {
@@ -116,10 +113,11 @@ test "what else can't be converted is refused" {
   expect from_android("android:gradientRadius='5%p' android:useLevel='true'") fails :unsupported(_)
 }
 
-const square = Options { box_size: BoxSize { width: 200, height: 200 } }
+const square = BoxSize { width: 200, height: 200 }
 
 fn refusal(text: Str, from: Dialect = :css) -> Text {
-  (convert(text, from, :android, square) catch problem { return "{problem}" }).text
+  options = Options { box_size: square }
+  (convert(text, from, :android, options) catch problem { return "{problem}" }).text
 }
 
 const after_cut = "the last fade was cut, and the middle stop isn't halfway to the cut, "
@@ -167,12 +165,12 @@ test "a fade that's cut at a brush's radius is written if its middle stop is hal
   }
 }
 
-const strip = Options { box_size: BoxSize { width: 1920, height: 8 } }
+const strip = BoxSize { width: 1920, height: 8 }
 
 fn from_strip(middle: Str) -> Converted {
   call = "RadialGradient(radius: 120.001042, colors: [Color(0xffff0000), Color(0xff00ff00), "
     + "Color(0xff0000ff)], stops: [0, {middle}, 0.004167])"
-  convert(call, :flutter, :android, strip)
+  convert(call, :flutter, :android, Options { box_size: strip })
 }
 
 test "a middle stop within 0.0001% of the ray from halfway counts as being there" {
@@ -185,7 +183,7 @@ test "a middle stop within 0.0001% of the ray from halfway counts as being there
 }
 
 test "every whole radius comes back from Flutter in a thin box" {
-  options = each(strip, Options { box_size: BoxSize { width: 360, height: 4 } })
+  options = Options { box_size: each(strip, BoxSize { width: 360, height: 4 }) }
   there = convert(circle("0.5", "{each(1..=100)}%p", three_colors), :android, :flutter, options)
   back = convert(there.text, :flutter, :android, options)
   expect there.losses.is_empty() and back.losses.is_empty()
@@ -194,12 +192,12 @@ test "every whole radius comes back from Flutter in a thin box" {
 
 test "a circle so tiny that rounding gives it a hard edge doesn't come back" {
   tiny = circle("0.5", "0.015%p", three_colors.replace("#ffffff", "#00ff00"))
-  there = convert(tiny, :android, :flutter, strip)
+  there = convert(tiny, :android, :flutter, Options { box_size: strip })
   expect there == Converted {
     text: "RadialGradient(center: Alignment.center, radius: 120.001042, colors: [Color(0xffff0000), "
       + "Color(0xff00ff00), Color(0xff0000ff)], stops: [0, 0.000001, 0.000001])",
     losses: [],
   }
 
-  expect convert(there.text, :flutter, :android, strip) fails :not_halfway
+  expect convert(there.text, :flutter, :android, Options { box_size: strip }) fails :not_halfway
 }

@@ -1,8 +1,7 @@
 import ../gradient/direction { BoxSize }
 import ../outcome { Loss }
 import ../tint { Gradient, Options, convert }
-
-const card = BoxSize { width: 400, height: 100 }
+import ./boxes { card }
 
 // The center and the radii, in pixels.
 fn shape(text: Str) -> Text {

@@ -1,6 +1,6 @@
-import ../gradient/direction { BoxSize }
 import ../outcome { Converted }
 import ../tint { Options, convert }
+import ./boxes { card }
 
 const red_to_blue = `<GradientStop Color="Red" Offset="0"/><GradientStop Color="Blue" Offset="1"/>`
 
@@ -18,7 +18,7 @@ test "CSS's default ellipse goes through the corners of any box" {
 }
 
 test "an ellipse keeps its hard edge" {
-  options = Options { box_size: BoxSize { width: 400, height: 100 } }
+  options = Options { box_size: card }
 
   // The edge is 0.353553 * 0.707107 = 0.25 of each side away, which is 100 and 25 pixels.
   expect convert("radial-gradient(closest-side, red 50%, blue 50%)", :css, :xaml, options)

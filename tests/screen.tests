@@ -331,19 +331,11 @@ fn from_xaml(text: Str) -> Picture {
     return around(numbers(attribute(text, "Center")), radii, sorted, beyond_of(text))
   }
 
-  points = attribute(text, "StartPoint") + "," + attribute(text, "EndPoint")
-  between(numbers(points), (1.0, 1.0), sorted, beyond_of(text))
+  between(line_ends(text, :xaml), (1.0, 1.0), sorted, beyond_of(text))
 }
 
 // Flutter draws in pixels, and spaces its colors evenly unless it's given stops.
 fn from_flutter(text: Str, box: BoxSize) -> Picture {
-  var plain = copy text
-  for row, vertical in ["top", "center", "bottom"] {
-    for column, horizontal in ["Left", "Center", "Right"] {
-      plain = plain.replace(".{vertical}{horizontal}", "({column - 1}, {row - 1})")
-    }
-  }
-
   colors = inside(text, "colors: [", "]").split_text(", ").list()
   var pins = List<Pin>()
   for index, color in colors {
@@ -357,15 +349,33 @@ fn from_flutter(text: Str, box: BoxSize) -> Picture {
   }
 
   if text.contains("Radial") {
-    named = plain.replace("Alignment.center", "Alignment(0, 0)")
-    center = numbers(inside(named, "center: Alignment(", ")"))
     radii = by_shorter_side(number(inside(text, "radius: ", ",")), box)
-    return around(center.map(alignment => (alignment + 1.0) / 2.0), radii, pins, beyond_of(text))
+    return around(flutter_point(text, "center"), radii, pins, beyond_of(text))
   }
 
-  points = inside(plain, "begin: Alignment(", ")") + "," + inside(plain, "end: Alignment(", ")")
-  ends = numbers(points).map(alignment => (alignment + 1.0) / 2.0)
-  between(ends, (F64(box.width), F64(box.height)), pins, beyond_of(text))
+  between(line_ends(text, :flutter), (F64(box.width), F64(box.height)), pins, beyond_of(text))
+}
+
+// The two points of a line in XAML or Flutter, as shares of the box.
+pub fn line_ends(text: Str, dialect: Dialect) -> List<F64> {
+  if dialect == :flutter {
+    return flutter_point(text, "begin") + flutter_point(text, "end")
+  }
+
+  numbers(attribute(text, "StartPoint") + "," + attribute(text, "EndPoint"))
+}
+
+// The alignment that's given for this argument, as shares of the box.
+fn flutter_point(text: Str, argument: Str) -> List<F64> {
+  var plain = copy text
+  for row, vertical in ["top", "center", "bottom"] {
+    for column, horizontal in ["Left", "Center", "Right"] {
+      plain = plain.replace(".{vertical}{horizontal}", "({column - 1}, {row - 1})")
+    }
+  }
+
+  plain = plain.replace("Alignment.center", "Alignment(0, 0)")
+  numbers(inside(plain, "{argument}: Alignment(", ")")).map(alignment => (alignment + 1.0) / 2.0)
 }
 
 fn beyond_of(text: Str) -> Beyond {
