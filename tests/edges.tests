@@ -5,7 +5,7 @@ import ../gradient/direction { BoxSize }
 import ../outcome { Stop }
 import ../tint { Gradient }
 import ./boxes { Side, button }
-import ./samples { Glow, Stroke }
+import ./samples { Glow, Painted, Quarters, Ramp, Stroke }
 import ./screen { Beyond, Picture, Shade }
 
 // It's at millionths of the way from the box's first corner to its last, or along the ray.
@@ -86,13 +86,13 @@ test "a line's hard edges are where its platform draws them" (
 
 test "a ring's hard edges are where its platform draws them" (
   glow: Glow,
-  stroke: Stroke,
+  ramp: Ramp,
   width: Side,
   height: Side,
 ) {
   box = BoxSize { width, height }
-  _ = expect_same_edges(glow.in_xaml(stroke), :xaml, box)
-  _ = expect_same_edges(glow.in_flutter(stroke), :flutter, box)
+  _ = expect_same_edges(glow.in_xaml(ramp), :xaml, box)
+  _ = expect_same_edges(glow.in_flutter(ramp), :flutter, box)
 }
 
 test "rings of a few pixels are in place in every repeat" (
@@ -110,13 +110,9 @@ test "rings of a few pixels are in place in every repeat" (
 test "an edge is kept before, on, inside and after a line's ends, however the line spreads" {
   fifths = each(-1..=6)
   beyond = each(Beyond.all)
-  stroke = Stroke {
-    ends: each([1, 0, 2, 0], [3, 3, 2, 1], [0, 4, 4, 0], [-1, 1, 6, 2]),
-    stops: [(:red, each(-2, 0)), (:teal, fifths), (:smoke, fifths), (:clear, each(5, 7))],
-    beyond,
-    is_spaced_evenly: false,
-  }
-
+  ends: [Quarters; 4] = each([1, 0, 2, 0], [3, 3, 2, 1], [0, 4, 4, 0], [-1, 1, 6, 2])
+  stops: Painted = [(:red, each(-2, 0)), (:teal, fifths), (:smoke, fifths), (:clear, each(5, 7))]
+  stroke = Stroke { ends, ramp: Ramp { stops, beyond, is_spaced_evenly: false } }
   dialect = each(Dialect.xaml, :flutter)
   count = expect_same_edges(stroke.text(dialect), dialect, button)
   if fifths is 2 | 3 { expect count >= 1 }

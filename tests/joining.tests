@@ -5,7 +5,7 @@ import ../outcome { Converted, Loss, Problem, Stop }
 import ../tint { Gradient, Options, convert }
 import ./boxes { button }
 import ./joining_model { joined }
-import ./samples { Glow, Paint, Painted, Stroke }
+import ./samples { Glow, Paint, Painted, Ramp, Stroke }
 
 const mended_colors =
   "colors: [Color(0xffff0000), Color(0x00ff0000), Color(0x000000ff), Color(0xff0000ff)]"
@@ -104,7 +104,7 @@ fn verdict(gradient: Gradient, to: Dialect, limit: Int) -> Verdict {
 
 // A line, a circle and an ellipse with these stops. Each one's ray ends at its radius.
 fn forms_of(stops: Painted) -> List<Gradient> {
-  stroke = Stroke { ends: [0, 2, 4, 2], stops, beyond: :padded, is_spaced_evenly: false }
+  ramp = Ramp.padded(stops)
   glow = Glow {
     center: [2, 2],
     radii: [8, 12],
@@ -114,9 +114,9 @@ fn forms_of(stops: Painted) -> List<Gradient> {
   }
 
   [
-    Gradient.read(stroke.text(:flutter), :flutter),
-    Gradient.read(glow.in_flutter(stroke), :flutter),
-    Gradient.read(glow.in_xaml(stroke), :xaml),
+    Gradient.read(Stroke { ends: [0, 2, 4, 2], ramp }.text(:flutter), :flutter),
+    Gradient.read(glow.in_flutter(ramp), :flutter),
+    Gradient.read(glow.in_xaml(ramp), :xaml),
   ]
 }
 

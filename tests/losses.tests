@@ -7,7 +7,10 @@ import ../outcome { Converted, Loss, Problem }
 import ../tint { Gradient, Options, convert, read_color, write_color }
 import ./boxes { Side }
 import ./joining_model { joined }
-import ./samples { Css, CssStop, Extent, Fifths, Glow, Heading, Paint, Painted, Shape, Stroke }
+import ./samples {
+  AndroidRamp, Css, CssRamp, CssStop, Extent, Fifths, Glow, Heading, Paint, Painted, Quarters, Ramp,
+  Shape, Stroke, android_circle,
+}
 import ./screen { Beyond, Picture, corners, light, shade_of }
 
 // The size that's given to the library, and another that the result might be drawn at.
@@ -165,8 +168,9 @@ fn expect_faithful_everywhere(text: Str, from: Dialect, boxes: Boxes) {
 test "a gradient from CSS draws the same, apart from its losses" (css: Css, sides: [Side; 4]) {
   boxes = Boxes(sides)
   box = boxes.given
-  pins = Picture.of(Css { ..css, is_repeating: false }.text(), :css, box).pins
-  if css.is_repeating and pins[pins.size - 1].at < 1e-9 {
+  once = Css { ..css, ramp: CssRamp { ..css.ramp, is_repeating: false } }
+  pins = Picture.of(once.text(), :css, box).pins
+  if css.ramp.is_repeating and pins[pins.size - 1].at < 1e-9 {
     expect Gradient.read(css.text(), :css, box) fails :empty_repeat
   } else {
     expect_faithful_everywhere(css.text(), :css, boxes)
@@ -237,29 +241,29 @@ fn expect_radial_faithful_everywhere(text: Str, from: Dialect, boxes: Boxes) {
 
 test "a radial gradient from CSS draws the same, apart from its losses" (
   glow: Glow,
-  css: Css,
+  ramp: CssRamp,
   sides: [Side; 4],
 ) {
   boxes = Boxes(sides)
-  plain = Picture.of(glow.in_css(Css { ..css, is_repeating: false }), :css, boxes.given)
+  plain = Picture.of(glow.in_css(CssRamp { ..ramp, is_repeating: false }), :css, boxes.given)
   if not (plain.across.is_finite() and plain.down.is_finite()) {
-    expect Gradient.read(glow.in_css(css), :css, boxes.given) fails :bad_ray
-  } else if css.is_repeating and plain.pins[plain.pins.size - 1].at < 1e-9 {
-    expect Gradient.read(glow.in_css(css), :css, boxes.given) fails :empty_repeat
+    expect Gradient.read(glow.in_css(ramp), :css, boxes.given) fails :bad_ray
+  } else if ramp.is_repeating and plain.pins[plain.pins.size - 1].at < 1e-9 {
+    expect Gradient.read(glow.in_css(ramp), :css, boxes.given) fails :empty_repeat
   } else {
-    expect_radial_faithful_everywhere(glow.in_css(css), :css, boxes)
+    expect_radial_faithful_everywhere(glow.in_css(ramp), :css, boxes)
   }
 }
 
 test "a radial gradient from the others draws the same, apart from its losses" (
   glow: Glow,
-  stroke: Stroke,
-  shape: Shape,
+  ramp: Ramp,
+  android_ramp: AndroidRamp,
   sides: [Side; 4],
 ) {
-  expect_radial_faithful_everywhere(glow.in_xaml(stroke), :xaml, Boxes(sides))
-  expect_radial_faithful_everywhere(glow.in_flutter(stroke), :flutter, Boxes(sides))
-  expect_radial_faithful_everywhere(glow.on_android(shape), :android, Boxes(sides))
+  expect_radial_faithful_everywhere(glow.in_xaml(ramp), :xaml, Boxes(sides))
+  expect_radial_faithful_everywhere(glow.in_flutter(ramp), :flutter, Boxes(sides))
+  expect_radial_faithful_everywhere(glow.on_android(android_ramp), :android, Boxes(sides))
 }
 
 test "a refused circle's reason tells of a cut just when its last fade has one" (
@@ -272,12 +276,11 @@ test "a refused circle's reason tells of a cut just when its last fade has one" 
   circle = Glow { ..glow, radii: [glow.radii[0]; 2], extent: :given, is_circle: true }
   at = places.sorted()
   stops: Painted = [(:red, min(at[0], 0)), (:teal, at[1]), (:smoke, max(at[2], 1))]
-  stroke = Stroke { ends: [0; 4], stops, beyond, is_spaced_evenly: false }
-  expect_radial_faithful_everywhere(circle.in_xaml(stroke), :xaml, boxes)
-  expect_radial_faithful_everywhere(circle.in_flutter(stroke), :flutter, boxes)
+  ramp = Ramp { stops, beyond, is_spaced_evenly: false }
+  expect_radial_faithful_everywhere(circle.in_xaml(ramp), :xaml, boxes)
+  expect_radial_faithful_everywhere(circle.in_flutter(ramp), :flutter, boxes)
 
-  css = Css {
-    heading: :angle(0),
+  css = CssRamp {
     stops: stops.map(((paint, fifths)) => CssStop { paint, spot: :percent(fifths), hint: none }),
     is_repeating: beyond == :repeated,
   }
@@ -287,36 +290,27 @@ test "a refused circle's reason tells of a cut just when its last fade has one" 
   }
 }
 
-test "a radial gradient is drawn the same in a box as thin as 3000 by 1" (
-  glow: Glow,
-  stroke: Stroke,
-) {
+test "a radial gradient is drawn the same in a box as thin as 3000 by 1" (glow: Glow, ramp: Ramp) {
   box = each(BoxSize { width: 3000, height: 1 }, BoxSize { width: 1, height: 3000 })
-  padded = Stroke { ..stroke, beyond: :padded }
+  padded = Ramp { ..ramp, beyond: :padded }
   boxes = Boxes { given: box, other: box }
   for to in [Dialect.css, :xaml, :flutter] {
     _ = expect_only_listed_losses(glow.in_flutter(padded), :flutter, to, boxes)
   }
 
-  expect_radial_faithful_everywhere(glow.in_xaml(stroke), :xaml, boxes)
+  expect_radial_faithful_everywhere(glow.in_xaml(ramp), :xaml, boxes)
 }
 
 test "a relative ellipse and a circle lose nothing between the platforms that have them" (
   glow: Glow,
   sides: [Side; 4],
 ) {
-  shape = Shape { eighth: 0, start: :red, center: (:teal, 0), end: :red }
-  stroke = Stroke {
-    ends: [0; 4],
-    stops: [(:red, 0), (:teal, 4)],
-    beyond: :padded,
-    is_spaced_evenly: false,
-  }
-
+  android_ramp = AndroidRamp { start: :red, center: :teal, end: :red }
+  ramp = Ramp.padded([(:red, 0), (:teal, 4)])
   options = Options { box_size: Boxes(sides).given }
   for (text, from, to) in [
-    (glow.in_xaml(stroke), Dialect.xaml, Dialect.css),
-    (glow.on_android(shape), Dialect.android, Dialect.flutter),
+    (glow.in_xaml(ramp), Dialect.xaml, Dialect.css),
+    (glow.on_android(android_ramp), Dialect.android, Dialect.flutter),
   ] {
     there = convert(text, from, to, options)
     expect there.losses.is_empty() and convert(there.text, to, from, options).losses.is_empty()
@@ -344,25 +338,24 @@ test "what leaves Android with no loss comes back, and shows the same colors" (
   sides: [Side; 4],
 ) {
   for center in Paint.all {
-    centered = Shape { ..shape, center: shape.center.map(((_, fifths)) => (center, fifths)) }
-    expect_comes_back_to_android(centered.text(), Boxes(sides).given)
-    expect_comes_back_to_android(glow.on_android(centered), Boxes(sides).given)
+    ramp = AndroidRamp { ..shape.ramp, center: shape.ramp.center.map(_ => center) }
+    expect_comes_back_to_android(Shape { ..shape, ramp }.text(), Boxes(sides).given)
+    expect_comes_back_to_android(glow.on_android(ramp), Boxes(sides).given)
   }
 }
 
 type Hundredths = Int where 1 <= it <= 20_000
 
 test "a circle of any size comes back to Android in a long, thin box" (
-  shape: Shape,
-  glow: Glow,
+  start: Paint,
+  end: Paint,
+  place: [Quarters; 2],
   radius: Hundredths,
   long: Long,
   thin: Thin,
 ) {
-  smallest = Glow { ..glow, radii: [1; 2] }
   for center in Paint.all {
-    text = smallest.on_android(Shape { ..shape, center: (center, 0) })
-      .replace("12.5%p", "{F64(radius) / 100.0}%p")
+    text = android_circle(place, F64(radius) / 100.0, AndroidRamp { start, center, end })
     for box in [BoxSize { width: long, height: thin }, BoxSize { width: thin, height: long }] {
       // A radius of about one step leaves Android with a hard edge, which can't go back.
       steps = 1e6 / Picture.of(text, :android, box).range().1
@@ -423,7 +416,8 @@ test "a slant is drawn the same in a long, thin box" (
   thin: Thin,
 ) {
   stops = [Paint.red, :teal].map(paint => CssStop { paint, spot: :percent(1), hint: none })
-  var sources: List<(Text, Dialect)> = [(Css { heading, stops, is_repeating: false }.text(), :css)]
+  css = Css { heading, ramp: CssRamp { stops, is_repeating: false } }
+  var sources: List<(Text, Dialect)> = [(css.text(), :css)]
   for from in [Dialect.xaml, :flutter] {
     if stroke.has_length() { sources.push((stroke.text(from), from)) }
   }
@@ -440,7 +434,8 @@ test "a slant is drawn the same in a long, thin box" (
 // A library that listed every loss every time would pass the tests above.
 test "a fade that every platform can draw has no loss between any two of them" {
   boxes = Boxes([360, 48, 50, 400])
-  shape = Shape { eighth: each(0, 2, 4, 6), start: :red, center: (:teal, each(1, 5)), end: :red }
+  ramp = AndroidRamp { start: :red, center: :teal, end: :red }
+  shape = Shape { eighth: each(0, 2, 4, 6), ramp, center_at: each(1, 5) }
   (from, to) = (each(Dialect.all), each(Dialect.all))
   source = convert(shape.text(), :android, from).text
   expect expect_only_listed_losses(source, from, to, boxes).is_empty()
@@ -497,7 +492,8 @@ test "a color is the nearest one, and is listed just when it's rounded or clampe
 test "a color's loss is listed wherever it is in a gradient" {
   (color, loss) = each(("rgb(0.4 0 0)", Loss.color_rounded), ("rgb(-1 0 0)", Loss.color_clamped))
   (from, to) = (each(Dialect.all), each(Dialect.all))
-  shape = Shape { eighth: 0, start: :red, center: (:teal, 2), end: :smoke }
+  ramp = AndroidRamp { start: :red, center: :teal, end: :smoke }
+  shape = Shape { eighth: 0, ramp, center_at: 2 }
   plain = convert(shape.text(), :android, from).text
   (stop, _) = read_color(each(Paint.red, :teal, :smoke).text(from), from)
   expect convert(plain.replace(write_color(stop, from), color), from, to).losses.has(loss)

@@ -169,9 +169,9 @@ test "just the model's stops are written, and just those count toward a limit" (
 ) {
   for (text, from) in [
     (css.text(), Dialect.css),
-    (rings.in_css(css), Dialect.css),
+    (rings.in_css(css.ramp), Dialect.css),
     (shape.text(), Dialect.android),
-    (rings.on_android(shape), Dialect.android),
+    (rings.on_android(shape.ramp), Dialect.android),
   ] {
     // losses.tests says just which are refused for these reasons.
     expect_mended_as_modeled(Gradient.read(text, from, button) catch :empty_repeat | :bad_ray {

@@ -2,7 +2,7 @@
 
 import ../dialects/dialect { Dialect }
 import ../tint { convert }
-import ./samples { Shape }
+import ./samples { AndroidRamp, Shape }
 
 fn in_css(color: Str) -> Text { convert(color, :css, :css).text }
 
@@ -45,7 +45,8 @@ fn Function.text(self, numbers: [Text], separator: Separator) -> Text {
 
 // The color by itself and as a gradient's stop, in each dialect.
 fn uses_of(color: Str) -> List<(Text, Dialect)> {
-  shape = Shape { eighth: 0, start: :red, center: none, end: :teal }
+  ramp = AndroidRamp { start: :red, center: none, end: :teal }
+  shape = Shape { eighth: 0, ramp }
   Dialect.all.flat_map(dialect => {
     gradient = convert(shape.text(), :android, dialect).text
     teal = convert("#32bcad", :css, dialect).text

@@ -1,5 +1,6 @@
 // Gradients for generated tests, and their text in each dialect. There are few colors and few
-// positions, so that hard edges, ties and flat stretches are common.
+// positions, so that hard edges, ties and flat stretches are common. A ramp is a gradient's stops
+// without its geometry, so that a linear and a radial one can have the same.
 
 import ../dialects/dialect { Dialect }
 import ./screen { Beyond }
@@ -24,36 +25,52 @@ pub type Quarters = Int where -2 <= it <= 6
 pub type Fifths = Int where -2 <= it <= 7
 pub type Painted = List<(Paint, Fifths)> where 2 <= it.size <= 6
 
-// A gradient between two points, which are in quarters of the box.
-pub data Stroke { ends: [Quarters; 4], stops: Painted, beyond: Beyond, is_spaced_evenly: Bool }
+// The stops of a gradient in XAML or Flutter.
+pub data Ramp { stops: Painted, beyond: Beyond, is_spaced_evenly: Bool }
 
-pub fn Stroke.has_length(self) -> Bool { @ends[..2] != @ends[2..] }
-
-pub fn Stroke.text(self, dialect: Dialect) -> Text {
-  if dialect == :xaml { @in_xaml() } else { @in_flutter() }
+pub fn Ramp.padded(stops: Painted) -> Ramp {
+  Ramp { stops, beyond: :padded, is_spaced_evenly: false }
 }
 
-fn Stroke.in_xaml(self) -> Text {
-  at = @ends.map(quarters => F64(quarters) / 4.0)
+fn Ramp.in_xaml(self, brush: Str, geometry: Str) -> Text {
   method = ["Pad", "Repeat", "Reflect"][Int(@beyond)]
-  var text = "<LinearGradientBrush StartPoint=\"{at[0]},{at[1]}\" EndPoint=\"{at[2]},{at[3]}\""
-  text.add(" SpreadMethod=\"{method}\">")
+  var text = "<{brush} {geometry} SpreadMethod=\"{method}\">"
   for (paint, fifths) in @stops {
     text.add("<GradientStop Color=\"{paint.text(:xaml)}\" Offset=\"{F64(fifths) / 5.0}\"/>")
   }
 
-  text + "</LinearGradientBrush>"
+  text + "</{brush}>"
 }
 
 // Flutter's stops can't be beyond the line, so those go on its ends.
-fn Stroke.in_flutter(self) -> Text {
-  at = @ends.map(quarters => F64(quarters) / 2.0 - 1.0)
+fn Ramp.in_flutter(self, class: Str, geometry: Str) -> Text {
   mode = ["clamp", "repeated", "mirror"][Int(@beyond)]
   colors = @stops.map(((paint, _)) => paint.text(:flutter)).join(", ")
   offsets = @stops.map(((_, fifths)) => "{F64(fifths.clamp(0, 5)) / 5.0}").join(", ")
   stops = if @is_spaced_evenly { "" } else { "stops: [{offsets}], " }
-  "LinearGradient(begin: Alignment({at[0]}, {at[1]}), end: Alignment({at[2]}, {at[3]}), "
-    + "colors: [{colors}], {stops}tileMode: TileMode.{mode})"
+  "{class}({geometry}, colors: [{colors}], {stops}tileMode: TileMode.{mode})"
+}
+
+// A point is two numbers, in quarters of the box.
+fn xaml_point(at: [Quarters]) -> Text { "{F64(at[0]) / 4.0},{F64(at[1]) / 4.0}" }
+
+fn alignment(at: [Quarters]) -> Text {
+  "Alignment({F64(at[0]) / 2.0 - 1.0}, {F64(at[1]) / 2.0 - 1.0})"
+}
+
+// A gradient between two points.
+pub data Stroke { ends: [Quarters; 4], ramp: Ramp }
+
+pub fn Stroke.has_length(self) -> Bool { @ends[..2] != @ends[2..] }
+
+pub fn Stroke.text(self, dialect: Dialect) -> Text {
+  (start, end) = (@ends[..2], @ends[2..])
+  if dialect == :xaml {
+    points = "StartPoint=\"{xaml_point(start)}\" EndPoint=\"{xaml_point(end)}\""
+    @ramp.in_xaml("LinearGradientBrush", points)
+  } else {
+    @ramp.in_flutter("LinearGradient", "begin: {alignment(start)}, end: {alignment(end)}")
+  }
 }
 
 pub type Degrees = Int where -360 <= it <= 360
@@ -65,16 +82,10 @@ pub type Spot = implied | percent(Fifths) | two_percents(Fifths, Fifths) | pixel
 pub data CssStop { paint: Paint, spot: Spot, hint: Fifths? }
 
 pub type CssStops = List<CssStop> where 2 <= it.size <= 5
-pub data Css { heading: Heading, stops: CssStops, is_repeating: Bool }
+pub data CssRamp { stops: CssStops, is_repeating: Bool }
 
-pub fn Css.text(self) -> Text {
-  sides = ["top", "top right", "right", "right bottom", "bottom", "bottom left", "left", "left top"]
-  var text = if @is_repeating { "repeating-linear-gradient(" } else { "linear-gradient(" }
-  text.add(match @heading {
-    :named(eighth) => "to {sides[eighth]}"
-    :angle(degrees) => "{degrees}deg"
-  })
-
+fn CssRamp.text(self, function: Str, geometry: Str) -> Text {
+  var text = "{if @is_repeating { "repeating-" } else { "" }}{function}({geometry}"
   for index, stop in @stops {
     if index > 0 and stop.hint is some(fifths) { text.add(", {20 * fifths}%") }
     text.add(", " + stop.paint.text(:css))
@@ -89,24 +100,51 @@ pub fn Css.text(self) -> Text {
   text + ")"
 }
 
-pub data Shape { eighth: Eighth, start: Paint, center: (Paint, Fifths)?, end: Paint }
+pub data Css { heading: Heading, ramp: CssRamp }
 
-pub fn Shape.text(self) -> Text {
-  var text = "<gradient android:angle=\"{45 * @eighth}\""
-  text.add(" android:startColor=\"{@start.text(:android)}\"")
-  if @center is some((paint, fifths)) {
-    text.add(" android:centerColor=\"{paint.text(:android)}\"")
-    text.add(" android:centerX=\"{F64(fifths.clamp(0, 5)) / 5.0}\"")
+pub fn Css.text(self) -> Text {
+  sides = ["top", "top right", "right", "right bottom", "bottom", "bottom left", "left", "left top"]
+  direction = match @heading {
+    :named(eighth) => "to {sides[eighth]}"
+    :angle(degrees) => "{degrees}deg"
   }
 
+  @ramp.text("linear-gradient", direction)
+}
+
+pub data AndroidRamp { start: Paint, center: Paint?, end: Paint }
+
+fn AndroidRamp.text(self, geometry: Str) -> Text {
+  var text = "<gradient {geometry} android:startColor=\"{@start.text(:android)}\""
+  if @center is some(paint) { text.add(" android:centerColor=\"{paint.text(:android)}\"") }
   text + " android:endColor=\"{@end.text(:android)}\"/>"
+}
+
+// A linear gradient on Android. Any center color is at `center_at`.
+pub data Shape { eighth: Eighth, ramp: AndroidRamp, center_at: Fifths = 0 }
+
+pub fn Shape.text(self) -> Text {
+  var geometry = "android:angle=\"{45 * @eighth}\""
+  if @ramp.center is not none {
+    geometry.add(" android:centerX=\"{F64(@center_at.clamp(0, 5)) / 5.0}\"")
+  }
+
+  @ramp.text(geometry)
+}
+
+// The center is in quarters of the box, and the radius is a percentage of its shorter side.
+pub fn android_circle(center: [Quarters; 2], radius: F64, ramp: AndroidRamp) -> Text {
+  ramp.text(
+    "android:type=\"radial\" android:centerX=\"{F64(center[0]) / 4.0}\""
+      + " android:centerY=\"{F64(center[1]) / 4.0}\" android:gradientRadius=\"{radius}%p\""
+  )
 }
 
 pub type Eighths = Int where 1 <= it <= 12
 pub type Extent = closest_side | closest_corner | farthest_side | farthest_corner | given
 
-// The geometry of a radial gradient, which takes its stops from one of the linear ones above.
-// The center is in quarters of the box and the radii in eighths. CSS may have pixels for either.
+// The geometry of a radial gradient. The center is in quarters of the box and the radii in eighths.
+// CSS may have pixels for either.
 pub data Glow {
   center: [Quarters; 2],
   radii: [Eighths; 2],
@@ -115,7 +153,7 @@ pub data Glow {
   is_placed_in_pixels: Bool,
 }
 
-pub fn Glow.in_css(self, css: Css) -> Text {
+pub fn Glow.in_css(self, ramp: CssRamp) -> Text {
   size = match (@extent, @is_circle) {
     (:given, true) => "{17 * @radii[0]}px"
     (:given, false) => "{F64(@radii[0]) * 12.5}% {F64(@radii[1]) * 12.5}%"
@@ -129,33 +167,21 @@ pub fn Glow.in_css(self, css: Css) -> Text {
   })
 
   shape = "{if @is_circle { "circle" } else { "ellipse" }} {size} at {at[0]} {at[1]}"
-  Css { ..css, heading: :angle(0) }.text()
-    .replace("linear-gradient(0deg", "radial-gradient({shape}")
+  ramp.text("radial-gradient", shape)
 }
 
-pub fn Glow.in_xaml(self, stroke: Stroke) -> Text {
-  center = "{F64(@center[0]) / 4.0},{F64(@center[1]) / 4.0}"
+pub fn Glow.in_xaml(self, ramp: Ramp) -> Text {
+  center = xaml_point(@center)
   shape = "Center=\"{center}\" GradientOrigin=\"{center}\" "
     + "RadiusX=\"{F64(@radii[0]) / 8.0}\" RadiusY=\"{F64(@radii[1]) / 8.0}\""
-  linear = Stroke { ..stroke, ends: [0; 4] }.text(:xaml)
-  linear.replace(`StartPoint="0,0" EndPoint="0,0"`, shape).replace("Linear", "Radial")
+  ramp.in_xaml("RadialGradientBrush", shape)
 }
 
-pub fn Glow.in_flutter(self, stroke: Stroke) -> Text {
-  at = @center.map(quarters => F64(quarters) / 2.0 - 1.0)
-  shape = "RadialGradient(center: Alignment({at[0]}, {at[1]}), radius: {F64(@radii[0]) / 8.0}"
-  linear = Stroke { ..stroke, ends: [2; 4] }.text(:flutter)
-  linear.replace("LinearGradient(begin: Alignment(0, 0), end: Alignment(0, 0)", shape)
+pub fn Glow.in_flutter(self, ramp: Ramp) -> Text {
+  shape = "center: {alignment(@center)}, radius: {F64(@radii[0]) / 8.0}"
+  ramp.in_flutter("RadialGradient", shape)
 }
 
-pub fn Glow.on_android(self, shape: Shape) -> Text {
-  var text = "<gradient android:type=\"radial\" android:centerX=\"{F64(@center[0]) / 4.0}\""
-  text.add(" android:centerY=\"{F64(@center[1]) / 4.0}\"")
-  text.add(" android:gradientRadius=\"{F64(@radii[0]) * 12.5}%p\"")
-  text.add(" android:startColor=\"{shape.start.text(:android)}\"")
-  if shape.center is some((paint, _)) {
-    text.add(" android:centerColor=\"{paint.text(:android)}\"")
-  }
-
-  text + " android:endColor=\"{shape.end.text(:android)}\"/>"
+pub fn Glow.on_android(self, ramp: AndroidRamp) -> Text {
+  android_circle(@center, F64(@radii[0]) * 12.5, ramp)
 }
