@@ -173,7 +173,7 @@ test "just the model's stops are written, and just those count toward a limit" (
     (shape.text(), Dialect.android),
     (rings.on_android(shape.ramp), Dialect.android),
   ] {
-    // losses.tests says just which are refused for these reasons.
+    // losses.tests and radial_losses.tests say just which are refused for these reasons.
     expect_mended_as_modeled(Gradient.read(text, from, button) catch :empty_repeat | :bad_ray {
       continue
     })
