@@ -92,35 +92,14 @@ fn expect_tint_listed_exactly(source: Picture, written: Picture, losses: [Loss])
   }
 }
 
-fn premultiplied(text: Str, dialect: Dialect, box: BoxSize) -> Picture {
-  Picture { ..Picture.of(text, dialect, box), is_premultiplied: true }
-}
-
 // Each loss excuses only its own kind of difference. Cropping and unrolling excuse none.
-pub fn expect_only_listed_losses(
-  text: Str,
-  from: Dialect,
-  to: Dialect,
+fn expect_same_apart_from(
+  losses: [Loss],
   boxes: Boxes,
-) -> List<Loss> {
-  Converted { text: written, losses } = convert(text, from, to, Options { box_size: boxes.given })
-
-  // Android may respell a fade's transparent end. Then the fades inside the box are taken from the
-  // source's own dialect, which is checked against the source when it's the target.
-  stops = Gradient.read(text, from, boxes.given).stops()
-  may_be_joined = to == :android and from is :xaml | :flutter and joined(stops) != stops
-  own = convert(text, from, from, Options { box_size: boxes.given }).text
-  expect_tint_listed_exactly(
-    Picture.of(text, from, boxes.given),
-    if may_be_joined {
-      premultiplied(own, from, boxes.given)
-    } else {
-      Picture.of(written, to, boxes.given)
-    },
-    losses,
-  )
-
-  if losses.has(:hint_approximated) or losses.has(:angle_rounded) { return losses }
+  source_in: fn(BoxSize) -> Picture,
+  written_in: fn(BoxSize) -> Picture,
+) {
+  if losses.has(:hint_approximated) or losses.has(:angle_rounded) { return }
 
   // A color can be rounded twice, at a hint or a line's end and then at the box's, and each time
   // both its channels and its opacity move by up to half a level.
@@ -129,18 +108,69 @@ pub fn expect_only_listed_losses(
     or losses.has(:pixels_tied_to_box)
     or losses.has(:radii_tied_to_box)
   for box in [boxes.given, if is_tied { boxes.given } else { boxes.other }] {
-    is_retinted = may_be_joined and losses.has(:blend_differs)
-    var source = if is_retinted {
+    var source = source_in(box), written = written_in(box)
+    if losses.has(:ellipse_made_circle) { source = as_circle(source, box) }
+    if losses.has(:blend_differs) { written.is_premultiplied = source.is_premultiplied }
+    expect_same_picture(source, written, tolerance)
+  }
+}
+
+// Converts the text, compares the two pictures, and returns the losses.
+pub fn expect_only_listed_losses(
+  text: Str,
+  from: Dialect,
+  to: Dialect,
+  boxes: Boxes,
+) -> List<Loss> {
+  converted = convert(text, from, to, Options { box_size: boxes.given })
+  stops = Gradient.read(text, from, boxes.given).stops()
+  if to == :android and from is :xaml | :flutter and joined(stops) != stops {
+    expect_faithful_if_joined(text, from, converted, boxes)
+  } else {
+    expect_faithful(text, from, converted, to, boxes)
+  }
+
+  converted.losses
+}
+
+fn expect_faithful(text: Str, from: Dialect, converted: Converted, to: Dialect, boxes: Boxes) {
+  Converted { text: written, losses } = converted
+  expect_tint_listed_exactly(
+    Picture.of(text, from, boxes.given),
+    Picture.of(written, to, boxes.given),
+    losses,
+  )
+  expect_same_apart_from(
+    losses,
+    boxes,
+    box => Picture.of(text, from, box),
+    box => Picture.of(written, to, box),
+  )
+}
+
+// Android may respell a fade's transparent end, and then its text doesn't show how a straight blend
+// tinted that fade. So the fades inside the box are taken from the source's own dialect, which is
+// checked against the source when it's the target.
+fn expect_faithful_if_joined(text: Str, from: Dialect, on_android: Converted, boxes: Boxes) {
+  Converted { text: written, losses } = on_android
+  own = convert(text, from, from, Options { box_size: boxes.given }).text
+  expect_tint_listed_exactly(
+    Picture.of(text, from, boxes.given),
+    premultiplied(own, from, boxes.given),
+    losses,
+  )
+  expect_same_apart_from(
+    losses,
+    boxes,
+    box => if losses.has(:blend_differs) {
       premultiplied(own, from, box)
     } else {
       Picture.of(text, from, box)
-    }
+    },
+    box => Picture.of(written, :android, box),
+  )
+}
 
-    if losses.has(:ellipse_made_circle) { source = as_circle(source, box) }
-    var picture = Picture.of(written, to, box)
-    if losses.has(:blend_differs) { picture.is_premultiplied = source.is_premultiplied }
-    expect_same_picture(source, picture, tolerance)
-  }
-
-  losses
+fn premultiplied(text: Str, dialect: Dialect, box: BoxSize) -> Picture {
+  Picture { ..Picture.of(text, dialect, box), is_premultiplied: true }
 }
