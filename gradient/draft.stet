@@ -34,8 +34,8 @@ pub fn Draft.around(
 
   if stops.size < 2 { fail :too_few_stops }
 
-  is_cut_at_rim = stops.first_where(stop => nearest_step(stop.at) >= whole) is some(next)
-    and nearest_step(next.at) > whole
+  reaching_rim = stops.get(stops.partition_point(stop => nearest_step(stop.at) < whole))
+  is_cut_at_rim = reaching_rim is some(stop) and nearest_step(stop.at) > whole
   Draft {
     form: :radial(ray),
     stops: lay_out(stops, spread, ray.span(), blend, edit losses),
