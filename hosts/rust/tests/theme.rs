@@ -72,3 +72,14 @@ fn a_gradient_over_the_limit_is_refused() {
     let ran = run("limit", source, "css", "css", &["--max-stops", "7"]);
     assert_eq!(ran, (1, "".into(), messages.into()));
 }
+
+#[test]
+fn the_readme_shows_the_sample_theme_and_what_it_becomes() {
+    let source = include_str!("../web.theme");
+    let (code, theme, messages) = run("sample", source, "css", "android", &[]);
+    assert_eq!(code, 0);
+    for text in [source, &messages, &theme] {
+        let block: String = text.lines().map(|line| format!("    {line}\n")).collect();
+        assert!(include_str!("../../../README.md").contains(&format!("\n\n{block}\n")));
+    }
+}
