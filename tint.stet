@@ -103,7 +103,13 @@ export fn convert(text: Str, from: Dialect, to: Dialect, options: Options = Opti
   Converted { text: write_color(color, to), losses }
 }
 
-fn is_gradient(text: Str) -> Bool { text.lower_ascii().contains("gradient") }
+fn is_gradient(text: Str) -> Bool {
+  claim every color: Color, dialect: Dialect {
+    if is_hex_for(text.trim(), color, dialect) { not result }
+  }
+
+  text.lower_ascii().contains("gradient")
+}
 
 // Reads a color, along with what was lost in making it eight bits for each channel.
 export fn read_color(text: Str, dialect: Dialect) -> (Color, List<Loss>) fails Problem {
